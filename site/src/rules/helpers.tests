@@ -1,3 +1,6 @@
+import ./floor { Floor }
+import ./gallery { Gallery }
+import ./sight { Gaze, Ghost }
 import ./tile { Tile }
 
 // Reads a tile's name, such as "C4".
@@ -7,3 +10,22 @@ pub fn at(name: Str) -> Tile {
 }
 
 pub fn tiles(names: Str) -> List<Tile> { names.words().list().map(name => at(name)) }
+
+pub fn ghost_at(name: Str, gaze: Gaze) -> Ghost { Ghost { tile: at(name), gaze } }
+
+pub fn small_floor(pillars: Str) -> Floor {
+  Floor { columns: 5, rows: 5, pillars: tiles(pillars), entrance: at("E5"), door: at("E1") }
+}
+
+// The ghost on B3 looks east, and watches each tile that has an x.
+//
+//       A B C D E
+//     1 . . . x x
+//     2 . . x x x
+//     3 . x x O .
+//     4 . . x x x
+//     5 . . . x x
+pub fn small_gallery() -> Gallery {
+  floor = Floor { ..small_floor("D3"), entrance: at("C5"), door: at("C1") }
+  Gallery.haunted_by([ghost_at("B3", :east)], floor) else panic("there's a way behind the ghost")
+}
