@@ -41,7 +41,7 @@ pub fn Gallery.haunted_by(ghosts: [Ghost], floor: Floor) -> Gallery? {
   // The search has no proof of its own, so its answer is checked.
   is_watched = safe_route.any(tile => sight.is_seen(tile, ghosts, floor.pillars))
   if is_watched or not floor.is_route(safe_route) { panic("the search found a bad route") }
-  Gallery { floor, ghosts, safe_route }
+  Gallery { floor: copy floor, ghosts, safe_route }
 }
 
 pub fn Gallery.is_watched(self, tile: Tile) -> Bool { sight.is_seen(tile, @ghosts, @floor.pillars) }
