@@ -1,0 +1,44 @@
+// What the statues do when the bell rings. They all face the door's wall.
+import ./floor { Floor }
+import ./gallery { Gallery }
+import ./tile { Tile }
+
+// A statue is `waiting` until it has heard a bell. One that `bumped` was unseen, but had a wall, a
+// pillar or another statue in its way, so it only shuffled to the edge of its tile.
+pub type Pose = waiting | frozen | crept | bumped
+pub data Statue { tile: Tile, pose: Pose = :waiting }
+
+pub spec fn stand_apart(statues: [Statue], floor: Floor) -> Bool {
+  every i in 0..statues.size {
+    floor.is_open(statues[i].tile) and every j in 0..i { statues[j].tile != statues[i].tile }
+  }
+}
+
+pub fn after_bell(statues: [Statue], gallery: Gallery) -> List<Statue> {
+  claim result.size == statues.size
+  claim every i in 0..statues.size { obeys_bell(statues[i], result[i], gallery) }
+  claim if stand_apart(statues, gallery.floor) { stand_apart(result, gallery.floor) }
+
+  statues.map(statue => respond(statue.tile, statues, gallery))
+}
+
+// A statue freezes exactly when its starting tile is watched, and only one that crept has moved.
+pub spec fn obeys_bell(before: Statue, after: Statue, gallery: Gallery) -> Bool {
+  (after.pose == :frozen) == gallery.is_watched(before.tile)
+    and after.tile.x == before.tile.x
+    and after.tile.y == before.tile.y - (if after.pose == :crept { 1 } else { 0 })
+}
+
+fn respond(tile: Tile, statues: [Statue], gallery: Gallery) -> Statue {
+  if gallery.is_watched(tile) { return Statue { tile, pose: :frozen } }
+  if not can_creep(tile, statues, gallery) { return Statue { tile, pose: :bumped } }
+  Statue { tile: Tile { x: tile.x, y: tile.y - 1 }, pose: :crept }
+}
+
+// The statues move together, so one can step onto a tile that another is leaving.
+fn can_creep(tile: Tile, statues: [Statue], gallery: Gallery) -> Bool {
+  if tile.y == 0 or gallery.is_watched(tile) { return false }
+  ahead = Tile { x: tile.x, y: tile.y - 1 }
+  is_taken = statues.any(statue => statue.tile == ahead)
+  gallery.floor.is_open(ahead) and (not is_taken or can_creep(ahead, statues, gallery))
+}
