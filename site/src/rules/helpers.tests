@@ -1,5 +1,6 @@
 import ./floor { Floor }
 import ./gallery { Gallery }
+import ./game { Game }
 import ./sight { Gaze, Ghost }
 import ./tile { Tile }
 
@@ -29,3 +30,15 @@ pub fn small_gallery() -> Gallery {
   floor = Floor { ..small_floor("D3"), entrance: at("C5"), door: at("C1") }
   Gallery.haunted_by([ghost_at("B3", :east)], floor) else panic("there's a way behind the ghost")
 }
+
+// The first gallery that a player sees. Its ghost is on F4 and looks west. The entrance is E6, and
+// the door is at D1.
+//
+//       A B C D E F G
+//     1 . . . . . . .
+//     2 . x . . . . .
+//     3 x . O x O . .
+//     4 x x x x x x .
+//     5 . O x x x O .
+//     6 x x x x . . .
+pub fn vestibule() -> Game { Game(:vestibule, 1) }
