@@ -1,8 +1,9 @@
 // One visit to a gallery, and every move that the player can make in it. A move that isn't allowed
-// changes nothing.
+// changes nothing, and none is allowed once the led statue has set off.
 import ./builder
 import ./gallery { Gallery }
 import ./room { Room }
+import ./sight { Gaze, Ghost }
 import ./statues { Statue }
 import ./tile { Tile }
 
@@ -16,15 +17,25 @@ pub type Game {
   pub readonly statues: List<Statue> = [],
   pub readonly clues: List<Clue> = [],
   pub readonly bells: Size = 0,
+  // Where the player thinks the ghosts are. The last is the one that they're working on.
+  pub readonly marks: List<Ghost> = [],
+  // The way that the player has drawn for the statue at the entrance.
+  pub readonly path: List<Tile>,
+  pub readonly has_set_off: Bool = false,
 }
   // The room states how many ghosts there are, and that number is exact.
   claim @gallery.ghosts.size == @room.ghosts
   // No clue ever misleads the player.
   claim every clue in @clues { clue.is_watched == @gallery.is_watched(clue.tile) }
   claim @statues.size <= @room.statues and statues.stand_apart(@statues, @gallery.floor)
+  claim @marks.size <= @room.ghosts
+  // The led statue never skips a tile or passes through a pillar, and only sets off for the door.
+  claim @gallery.floor.is_path(@path)
+  claim if @has_set_off { @gallery.floor.is_route(@path) }
 
 pub fn Game.new(room: Room, seed: Int) -> Game {
-  Game { room, seed, gallery: builder.build(room, seed) }
+  built = builder.build(room, seed)
+  Game { room, seed, path: [built.floor.entrance], gallery: built }
 }
 
 pub fn Game.statue_at(self, tile: Tile) -> Statue? { @statues.first_where(it => it.tile == tile) }
@@ -34,7 +45,7 @@ pub fn Game.clue_at(self, tile: Tile) -> Clue? { @clues.first_where(it => it.til
 pub fn Game.statues_in_hand(self) -> Int { @room.statues - @statues.size }
 
 fn Game.has_space_for_statue(self, tile: Tile) -> Bool {
-  @gallery.floor.is_open(tile) and @statue_at(tile) is none
+  not @has_set_off and @gallery.floor.is_open(tile) and @statue_at(tile) is none
 }
 
 // With none left in hand, this fetches the statue that has the least to tell where it stands.
@@ -57,13 +68,17 @@ pub fn Game.carry_statue(edit self, from: Tile, to: Tile) {
 
 pub fn Game.pick_up(edit self, tile: Tile) {
   index = @statues.find_where(statue => statue.tile == tile) else return
-  _ = @statues.remove(index)
+  if not @has_set_off { _ = @statues.remove(index) }
 }
 
-pub fn Game.gather_statues(edit self) { @statues.clear() }
+pub fn Game.gather_statues(edit self) {
+  if not @has_set_off { @statues.clear() }
+}
 
 // Bells count against the player, so one that could teach nothing can't be rung.
-pub fn Game.can_ring(self) -> Bool { @statues.any(statue => @clue_at(statue.tile) is none) }
+pub fn Game.can_ring(self) -> Bool {
+  not @has_set_off and @statues.any(statue => @clue_at(statue.tile) is none)
+}
 
 pub fn Game.ring(edit self) {
   claim @statues.size == old @statues.size
@@ -85,4 +100,71 @@ pub fn Game.ring(edit self) {
   @clues = clues
   @statues = after
   @bells += 1
+}
+
+pub fn Game.mark_at(self, tile: Tile) -> Ghost? { @marks.first_where(it => it.tile == tile) }
+
+fn Game.has_space_for_mark(self, tile: Tile) -> Bool {
+  not @has_set_off and @gallery.floor.is_open(tile) and @mark_at(tile) is none
+}
+
+// Once every ghost has a mark, this moves the current one.
+pub fn Game.mark(edit self, tile: Tile) {
+  if not @has_space_for_mark(tile) { return }
+  if @marks.size < @room.ghosts {
+    @marks.push(Ghost { tile, gaze: :south })
+  } else {
+    @marks[@marks.size - 1].tile = tile
+  }
+}
+
+// Makes the mark on this tile the current one.
+pub fn Game.choose_mark(edit self, tile: Tile) {
+  index = @marks.find_where(mark => mark.tile == tile) else return
+  if not @has_set_off { @marks.swap(index, @marks.size - 1) }
+}
+
+pub fn Game.carry_mark(edit self, from: Tile, to: Tile) {
+  if @mark_at(from) is none or not @has_space_for_mark(to) { return }
+  @choose_mark(from)
+  @marks[@marks.size - 1].tile = to
+}
+
+pub fn Game.aim_mark(edit self, gaze: Gaze) {
+  if @has_set_off or @marks.is_empty() or not @room.gazes().has(gaze) { return }
+  @marks[@marks.size - 1].gaze = gaze
+}
+
+// Turns the current mark clockwise, to the next way that this room's ghosts can look.
+pub fn Game.turn_mark(edit self) {
+  current = @marks.last() else return
+  @aim_mark(@room.gazes().first_where(gaze => Int(gaze) > Int(current.gaze)) else :north)
+}
+
+pub fn Game.erase_mark(edit self) {
+  if not @has_set_off { _ = @marks.pop() }
+}
+
+// Cuts the path back to a tile that's on it, or else extends it by a shortest way that doesn't
+// cross it. That way takes no notice of ghosts, since avoiding them is the player's job.
+pub fn Game.lead_to(edit self, tile: Tile) {
+  if @has_set_off { return }
+  if @path.find(tile) is some(index) {
+    @path.truncate(index + 1)
+    return
+  }
+
+  (behind, end) = (@path[..@path.size - 1], @path[@path.size - 1])
+  way = @gallery.floor.find_way(end, tile, step => not behind.has(step)) else return
+  longer = behind + way
+  if not @gallery.floor.is_path(longer) { panic("the search found a bad way") }
+  @path = longer
+}
+
+pub fn Game.can_set_off(self) -> Bool {
+  not @has_set_off and @marks.size == @room.ghosts and @gallery.floor.is_route(@path)
+}
+
+pub fn Game.set_off(edit self) {
+  if @can_set_off() { @has_set_off = true }
 }

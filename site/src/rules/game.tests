@@ -1,4 +1,4 @@
-import ./helpers { at, tiles, vestibule }
+import ./helpers { at, ghost_at, tiles, vestibule }
 
 fn with_statues(names: Str) -> Game {
   var game = vestibule()
@@ -41,4 +41,66 @@ test "an empty hand takes spent statues first, then those that crept, and then t
   expect standing(game) == "G1 G3 G5 B1 C1"
   for spot in tiles("D1 E1 F1 A2") { game.set_out(spot) }
   expect standing(game) == "C1 D1 E1 F1 A2"
+}
+
+test "with every ghost marked, a new mark moves the current one" {
+  var game = Game(:orangery, 1)
+  for spot in tiles("A1 A1 C3 B1") { game.mark(spot) }
+  game.choose_mark(at("A1"))
+  game.aim_mark(:east)
+  game.mark(at("D1"))
+  expect game.marks == [ghost_at("B1", :south), ghost_at("D1", :east)]
+  game.erase_mark()
+  expect game.marks == [ghost_at("B1", :south)]
+}
+
+test "a mark turns only to the ways that the room's ghosts can look" {
+  var straight = vestibule(), diagonal = Game(:cloister, 1)
+  straight.mark(at("A1"))
+  straight.aim_mark(:northeast)
+  straight.turn_mark()
+  straight.turn_mark()
+  expect straight.marks == [ghost_at("A1", :north)]
+  diagonal.mark(at("A1"))
+  diagonal.turn_mark()
+  expect diagonal.marks == [ghost_at("A1", :southwest)]
+}
+
+test "the path grows to a far tile, and is cut back to one that's on it" {
+  var game = vestibule()
+  for spot in tiles("G6 G4 F5") { game.lead_to(spot) }
+  expect game.path == tiles("E6 F6 G6 G5 G4")
+  game.lead_to(at("F6"))
+  expect game.path == tiles("E6 F6")
+}
+
+test "setting off needs every ghost marked and a path to the door" {
+  var game = vestibule()
+  game.lead_to(at("D1"))
+  expect not game.can_set_off()
+  game.mark(at("A1"))
+  expect game.can_set_off()
+  game.lead_to(at("E6"))
+  game.set_off()
+  expect not game.has_set_off
+}
+
+test "nothing changes once the statue has set off" (spot: Tile) {
+  var game = with_statues("G2")
+  game.mark(at("A1"))
+  game.lead_to(at("D1"))
+  game.set_off()
+  before = copy game
+
+  game.set_out(spot)
+  game.carry_statue(at("G2"), spot)
+  game.ring()
+  game.pick_up(at("G2"))
+  game.gather_statues()
+  game.mark(spot)
+  game.carry_mark(at("A1"), spot)
+  game.turn_mark()
+  game.erase_mark()
+  game.lead_to(spot)
+  expect game == before
 }
