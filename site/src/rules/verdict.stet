@@ -1,0 +1,47 @@
+// How a game turns out when the led statue walks its path.
+import ./game { Game }
+
+pub type Stars = Int where 0 <= it <= 3
+
+// The position on the path of the first watched tile, where the led statue freezes.
+pub fn caught_at(game: Game) -> Int? {
+  claim (result is none) == every tile in game.path { not game.gallery.is_watched(tile) }
+  claim if result is some(step) {
+    0 <= step < game.path.size
+      and game.gallery.is_watched(game.path[step])
+      and every earlier in 0..step { not game.gallery.is_watched(game.path[earlier]) }
+  }
+
+  game.path.find_where(tile => game.gallery.is_watched(tile))
+}
+
+// The position on the path where the walk ends, either frozen or at the door.
+pub fn last_step(game: Game) -> Int { caught_at(game) else (game.path.size - 1) }
+
+pub fn has_escaped(game: Game) -> Bool {
+  claim result
+    == (game.has_set_off and every tile in game.path { not game.gallery.is_watched(tile) })
+  claim if result { game.gallery.floor.is_route(game.path) }
+
+  game.has_set_off and caught_at(game) is none
+}
+
+// A ghost is found if a mark has both its tile and its gaze.
+pub fn ghosts_found(game: Game) -> Int { game.gallery.ghosts.count(ghost => game.marks.has(ghost)) }
+
+// Each star needs those before it, so that a lucky dash with no bells earns only one.
+pub fn stars(game: Game) -> Stars {
+  claim (result >= 1) == has_escaped(game)
+  claim (result >= 2)
+    == (has_escaped(game) and every ghost in game.gallery.ghosts { game.marks.has(ghost) })
+  claim (result == 3) == (result >= 2 and game.bells <= game.room.par)
+
+  if not has_escaped(game) { return 0 }
+  if not game.gallery.ghosts.all(ghost => game.marks.has(ghost)) { return 1 }
+  if game.bells > game.room.par { 2 } else { 3 }
+}
+
+// No game is hopeless, since a statue that takes the gallery's own route gets out.
+pub proof fn every_game_can_be_won(game: Game) {
+  claim if game.has_set_off and game.path == game.gallery.safe_route { has_escaped(game) }
+}
