@@ -1,0 +1,18 @@
+.wall { fill: #1b1d39 }
+.molding { stroke: #34395f; stroke-width: 10 }
+.floor-edge { stroke: #34395f; stroke-width: 4 }
+.vein { fill: none; stroke: #fff; stroke-opacity: 0.035; stroke-width: 2 }
+.grout { fill: none; stroke: #15172e; stroke-width: 2 }
+
+text { fill: #959bc4; font: 23px var(--font-heading); text-anchor: middle }
+
+.door-frame { stroke: #8a7a66; stroke-width: 8; filter: drop-shadow(0 0 16px #f3c56699) }
+.door-leaf { fill: #6e4423 }
+.pane { fill: #354784; stroke: #3c426c; stroke-width: 5 }
+.mullions { stroke: #1b1d39; stroke-width: 3 }
+.portrait { fill: #121429; stroke: #5a4f4c; stroke-width: 4 }
+.sitter { fill: #2d3156 }
+
+.plinth { fill: #14162b; stroke: #454a73; stroke-width: 1.5 }
+.ledge { fill: #9ca0c1 }
+.flutes { stroke: #2f3357; stroke-opacity: 0.45; stroke-width: 2.5; stroke-linecap: round }
