@@ -18,8 +18,25 @@
   --marble: #efe9dc;
 }
 
+/* It's always night in the museum, so these replace the look's dark grays. */
+:root:has(.app), .app.dark {
+  --background: var(--night);
+  --card: var(--slate);
+  --popover: var(--slate);
+  --muted: #232746;
+  --accent: #2b3053;
+  --secondary: #232746;
+  --border: var(--edge);
+  --muted-foreground: #a9aed2;
+}
+
+.app.dark { background: none }
+
 body {
   background: radial-gradient(ellipse at 40% 0%, #1e2247, var(--night) 70%) fixed var(--night);
 }
 
-h1, h2, h3 { font-weight: 500; letter-spacing: 0.01em; color: var(--marble) }
+h1, h2, h3 { font-family: var(--font-heading); font-weight: 500; letter-spacing: 0.01em; color: var(--marble) }
+
+button.large { width: 100%; min-height: 3rem; font-size: 1.05rem }
+.hint { color: var(--muted-foreground); font-size: 0.85rem }

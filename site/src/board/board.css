@@ -1,6 +1,7 @@
 /* The board is as large as it can be while all of it shows in the window. */
 .board {
   width: min(100%, max(20rem, (100dvh - 6.5rem) * var(--aspect)));
+  position: relative;
   margin-inline: auto;
   overflow: hidden;
   border-radius: 14px;
@@ -9,3 +10,25 @@
 }
 
 svg { display: block; width: 100%; user-select: none; touch-action: pinch-zoom }
+
+/* The lights dip as the bell rings. */
+.blackout { position: absolute; inset: 0; background: #04050e; opacity: 0; pointer-events: none }
+
+.pose-bumped .motion { translate: 0 -22px }
+
+@media (prefers-reduced-motion: no-preference) {
+  .blackout { animation: dip 0.9s }
+  .clue { animation: appear 0.9s }
+  .pose-waiting .motion { animation: set-down 0.18s ease-in }
+  .pose-crept .motion { animation: creep 0.9s ease-in-out, waddle 0.3s 3 }
+  .pose-bumped .motion { animation: bump 0.9s ease-in-out, waddle 0.3s 3 }
+  .pose-frozen .motion { animation: glint 1.2s }
+}
+
+@keyframes dip { 15% { opacity: 0.45 } }
+@keyframes appear { from { opacity: 0 } }
+@keyframes set-down { from { translate: 0 -18px; opacity: 0.3 } }
+@keyframes creep { from { translate: 0 100px } }
+@keyframes bump { from { translate: 0 0 } 70% { translate: 0 -30px } }
+@keyframes waddle { 25% { rotate: -7deg } 75% { rotate: 7deg } }
+@keyframes glint { 25% { filter: drop-shadow(0 0 16px var(--frost)) brightness(1.3) } }

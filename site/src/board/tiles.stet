@@ -1,0 +1,38 @@
+// An invisible button over each tile, which takes the player's input and describes what's there.
+import ../play
+import ../rules/game { Game }
+import ../rules/tile { Tile }
+import ./layout { place }
+
+pub view TileButtons() {
+  live floor = play.game.gallery.floor
+
+  for tile in @floor.tiles() key tile.name() {
+    <rect
+      id="tile-{tile.x}-{tile.y}"
+      role="button"
+      aria-label={describe(play.game, tile)}
+      class.open={@floor.is_open(tile)}
+      transform={place(tile)}
+      x="-50"
+      y="-50"
+      width="100"
+      height="100"
+      on.click={play.tap(tile)}
+    />
+  }
+}
+
+fn describe(game: Game, tile: Tile) -> Text {
+  floor = game.gallery.floor
+  var parts: List<Text> = [tile.name()]
+  if floor.pillars.has(tile) { parts.push("pillar") }
+  if tile == floor.entrance { parts.push("entrance") }
+  if tile == floor.door { parts.push("door") }
+  if game.clue_at(tile) is some(clue) {
+    parts.push(if clue.is_watched { "watched" } else { "unwatched" })
+  }
+
+  if game.statue_at(tile) is not none { parts.push("statue") }
+  parts.join(", ")
+}

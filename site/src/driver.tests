@@ -1,0 +1,25 @@
+// Steps and questions that the page's tests share.
+import test_tabs { BrowserTab, css }
+import ./rules/helpers { at }
+import ./rules/tile { Tile }
+
+pub fn tile_selector(name: Str) -> Text { "#tile-{at(name).x}-{at(name).y}" }
+
+pub fn tap(tab: BrowserTab, names: Str) {
+  for name in names.words() { tab.click(css(tile_selector(name))) }
+}
+
+pub fn status(tab: BrowserTab) -> Text { tab.texts(css(".controls [role=status]")).join(" ") }
+
+// The names of the tiles on which such a thing is drawn, row by row.
+pub fn drawn(tab: BrowserTab, selector: Str) -> Text {
+  var names = List<Text>()
+  for y in 0..9 {
+    for x in 0..11 {
+      placed = css("{selector}[transform='translate({x * 100} {y * 100})']")
+      if tab.count(placed) > 0 { names.push(Tile { x, y }.name()) }
+    }
+  }
+
+  names.join(" ")
+}

@@ -1,0 +1,3 @@
+.hand, .hand > div { display: flex; align-items: center; justify-content: space-between }
+.hand > div { font-size: 1.4rem }
+.gone { opacity: 0.15 }

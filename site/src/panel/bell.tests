@@ -1,0 +1,45 @@
+// These play the gallery that's drawn above `vestibule`, in rules/helpers.tests.
+import test_tabs { css, open_tab, role }
+import ../driver { drawn, status, tap }
+
+with test_tabs
+
+test "the bell freezes the watched statues, moves the rest, and leaves clues where they stood" {
+  tab = open_tab("/")
+  tap(tab, "D4 B2 E6 A1 C2")
+  expect status(tab) == "The next bell will test 5 new tiles."
+  tab.click("Ring the bell")
+  expect status(tab) == "2 froze, and 3 shuffled forward."
+  expect drawn(tab, ".pose-frozen") == "B2 D4"
+  expect drawn(tab, ".pose-crept") == "C1 E5"
+  expect drawn(tab, ".pose-bumped") == "A1"
+  expect drawn(tab, ".clue.watched") == "B2 D4"
+  expect drawn(tab, ".clue") == "A1 B2 C2 D4 E6"
+  expect tab.count(css(".clue.watched .eye")) == 2 and tab.count(css(".clue .footprints")) == 3
+  expect tab.is_visible("D4, watched, statue") and tab.is_visible("E6, entrance, unwatched")
+
+  // The statue that crept into the ghost's sight only freezes at the next bell.
+  tab.click("Ring the bell")
+  expect drawn(tab, ".pose-frozen") == "B2 D4 E5"
+  expect tab.texts(css(".placard dd")) == ["Exactly 1", "4 ways", "2 / par 4"]
+}
+
+test "a bell can't be wasted on no statues, or on tiles that are known" {
+  tab = open_tab("/")
+  expect tab.is_disabled("Ring the bell")
+  tap(tab, "D4")
+  tab.click("Ring the bell")
+  expect tab.is_disabled("Ring the bell")
+  expect status(tab)
+    == "1 froze, and 0 shuffled forward. Put one on an untested tile to ring again."
+}
+
+test "statues are set out, fetched, picked up and gathered" {
+  tab = open_tab("/")
+  tap(tab, "A1 B1 C3 C1 D1 E1 F1")
+  expect drawn(tab, ".statue") == "B1 C1 D1 E1 F1"
+  tap(tab, "C1")
+  expect tab.is_visible(role(:img, "1 statue in hand")) and tab.count(css(".gone")) == 4
+  tab.click("Gather")
+  expect drawn(tab, ".statue") == "" and tab.is_visible(role(:img, "5 statues in hand"))
+}

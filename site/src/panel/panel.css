@@ -1,0 +1,15 @@
+aside { display: grid; grid-template-columns: minmax(0, 1fr); gap: 0.9rem }
+section { padding: 1rem 1.1rem; border: 1px solid var(--edge); border-radius: 14px; background: var(--slate) }
+
+h2 { margin: 0 0 0.6rem; font-size: 1.7rem }
+.eyebrow, dt { margin: 0; color: var(--muted-foreground); font-size: 0.72rem; letter-spacing: 0.12em; text-transform: uppercase }
+dl { display: flex; justify-content: space-between; margin: 0 }
+dd { margin: 0; color: var(--marble); font: 1.25rem var(--font-heading) }
+
+.legend { display: grid; gap: 0.45rem; margin: 0; padding: 0 1.1rem; color: var(--muted-foreground) }
+.legend li { display: flex; align-items: center; gap: 0.6rem; margin: 0 }
+
+/* On a phone, the controls come straight after the board. */
+@media (max-width: 52rem) {
+  .controls { order: -1; padding: 0.75rem }
+}
