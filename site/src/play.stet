@@ -2,7 +2,15 @@
 import ./rules/game { Game }
 import ./rules/tile { Tile }
 
+pub table Tool | label: Str {
+  statues      | "Statues"
+  ghosts       | "Ghosts"
+}
+
 pub var game = Game(:vestibule, 1)
+pub var tool = Tool.statues
+
+pub fn choose_tool(choice: Tool) { @tool = choice }
 
 // Every move goes through here.
 pub fn make_move(move: fn(edit Game)) {
@@ -12,10 +20,12 @@ pub fn make_move(move: fn(edit Game)) {
 }
 
 pub fn tap(tile: Tile) {
-  if @game.statue_at(tile) is none {
-    make_move(it => it.set_out(tile))
-  } else {
-    make_move(it => it.pick_up(tile))
+  match @tool {
+    :statues if @game.statue_at(tile) is none => make_move(it => it.set_out(tile))
+    :statues => make_move(it => it.pick_up(tile))
+    :ghosts if @game.mark_at(tile) is none => make_move(it => it.mark(tile))
+    :ghosts if @game.marks.last()?.tile == tile => make_move(it => it.turn_mark())
+    :ghosts => make_move(it => it.choose_mark(tile))
   }
 }
 

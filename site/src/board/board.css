@@ -14,6 +14,12 @@ svg { display: block; width: 100%; user-select: none; touch-action: pinch-zoom }
 /* The lights dip as the bell rings. */
 .blackout { position: absolute; inset: 0; background: #04050e; opacity: 0; pointer-events: none }
 
+.current { fill: none; stroke: var(--guess); stroke-width: 3; stroke-dasharray: 7 7 }
+
+/* The statues stand back while the player is working on something else. */
+.statue { transition: opacity 0.3s }
+.board:not(.using-statues) .statue { opacity: 0.18 }
+
 .pose-bumped .motion { translate: 0 -22px }
 
 @media (prefers-reduced-motion: no-preference) {

@@ -1,6 +1,8 @@
 // The picture of the gallery, in layers from the floor up.
 import ../play
-import ./figures { Angel, ClueSign }
+import ../rules/theory
+import ./figures { Angel, ClueSign, FitBadge, SightDot }
+import ./ghosts { Beam, Specter }
 import ./layout { place }
 import ./scenery { Hall, Pillar }
 import ./tiles { TileButtons }
@@ -8,13 +10,19 @@ import ./tiles { TileButtons }
 pub view Board() {
   live floor = play.game.gallery.floor
 
-  <div class="board" style.--aspect={F64(layout.width(@floor)) / F64(layout.height(@floor))}>
+  <div
+    class="board using-{play.tool.name}"
+    style.--aspect={F64(layout.width(@floor)) / F64(layout.height(@floor))}
+  >
     <svg viewBox={layout.view_box(@floor)} role="group" aria-label="The gallery">
       <g aria-hidden="true">
         <Hall floor={@floor}/>
+        <SuspectedSight/>
         <Clues/>
         for pillar in @floor.pillars key pillar.name() { <Pillar tile={pillar}/> }
         <Statues/>
+        <Marks/>
+        if play.tool == :ghosts or not play.game.marks.is_empty() { <Misfits/> }
       </g>
       <TileButtons/>
     </svg>
@@ -35,6 +43,35 @@ view Statues() {
   for statue in play.game.statues key "{statue.tile.name()} {play.game.bells}" {
     <g class="statue pose-{statue.pose.name}" transform={place(statue.tile)}>
       <g class="motion"><Angel pose={statue.pose}/></g>
+    </g>
+  }
+}
+
+view SuspectedSight() {
+  live floor = play.game.gallery.floor
+  live untested = @floor.open_tiles().filter(tile => play.game.clue_at(tile) is none)
+
+  for mark in play.game.marks key mark.tile.name() { <Beam ghost={mark} floor={@floor}/> }
+  for tile in @untested.filter(tile => theory.is_suspected(play.game, tile)) key tile.name() {
+    <g class="suspected" transform={place(tile)}><SightDot/></g>
+  }
+}
+
+view Marks() {
+  for mark in play.game.marks key mark.tile.name() {
+    <g class="mark" transform={place(mark.tile)}>
+      if play.tool == :ghosts and mark == play.game.marks.last() {
+        <circle class="current" r="46"/>
+      }
+      <Specter gaze={mark.gaze}/>
+    </g>
+  }
+}
+
+view Misfits() {
+  for clue in play.game.clues key clue.tile.name() {
+    <g class="misfit" transform={place(clue.tile)}>
+      <g transform="translate(30 -30)"><FitBadge fit={theory.fit(play.game, clue)}/></g>
     </g>
   }
 }

@@ -14,3 +14,8 @@
 .footprints { fill: var(--candle); fill-opacity: 0.8 }
 
 .miniature { flex: none; width: 1.5em; height: 1.5em; overflow: visible }
+
+.badge-unexplained { fill: var(--frost) }
+.badge-contradicted { fill: var(--alarm) }
+text { fill: var(--night); font: bold 23px var(--font-sans); text-anchor: middle }
+.sight-dot { fill: var(--guess) }

@@ -1,5 +1,6 @@
 // The game's pieces and signs. Each is drawn at the origin, to fit a tile that's 100 wide.
 import ../rules/statues { Pose }
+import ../rules/theory { Fit }
 
 // A marble angel. A frozen one hides its face in its hands.
 pub view Angel(pose: Pose = :waiting) {
@@ -43,6 +44,20 @@ pub view ClueSign(is_watched: Bool) {
     </g>
   }
 }
+
+// A badge for a clue that the player's marks don't account for.
+pub view FitBadge(fit: Fit) {
+  if fit == :fits { return }
+  <g class="badge-{fit.name}">
+    <circle r="15"/>
+    <text y="8">
+      if fit == :unexplained { "?" } else { "!" }
+    </text>
+  </g>
+}
+
+// A beam can graze a tile, so this dot settles whether the tile's center is in it.
+pub view SightDot() { <circle class="sight-dot" r="7"/> }
 
 // Shows a figure outside the board, as large as a line of text is high.
 pub view Miniature(children: view(), ...svg) {

@@ -42,6 +42,14 @@ view Paints() {
       <stop offset="0" stop-color="#e09a3a"/>
       <stop offset="1" stop-color="#fff0c2"/>
     </linearGradient>
+    <radialGradient id="guessed-beam" gradientUnits="userSpaceOnUse" cx="0" cy="0" r="700">
+      <stop offset="0" stop-color="#c3a2ff" stop-opacity="0.42"/>
+      <stop offset="1" stop-color="#a273ff" stop-opacity="0.14"/>
+    </radialGradient>
+    <radialGradient id="real-beam" gradientUnits="userSpaceOnUse" cx="0" cy="0" r="700">
+      <stop offset="0" stop-color="#8fe3ff" stop-opacity="0.5"/>
+      <stop offset="1" stop-color="#5cc4ff" stop-opacity="0.14"/>
+    </radialGradient>
     <linearGradient id="stone">
       <stop offset="0" stop-color="#6d7299"/>
       <stop offset="0.35" stop-color="#a3a7c6"/>

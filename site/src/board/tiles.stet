@@ -1,6 +1,7 @@
 // An invisible button over each tile, which takes the player's input and describes what's there.
 import ../play
 import ../rules/game { Game }
+import ../rules/theory
 import ../rules/tile { Tile }
 import ./layout { place }
 
@@ -34,5 +35,7 @@ fn describe(game: Game, tile: Tile) -> Text {
   }
 
   if game.statue_at(tile) is not none { parts.push("statue") }
+  if game.mark_at(tile) is some(mark) { parts.push("marked ghost looking {mark.gaze.name}") }
+  if floor.is_open(tile) and theory.is_suspected(game, tile) { parts.push("in a mark's sight") }
   parts.join(", ")
 }

@@ -6,8 +6,10 @@ h2 { margin: 0 0 0.6rem; font-size: 1.7rem }
 dl { display: flex; justify-content: space-between; margin: 0 }
 dd { margin: 0; color: var(--marble); font: 1.25rem var(--font-heading) }
 
-.legend { display: grid; gap: 0.45rem; margin: 0; padding: 0 1.1rem; color: var(--muted-foreground) }
-.legend li { display: flex; align-items: center; gap: 0.6rem; margin: 0 }
+.controls { padding-top: 0.4rem }
+.controls :global([role="tab"]) { flex: 1; justify-content: center; min-height: 2.75rem; font-size: 1rem }
+.controls :global([role="tabpanel"]) { display: grid; gap: 0.6rem; align-content: start; min-height: 14.5rem; padding: 0.9rem 0 0; margin: 0 }
+.controls :global(p[role="status"]) { min-height: 2lh }
 
 /* On a phone, the controls come straight after the board. */
 @media (max-width: 52rem) {

@@ -1,12 +1,14 @@
 // Everything beside the board: the room's facts, the controls and a key to the signs.
-import ../board/figures { ClueSign, Miniature }
+import widgets/tabs
 import ../play
 import ./bell { BellControls }
+import ./legend { Legend }
+import ./marks { MarkControls }
 
 pub view Panel() {
   <aside>
     <Placard/>
-    <section class="controls"><BellControls/></section>
+    <section class="controls"><Tools/></section>
     <Legend/>
   </aside>
 }
@@ -25,13 +27,20 @@ view Placard() {
   </section>
 }
 
-view Legend() {
-  <ul class="legend">
-    <li>
-      <Miniature><ClueSign is_watched={true}/></Miniature>"A statue froze here, so it's watched."
-    </li>
-    <li>
-      <Miniature><ClueSign is_watched={false}/></Miniature>"A statue crept from here, so it's safe."
-    </li>
-  </ul>
+view Tools() {
+  <tabs.Tabs
+    id="tools"
+    aria-label="Tools"
+    items={play.Tool.all}
+    selected={play.tool}
+    on.select={play.choose_tool(value)}
+  >
+    view label(tool) { "{Int(tool) + 1}. {tool.label}" }
+  </tabs.Tabs>
+  <tabs.Panel id="tools">
+    match play.tool {
+      :statues => <BellControls/>
+      :ghosts => <MarkControls/>
+    }
+  </tabs.Panel>
 }

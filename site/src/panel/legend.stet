@@ -1,0 +1,20 @@
+// A key to the signs on the floor.
+import ../board/figures { ClueSign, FitBadge, Miniature, SightDot }
+
+pub view Legend() {
+  <ul class="legend">
+    <Entry text="Watched: a statue froze here."><ClueSign is_watched={true}/></Entry>
+    <Entry text="Safe: a statue shuffled from here."><ClueSign is_watched={false}/></Entry>
+    <Entry text="Untested, but a mark of yours sees it.">
+      <g transform="scale(2)"><SightDot/></g>
+    </Entry>
+    <Entry text="Watched, yet no mark of yours sees it.">
+      <g transform="scale(2.2)"><FitBadge fit={:unexplained}/></g>
+    </Entry>
+    <Entry text="Safe, so the mark that sees it is wrong.">
+      <g transform="scale(2.2)"><FitBadge fit={:contradicted}/></g>
+    </Entry>
+  </ul>
+}
+
+view Entry(text: Str, children: view()) { <li><Miniature>children()</Miniature>{text}</li> }
