@@ -23,3 +23,11 @@ pub fn drawn(tab: BrowserTab, selector: Str) -> Text {
 
   names.join(" ")
 }
+
+// Marks the first gallery's ghost correctly, and draws a path through these corners.
+pub fn plan_escape(tab: BrowserTab, corners: Str) {
+  tab.click("2. Ghosts")
+  tap(tab, "F4 F4")
+  tab.click("3. Escape")
+  tap(tab, corners)
+}

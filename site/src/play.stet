@@ -1,14 +1,48 @@
 // The game that's on the screen, and what the player's taps and drags do to it.
 import ./rules/game { Game }
+import ./rules/room { Room }
 import ./rules/tile { Tile }
+import ./rules/verdict
+
+// Everyone gets the same gallery on their first visit to a room.
+const first_seed = 1
+const step_time = 300ms
+
+pub type Stage = planning | walking | revealed
 
 pub table Tool | label: Str {
   statues      | "Statues"
   ghosts       | "Ghosts"
+  escape       | "Escape"
 }
 
 pub var game = Game(:vestibule, 1)
 pub var tool = Tool.statues
+
+// How far the led statue has got, while it's on its way.
+var steps_walked: Int? = none
+
+pub live stage: Stage = match @steps_walked {
+  some(_) => :walking
+  none if @game.has_set_off => :revealed
+  none => :planning
+}
+
+// The led statue's position on its path.
+pub live step = @steps_walked else (if @game.has_set_off { verdict.last_step(@game) } else { 0 })
+
+pub fn enter(room: Room) { show(Game(room, first_seed)) }
+
+pub fn start_afresh() {
+  show(Game(@game.room, first_seed + 1 + Random.below(1_000_000)))
+}
+
+fn show(next: Game) {
+  set_off.stop()
+  @steps_walked = none
+  @tool = :statues
+  @game = next
+}
 
 pub fn choose_tool(choice: Tool) { @tool = choice }
 
@@ -26,7 +60,22 @@ pub fn tap(tile: Tile) {
     :ghosts if @game.mark_at(tile) is none => make_move(it => it.mark(tile))
     :ghosts if @game.marks.last()?.tile == tile => make_move(it => it.turn_mark())
     :ghosts => make_move(it => it.choose_mark(tile))
+    :escape => make_move(it => it.lead_to(tile))
   }
 }
 
 pub fn ring() { make_move(it => it.ring()) }
+
+// The outcome is settled as the statue sets off, and the walk only acts it out.
+pub action set_off() {
+  skip if running
+
+  if not @game.can_set_off() { return }
+  make_move(it => it.set_off())
+  for position in 0..=verdict.last_step(@game) {
+    @steps_walked = position
+    await sleep(step_time)
+  }
+
+  @steps_walked = none
+}

@@ -15,6 +15,9 @@ svg { display: block; width: 100%; user-select: none; touch-action: pinch-zoom }
 .blackout { position: absolute; inset: 0; background: #04050e; opacity: 0; pointer-events: none }
 
 .current { fill: none; stroke: var(--guess); stroke-width: 3; stroke-dasharray: 7 7 }
+.found { fill: none; stroke: var(--candle); stroke-width: 4 }
+.stage-revealed .mark { opacity: 0.3 }
+.stage-revealed .clue { opacity: 0.45 }
 
 /* The statues stand back while the player is working on something else. */
 .statue { transition: opacity 0.3s }
@@ -24,7 +27,7 @@ svg { display: block; width: 100%; user-select: none; touch-action: pinch-zoom }
 
 @media (prefers-reduced-motion: no-preference) {
   .blackout { animation: dip 0.9s }
-  .clue { animation: appear 0.9s }
+  .clue, .apparition { animation: appear 0.9s }
   .pose-waiting .motion { animation: set-down 0.18s ease-in }
   .pose-crept .motion { animation: creep 0.9s ease-in-out, waddle 0.3s 3 }
   .pose-bumped .motion { animation: bump 0.9s ease-in-out, waddle 0.3s 3 }

@@ -6,23 +6,30 @@ import ./ghosts { Beam, Specter }
 import ./layout { place }
 import ./scenery { Hall, Pillar }
 import ./tiles { TileButtons }
+import ./walk { LedStatue, Stares, Trail }
 
 pub view Board() {
   live floor = play.game.gallery.floor
 
   <div
-    class="board using-{play.tool.name}"
+    class="board using-{play.tool.name} stage-{play.stage.name}"
     style.--aspect={F64(layout.width(@floor)) / F64(layout.height(@floor))}
   >
     <svg viewBox={layout.view_box(@floor)} role="group" aria-label="The gallery">
       <g aria-hidden="true">
         <Hall floor={@floor}/>
-        <SuspectedSight/>
+        if play.stage == :revealed { <TrueSight/> } else { <SuspectedSight/> }
         <Clues/>
+        <Trail/>
         for pillar in @floor.pillars key pillar.name() { <Pillar tile={pillar}/> }
-        <Statues/>
+        if play.stage == :planning { <Statues/> }
         <Marks/>
-        if play.tool == :ghosts or not play.game.marks.is_empty() { <Misfits/> }
+        if play.stage == :revealed {
+          <TrueGhosts/>
+        } else if not play.game.marks.is_empty() {
+          <Misfits/>
+        }
+        if play.tool == :escape or play.stage != :planning { <LedStatue/> }
       </g>
       <TileButtons/>
     </svg>
@@ -74,4 +81,26 @@ view Misfits() {
       <g transform="translate(30 -30)"><FitBadge fit={theory.fit(play.game, clue)}/></g>
     </g>
   }
+}
+
+view TrueSight() {
+  live gallery = play.game.gallery
+
+  <g class="apparition">
+    for ghost in @gallery.ghosts key ghost.tile.name() {
+      <Beam ghost={ghost} floor={@gallery.floor} is_real={true}/>
+    }
+  </g>
+}
+
+view TrueGhosts() {
+  <g class="apparition">
+    <Stares/>
+    for ghost in play.game.gallery.ghosts key ghost.tile.name() {
+      <g class="true-ghost" transform={place(ghost.tile)}>
+        if play.game.marks.has(ghost) { <circle class="found" r="46"/> }
+        <Specter gaze={ghost.gaze} is_real={true}/>
+      </g>
+    }
+  </g>
 }

@@ -1,4 +1,5 @@
 .angel { --lit: var(--marble); --shaded: #c2bcb2; --line: #7d7882 }
+.angel.gilded { --lit: #ffe29a; --shaded: #dba543; --line: #85591b }
 .angel.frozen { --lit: #d5f5ff; --shaded: #7cc8ea; --line: #357ba6 }
 
 .robe, .wing, .folds { stroke: var(--line); stroke-width: 1.5; stroke-linejoin: round; stroke-linecap: round }

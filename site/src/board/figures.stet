@@ -3,8 +3,8 @@ import ../rules/statues { Pose }
 import ../rules/theory { Fit }
 
 // A marble angel. A frozen one hides its face in its hands.
-pub view Angel(pose: Pose = :waiting) {
-  <g class="angel" class.frozen={pose == :frozen}>
+pub view Angel(pose: Pose = :waiting, is_gilded: Bool = false) {
+  <g class="angel" class.gilded={is_gilded} class.frozen={pose == :frozen}>
     <ellipse class="shadow" cy="30" rx="29" ry="10"/>
     <path class="wing" d="M -6 -20 C -14 -42 -31 -48 -34 -36 Q -38 -12 -27 12 L -23 1 L -19 7 Z"/>
     <path class="wing" d="M 6 -20 C 14 -42 31 -48 34 -36 Q 38 -12 27 12 L 23 1 L 19 7 Z"/>

@@ -10,6 +10,7 @@ dd { margin: 0; color: var(--marble); font: 1.25rem var(--font-heading) }
 .controls :global([role="tab"]) { flex: 1; justify-content: center; min-height: 2.75rem; font-size: 1rem }
 .controls :global([role="tabpanel"]) { display: grid; gap: 0.6rem; align-content: start; min-height: 14.5rem; padding: 0.9rem 0 0; margin: 0 }
 .controls :global(p[role="status"]) { min-height: 2lh }
+.hush { margin: 7.5rem 0 6rem; color: var(--candle); font: italic 1.5rem var(--font-heading); text-align: center }
 
 /* On a phone, the controls come straight after the board. */
 @media (max-width: 52rem) {

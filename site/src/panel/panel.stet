@@ -2,13 +2,21 @@
 import widgets/tabs
 import ../play
 import ./bell { BellControls }
+import ./ending { Ending }
+import ./escape { EscapeControls }
 import ./legend { Legend }
 import ./marks { MarkControls }
 
 pub view Panel() {
   <aside>
     <Placard/>
-    <section class="controls"><Tools/></section>
+    <section class="controls">
+      match play.stage {
+        :planning => <Tools/>
+        :walking => <p class="hush" role="status">"Hold your breath…"</p>
+        :revealed => <Ending/>
+      }
+    </section>
     <Legend/>
   </aside>
 }
@@ -41,6 +49,7 @@ view Tools() {
     match play.tool {
       :statues => <BellControls/>
       :ghosts => <MarkControls/>
+      :escape => <EscapeControls/>
     }
   </tabs.Panel>
 }

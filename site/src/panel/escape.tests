@@ -1,0 +1,72 @@
+import test_tabs { BrowserTab, css, open_tab, wait }
+import ../driver { drawn, plan_escape, status, tap }
+
+with test_tabs
+
+fn led_position(tab: BrowserTab) -> Text {
+  (tab.attribute(css(".led"), "style") else "").replace(" ", "").replace(";", " ").trim()
+}
+
+test "an unwatched path leads out, shows the ghost and opens the next room" {
+  tab = open_tab("/")
+  plan_escape(tab, "G6 G1 D1")
+  expect status(tab) == "If your marks are right, nobody will see a thing."
+  tab.click("Set off for the door")
+  wait(1s)
+  expect status(tab) == "Hold your breath…" and tab.count(css(".real")) == 0
+  expect led_position(tab) == "--x:600px --y:400px"
+
+  wait(3s)
+  expect status(tab) == "A flawless escape" and tab.count(css(".won")) == 3
+  expect drawn(tab, ".true-ghost:has(.found)") == "F4" and tab.count(css(".stare")) == 0
+  tab.click("On to The Cloister")
+  expect tab.texts(css(".placard dd")) == ["Exactly 1", "8 ways", "0 / par 4"]
+  expect tab.count(css(".real")) == 0 and tab.is_visible("Ring the bell")
+}
+
+test "the statue freezes on the first watched tile, and the board then takes no moves" {
+  tab = open_tab("/")
+  plan_escape(tab, "E4 D4 D1")
+  expect status(tab) == "By your own clues and marks, 4 tiles of this path are watched."
+  expect drawn(tab, ".risky") == "D3 D4 E4 E5"
+  tab.click("Set off for the door")
+  tap(tab, "E6")
+  wait(1s)
+  tap(tab, "E6")
+  expect tab.is_visible("Your statue froze on E5.") and tab.count(css(".won")) == 0
+  expect led_position(tab) == "--x:400px --y:400px" and tab.count(css(".led .frozen")) == 1
+  expect ["x1", "y1", "x2", "y2"].filter_map(name => tab.attribute(css(".stare"), name))
+    == ["500", "300", "400", "400"]
+
+  tab.click("Try a new gallery in this room")
+  expect tab.is_visible("The Vestibule") and drawn(tab, ".mark") == ""
+}
+
+test "an escape with a wrong mark earns one star, and shows where the ghost was" {
+  tab = open_tab("/")
+  tap(tab, "A1")
+  tab.click("Ring the bell")
+  tab.click("3. Escape")
+  tap(tab, "G6 G1 D1")
+  expect status(tab) == "Mark 1 more ghost before you set off."
+  expect tab.is_disabled("Set off for the door")
+  tab.click("2. Ghosts")
+  tap(tab, "A6")
+  tab.click("3. Escape")
+  tab.click("Set off for the door")
+  wait(4s)
+  expect tab.texts(css(".ending li:not(.won)"))
+    == ["…with every ghost found (0 of 1)", "…in 4 bells or fewer (you rang 1)"]
+  expect drawn(tab, ".true-ghost:has(.looks-west)") == "F4" and drawn(tab, ".beam.real") == "F4"
+  expect tab.count(css(".found")) == 0
+}
+
+test "a path is drawn, cut back and cleared" {
+  tab = open_tab("/")
+  plan_escape(tab, "G6 G3 G5")
+  expect tab.attribute(css(".trail"), "points") == "400,500 500,500 600,500 600,400"
+  expect status(tab) == "Draw a path from the gilded statue to the door at D1."
+  expect tab.is_disabled("Set off for the door")
+  tab.click("Clear the path")
+  expect tab.attribute(css(".trail"), "points") == "400,500"
+}
