@@ -64,6 +64,21 @@ pub fn tap(tile: Tile) {
   }
 }
 
+// Returns whether anything followed the pointer.
+pub fn drag(from: Tile, to: Tile) -> Bool {
+  before = copy @game
+  match @tool {
+    :statues => make_move(it => it.carry_statue(from, to))
+    :ghosts => make_move(it => it.carry_mark(from, to))
+    :escape => make_move(it => {
+      it.lead_to(from)
+      it.lead_to(to)
+    })
+  }
+
+  @game != before
+}
+
 pub fn ring() { make_move(it => it.ring()) }
 
 // The outcome is settled as the statue sets off, and the walk only acts it out.

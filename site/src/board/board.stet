@@ -4,6 +4,7 @@ import ../rules/theory
 import ./figures { Angel, ClueSign, FitBadge, SightDot }
 import ./ghosts { Beam, Specter }
 import ./layout { place }
+import ./pointer
 import ./scenery { Hall, Pillar }
 import ./tiles { TileButtons }
 import ./walk { LedStatue, Stares, Trail }
@@ -15,7 +16,14 @@ pub view Board() {
     class="board using-{play.tool.name} stage-{play.stage.name}"
     style.--aspect={F64(layout.width(@floor)) / F64(layout.height(@floor))}
   >
-    <svg viewBox={layout.view_box(@floor)} role="group" aria-label="The gallery">
+    <svg
+      viewBox={layout.view_box(@floor)}
+      role="group"
+      aria-label="The gallery"
+      on.pointermove={pointer.move(event)}
+      on.pointerup={pointer.release()}
+      on.pointercancel={pointer.release()}
+    >
       <g aria-hidden="true">
         <Hall floor={@floor}/>
         if play.stage == :revealed { <TrueSight/> } else { <SuspectedSight/> }

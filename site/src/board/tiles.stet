@@ -4,10 +4,12 @@ import ../rules/game { Game }
 import ../rules/theory
 import ../rules/tile { Tile }
 import ./layout { place }
+import ./pointer
 
 pub view TileButtons() {
   live floor = play.game.gallery.floor
 
+  // The empty on.pointermove makes a tile hold on to the pointer until it's let go.
   for tile in @floor.tiles() key tile.name() {
     <rect
       id="tile-{tile.x}-{tile.y}"
@@ -19,7 +21,9 @@ pub view TileButtons() {
       y="-50"
       width="100"
       height="100"
-      on.click={play.tap(tile)}
+      on.click={pointer.click(tile)}
+      on.pointerdown={pointer.press(event, tile)}
+      on.pointermove={}
     />
   }
 }
