@@ -7,3 +7,9 @@ test "the first gallery is drawn with its pillars" {
   tab = open_tab("/")
   expect drawn(tab, ".pillar") == "C3 E3 B5 F5"
 }
+
+test "a newcomer can ring the bell at once" {
+  tab = open_tab("/")
+  tab.click("Ring the bell")
+  expect drawn(tab, ".pose-frozen") == "D3 B4" and drawn(tab, ".pose-crept") == "F1"
+}

@@ -1,7 +1,14 @@
 // Steps and questions that the page's tests share.
-import test_tabs { BrowserTab, css }
+import test_tabs { BrowserTab, css, open_tab }
 import ./rules/helpers { at }
 import ./rules/tile { Tile }
+
+// Opens the gallery that's drawn above `vestibule` in rules/helpers.tests, with a bare floor.
+pub fn open_vestibule() -> BrowserTab {
+  tab = open_tab("/")
+  tab.click("Gather")
+  tab
+}
 
 pub fn tile_selector(name: Str) -> Text { "#tile-{at(name).x}-{at(name).y}" }
 

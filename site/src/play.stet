@@ -1,5 +1,7 @@
 // The game that's on the screen, and what the player's taps and drags do to it.
+import storage
 import ./rules/game { Game }
+import ./rules/progress { Progress }
 import ./rules/room { Room }
 import ./rules/tile { Tile }
 import ./rules/verdict
@@ -16,7 +18,10 @@ pub table Tool | label: Str {
   escape       | "Escape"
 }
 
-pub var game = Game(:vestibule, 1)
+live saved = storage.slot("progress", Progress(), on.outside_change: follow_other_tab())
+pub live progress = @saved.value
+
+pub var game = @progress.game_in(@progress.latest_room) else first_game()
 pub var tool = Tool.statues
 
 // How far the led statue has got, while it's on its way.
@@ -31,10 +36,30 @@ pub live stage: Stage = match @steps_walked {
 // The led statue's position on its path.
 pub live step = @steps_walked else (if @game.has_set_off { verdict.last_step(@game) } else { 0 })
 
-pub fn enter(room: Room) { show(Game(room, first_seed)) }
+// A newcomer finds a few statues set out already, so that one ring shows what the game is about.
+fn first_game() -> Game {
+  var first = Game(:vestibule, first_seed)
+  for (x, y) in [(1, 3), (3, 2), (5, 1)] { first.set_out(Tile { x, y }) }
+  first
+}
 
-pub fn start_afresh() {
-  show(Game(@game.room, first_seed + 1 + Random.below(1_000_000)))
+fn follow_other_tab() {
+  if @progress.game_in(@game.room) is some(theirs) and theirs != @game { show(theirs) }
+}
+
+pub fn enter(room: Room) {
+  match @progress.game_in(room) {
+    none => open(Game(room, first_seed))
+    some(earlier) if earlier.has_set_off => start_afresh(room)
+    some(unfinished) => open(unfinished)
+  }
+}
+
+pub fn start_afresh(room: Room) { open(Game(room, first_seed + 1 + Random.below(1_000_000))) }
+
+pub fn open(next: Game) {
+  show(next)
+  @saved.change(it => it.record(next))
 }
 
 fn show(next: Game) {
@@ -50,6 +75,8 @@ pub fn choose_tool(choice: Tool) { @tool = choice }
 pub fn make_move(move: fn(edit Game)) {
   var next = copy @game
   move(edit next)
+  if next == @game { return }
+  @saved.change(it => it.record(next))
   @game = next
 }
 

@@ -1,5 +1,5 @@
-import test_tabs { BrowserTab, css, open_blank_tab, open_tab }
-import ../driver { drawn, tap, tile_selector }
+import test_tabs { BrowserTab, css, open_blank_tab }
+import ../driver { drawn, open_vestibule, tap, tile_selector }
 
 with test_tabs
 
@@ -15,7 +15,7 @@ fn drag(tab: BrowserTab, from: Str, through: Str) {
 }
 
 test "a statue is dragged over a pillar and another statue, and the next tap still counts" {
-  tab = open_tab("/")
+  tab = open_vestibule()
   tap(tab, "A3 D3")
   drag(tab, "A3", "B3 C3 D3 E3 F3")
   expect drawn(tab, ".statue") == "D3 F3"
@@ -24,7 +24,7 @@ test "a statue is dragged over a pillar and another statue, and the next tap sti
 }
 
 test "a mark that's dragged away and back isn't turned" {
-  tab = open_tab("/")
+  tab = open_vestibule()
   tab.click("2. Ghosts")
   tap(tab, "B2")
   drag(tab, "B2", "C2 B2")
@@ -34,7 +34,7 @@ test "a mark that's dragged away and back isn't turned" {
 }
 
 test "a drag that's let go outside the board is over" {
-  tab = open_tab("/")
+  tab = open_vestibule()
   tap(tab, "A1")
   point(tab, "A1")
   tab.pointer_down()

@@ -1,11 +1,10 @@
-// These play the gallery that's drawn above `vestibule`, in rules/helpers.tests.
-import test_tabs { css, open_tab, role }
-import ../driver { drawn, status, tap }
+import test_tabs { css, role }
+import ../driver { drawn, open_vestibule, status, tap }
 
 with test_tabs
 
 test "the bell freezes the watched statues, moves the rest, and leaves clues where they stood" {
-  tab = open_tab("/")
+  tab = open_vestibule()
   tap(tab, "D4 B2 E6 A1 C2")
   expect status(tab) == "The next bell will test 5 new tiles."
   tab.click("Ring the bell")
@@ -25,7 +24,7 @@ test "the bell freezes the watched statues, moves the rest, and leaves clues whe
 }
 
 test "a bell can't be wasted on no statues, or on tiles that are known" {
-  tab = open_tab("/")
+  tab = open_vestibule()
   expect tab.is_disabled("Ring the bell")
   tap(tab, "D4")
   tab.click("Ring the bell")
@@ -35,7 +34,7 @@ test "a bell can't be wasted on no statues, or on tiles that are known" {
 }
 
 test "statues are set out, fetched, picked up and gathered" {
-  tab = open_tab("/")
+  tab = open_vestibule()
   tap(tab, "A1 B1 C3 C1 D1 E1 F1")
   expect drawn(tab, ".statue") == "B1 C1 D1 E1 F1"
   tap(tab, "C1")

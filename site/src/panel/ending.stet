@@ -30,7 +30,7 @@ pub view Ending() {
     } else if @stars > 0 {
       <p>"That was the last room, and your statue is out under the stars."</p>
     }
-    <button class.primary={@stars == 0} on.click={play.start_afresh()}>
+    <button class.primary={@stars == 0} on.click={play.start_afresh(@room)}>
       "Try a new gallery in this room"
     </button>
   </div>

@@ -1,5 +1,5 @@
-import test_tabs { BrowserTab, css, open_tab, wait }
-import ../driver { drawn, plan_escape, status, tap }
+import test_tabs { BrowserTab, css, wait }
+import ../driver { drawn, open_vestibule, plan_escape, status, tap }
 
 with test_tabs
 
@@ -8,7 +8,7 @@ fn led_position(tab: BrowserTab) -> Text {
 }
 
 test "an unwatched path leads out, shows the ghost and opens the next room" {
-  tab = open_tab("/")
+  tab = open_vestibule()
   plan_escape(tab, "G6 G1 D1")
   expect status(tab) == "If your marks are right, nobody will see a thing."
   tab.click("Set off for the door")
@@ -25,7 +25,7 @@ test "an unwatched path leads out, shows the ghost and opens the next room" {
 }
 
 test "the statue freezes on the first watched tile, and the board then takes no moves" {
-  tab = open_tab("/")
+  tab = open_vestibule()
   plan_escape(tab, "E4 D4 D1")
   expect status(tab) == "By your own clues and marks, 4 tiles of this path are watched."
   expect drawn(tab, ".risky") == "D3 D4 E4 E5"
@@ -43,7 +43,7 @@ test "the statue freezes on the first watched tile, and the board then takes no 
 }
 
 test "an escape with a wrong mark earns one star, and shows where the ghost was" {
-  tab = open_tab("/")
+  tab = open_vestibule()
   tap(tab, "A1")
   tab.click("Ring the bell")
   tab.click("3. Escape")
@@ -62,7 +62,7 @@ test "an escape with a wrong mark earns one star, and shows where the ghost was"
 }
 
 test "a path is drawn, cut back and cleared" {
-  tab = open_tab("/")
+  tab = open_vestibule()
   plan_escape(tab, "G6 G3 G5")
   expect tab.attribute(css(".trail"), "points") == "400,500 500,500 600,500 600,400"
   expect status(tab) == "Draw a path from the gilded statue to the door at D1."

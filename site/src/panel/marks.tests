@@ -1,10 +1,10 @@
-import test_tabs { css, open_tab }
-import ../driver { drawn, status, tap }
+import test_tabs { css }
+import ../driver { drawn, open_vestibule, status, tap }
 
 with test_tabs
 
 test "a mark is checked against the clues as it's turned" {
-  tab = open_tab("/")
+  tab = open_vestibule()
   tap(tab, "A4 D3 G6 A1")
   tab.click("Ring the bell")
   tab.click("2. Ghosts")
@@ -23,7 +23,7 @@ test "a mark is checked against the clues as it's turned" {
 }
 
 test "the compass aims and erases a mark, and there are never more marks than ghosts" {
-  tab = open_tab("/")
+  tab = open_vestibule()
   tab.click("2. Ghosts")
   expect tab.is_disabled("Look north") and tab.is_disabled("Erase the mark")
   tap(tab, "A1 C3 B2")

@@ -1,4 +1,5 @@
 // A floor and the ghosts that haunt it. A Gallery that breaks the brief's rules can't be made.
+import json { Json }
 import ./floor { Floor }
 import ./sight { Ghost }
 import ./tile { Tile }
@@ -12,6 +13,8 @@ pub type Gallery {
   // There's a route to the door, and no ghost sees any tile of it.
   claim @floor.is_route(@safe_route)
   claim every tile in @safe_route { not sight.is_seen(tile, @ghosts, @floor.pillars) }
+
+pub Gallery is Json
 
 // Whether each ghost has an open tile to itself, so that none hides in a pillar or in another.
 pub fn stand_apart(ghosts: [Ghost], floor: Floor) -> Bool {

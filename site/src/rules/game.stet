@@ -1,5 +1,6 @@
 // One visit to a gallery, and every move that the player can make in it. A move that isn't allowed
 // changes nothing, and none is allowed once the led statue has set off.
+import json { Json }
 import ./builder
 import ./gallery { Gallery }
 import ./room { Room }
@@ -27,11 +28,15 @@ pub type Game {
   claim @gallery.ghosts.size == @room.ghosts
   // No clue ever misleads the player.
   claim every clue in @clues { clue.is_watched == @gallery.is_watched(clue.tile) }
+  // allow(slow-guard): a room has only a handful of statues.
   claim @statues.size <= @room.statues and statues.stand_apart(@statues, @gallery.floor)
   claim @marks.size <= @room.ghosts
   // The led statue never skips a tile or passes through a pillar, and only sets off for the door.
   claim @gallery.floor.is_path(@path)
   claim if @has_set_off { @gallery.floor.is_route(@path) }
+
+// A saved game is tested against those claims as it's read.
+pub Game is Json
 
 pub fn Game.new(room: Room, seed: Int) -> Game {
   built = builder.build(room, seed)

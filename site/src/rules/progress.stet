@@ -1,0 +1,31 @@
+// All that's kept between visits: the latest game in each room, and the best result there.
+import json { Json }
+import ./game { Game }
+import ./room { Room }
+import ./verdict { Stars }
+
+pub type Progress {
+  games: Map<Room, Game> = Map(),
+  best: Map<Room, Stars> = Map(),
+  pub readonly latest_room: Room = :vestibule,
+}
+
+pub Progress is Json
+
+pub fn Progress.new() -> Progress { Progress {} }
+
+pub fn Progress.game_in(self, room: Room) -> Game? { @games.get(room) }
+
+pub fn Progress.stars_in(self, room: Room) -> Stars { @best.get(room) else 0 }
+
+pub fn Progress.total_stars(self) -> Int { Room.all.sum(room => @stars_in(room)) }
+
+pub fn Progress.record(edit self, game: Game) {
+  // A star that's been won is never taken away.
+  claim every room: Room { @stars_in(room) >= (old self).stars_in(room) }
+  claim @stars_in(game.room) == max(old @stars_in(game.room), verdict.stars(game))
+
+  @best[game.room] = max(@stars_in(game.room), verdict.stars(game))
+  @games[game.room] = game
+  @latest_room = game.room
+}
