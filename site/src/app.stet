@@ -1,12 +1,30 @@
+// The page's frame: its header, the board, the panel beside it and the dialogs.
+import icons { Icon }
 import ./board/board { Board }
 import ./panel/panel { Panel }
+import ./rooms { RoomsDialog }
+
+var shows_rooms = false
 
 view Page() {
   <div class="app dark">
-    <header><h1>"Statues Know Who's Watching"</h1></header>
+    <Header/>
     <main>
       <Board/>
       <Panel/>
     </main>
+    if @shows_rooms { <RoomsDialog on.close={@shows_rooms = false}/> }
   </div>
+}
+
+view Header() {
+  <header>
+    <hgroup>
+      <h1>"Statues Know Who's Watching"</h1>
+      <p class="wide-only">
+        "They creep only when unseen. Find the invisible ghosts, then sneak one statue out."
+      </p>
+    </hgroup>
+    <button on.click={@shows_rooms = true}><Icon name={icons.door_open}/>"Rooms"</button>
+  </header>
 }

@@ -1,0 +1,32 @@
+import test_tabs { css, wait }
+import ./driver { drawn, open_vestibule, plan_escape, tap }
+
+with test_tabs
+
+test "each room keeps its own game" {
+  tab = open_vestibule()
+  tap(tab, "B2")
+  tab.click("Rooms")
+  tab.click("The Crypt, 4 ghosts, 0 of 3 stars")
+  tab.reload()
+  expect tab.texts(css(".placard dd")) == ["Exactly 4", "8 ways", "0 / par 9"]
+  expect drawn(tab, ".statue") == ""
+  tab.click("Rooms")
+  tab.click("The Vestibule, 1 ghost, 0 of 3 stars")
+  expect drawn(tab, ".statue") == "B2"
+}
+
+test "stars are kept if the player leaves during the walk, and when they play the room again" {
+  tab = open_vestibule()
+  plan_escape(tab, "G6 G1 D1")
+  tab.click("Set off for the door")
+  wait(1s)
+  tab.click("Rooms")
+  tab.click("The Vestibule, 1 ghost, 3 of 3 stars")
+  wait(4s)
+  expect tab.is_visible("Ring the bell") and tab.count(css(".real")) == 0
+
+  tap(tab, "A1")
+  tab.click("Rooms")
+  expect tab.count(css(".earned")) == 3 and tab.has_text(css("dialog"), "You have 3 of 24 stars.")
+}
