@@ -1,5 +1,7 @@
 // The page's frame: its header, the board, the panel beside it and the dialogs.
 import icons { Icon }
+import widgets/dialog
+import widgets/toasts
 import ./board/board { Board }
 import ./panel/panel { Panel }
 import ./rooms { RoomsDialog }
@@ -14,6 +16,8 @@ view Page() {
       <Panel/>
     </main>
     if @shows_rooms { <RoomsDialog on.close={@shows_rooms = false}/> }
+    <dialog.ConfirmDialog/>
+    <toasts.ToastList/>
   </div>
 }
 

@@ -1,6 +1,9 @@
 aside { display: grid; grid-template-columns: minmax(0, 1fr); gap: 0.9rem }
 section { padding: 1rem 1.1rem; border: 1px solid var(--edge); border-radius: 14px; background: var(--slate) }
 
+.top-line { display: grid; grid-template-columns: 1fr auto auto; align-items: center; margin: -0.5rem -0.6rem 0 0 }
+.top-line button { color: var(--muted-foreground) }
+
 h2 { margin: 0 0 0.6rem; font-size: 1.7rem }
 .eyebrow, dt { margin: 0; color: var(--muted-foreground); font-size: 0.72rem; letter-spacing: 0.12em; text-transform: uppercase }
 dl { display: flex; justify-content: space-between; margin: 0 }

@@ -1,6 +1,8 @@
 // Everything beside the board: the room's facts, the controls and a key to the signs.
+import icons { Icon }
 import widgets/tabs
 import ../play
+import ../sharing
 import ./bell { BellControls }
 import ./ending { Ending }
 import ./escape { EscapeControls }
@@ -25,7 +27,15 @@ view Placard() {
   live room = play.game.room
 
   <section class="placard">
-    <p class="eyebrow">"Room {Int(@room) + 1}"</p>
+    <div class="top-line">
+      <p class="eyebrow">"Room {Int(@room) + 1}"</p>
+      <button class="ghost small" on.click={sharing.reshuffle()}>
+        <Icon name={icons.shuffle}/>"New gallery"
+      </button>
+      <button class="ghost small" on.click={sharing.copy_link()}>
+        <Icon name={icons.link}/>"Share"
+      </button>
+    </div>
     <h2>{@room.title}</h2>
     <dl>
       <div><dt>"Ghosts"</dt><dd>"Exactly {@room.ghosts}"</dd></div>

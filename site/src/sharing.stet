@@ -1,0 +1,55 @@
+// Swapping a room's gallery for another, whether that's a new one or one from a friend's link.
+import browser
+import router
+import widgets/dialog
+import widgets/toasts
+import ./play
+import ./rules/game { Game }
+import ./rules/room { Room }
+
+pub action copy_link() {
+  skip if running
+
+  link = "{window.origin}/?room={play.game.room.name}&gallery={play.game.seed}"
+  if await Clipboard.write(link) {
+    toasts.show("Link copied. It opens this gallery, without your clues.", kind: :success)
+  } else {
+    toasts.show("This browser wouldn't copy the link, which is {link}", duration: 0s)
+  }
+}
+
+pub action reshuffle() {
+  skip if running
+
+  room = play.game.room
+  if await may_abandon(room) { play.start_afresh(room) }
+}
+
+task follow_link {
+  room_name = router.query("room") else return
+  number = router.query("gallery") else ""
+
+  // The link is cleared, or a later reload would drag the player back to it.
+  router.replace("/")
+  (some(room), some(seed)) = (Room.from_name(room_name), number.to_int()) else {
+    toasts.show("That link doesn't lead to a gallery.", kind: :warning)
+    return
+  }
+
+  if play.progress.game_in(room) is some(earlier) and earlier.seed == seed {
+    play.open(earlier)
+  } else if await may_abandon(room) {
+    play.open(Game(room, seed))
+  }
+}
+
+fn may_abandon(room: Room) -> Bool {
+  earlier = play.progress.game_in(room) else return true
+  if earlier.has_set_off or earlier.bells == 0 { return true }
+  await dialog.confirm(
+    "Leave your game in {room.title}?",
+    detail: "Another gallery will take its place, and your clues will be lost.",
+    accept: "Leave it",
+    decline: "Keep it",
+  )
+}

@@ -1,0 +1,43 @@
+import test_tabs { css, open_tab }
+import ./driver { drawn }
+
+with test_tabs
+
+test "a friend who opens the link gets the same gallery, without the clues" {
+  tab = open_tab("/?room=armory&gallery=77")
+  driver.tap(tab, "A1")
+  tab.click("Ring the bell")
+  tab.click("Share")
+  (_, some(query)) = (tab.copied() else "").cut('?') else panic("the link has no query")
+  expect query == "room=armory&gallery=77"
+
+  friend = open_tab("/?{query}", browser: "phone")
+  expect friend.is_visible("The Armory") and friend.address() == "/"
+  expect drawn(friend, ".pillar") == drawn(tab, ".pillar") and drawn(friend, ".clue") == ""
+  tab.visit("/?{query}")
+  expect drawn(tab, ".clue") == "A1"
+}
+
+test "a broken link says so, and leaves a game to play" {
+  tab = open_tab(each("/?room=attic&gallery=1", "/?room=crypt", "/?room=crypt&gallery=1e99"))
+  expect tab.is_visible("That link doesn't lead to a gallery.") and tab.is_visible("The Vestibule")
+}
+
+test "any whole number names a gallery" {
+  tab = open_tab("/?room=cloister&gallery={each(Int.min_value(), -1, Int.max_value())}")
+  tab.reload()
+  expect tab.is_visible("The Cloister")
+}
+
+test "neither a link nor a new gallery throws away clues without asking" {
+  tab = open_tab("/")
+  tab.click("Ring the bell")
+  tab.visit("/?room=vestibule&gallery=2")
+  tab.click("Keep it")
+  tab.click("New gallery")
+  tab.click("Keep it")
+  expect tab.count(css(".clue")) == 3
+  tab.click("New gallery")
+  tab.click("Leave it")
+  expect tab.count(css(".clue")) == 0
+}
