@@ -3,13 +3,14 @@ import icons { Icon }
 import widgets/dialog
 import widgets/toasts
 import ./board/board { Board }
+import ./keys
 import ./panel/panel { Panel }
 import ./rooms { RoomsDialog }
 
 var shows_rooms = false
 
 view Page() {
-  <div class="app dark">
+  <div class="app dark" on.keydown={keys.press(event)}>
     <Header/>
     <main>
       <Board/>
