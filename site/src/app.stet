@@ -6,6 +6,7 @@ import ./board/board { Board }
 import ./keys
 import ./panel/panel { Panel }
 import ./rooms { RoomsDialog }
+import ./sound
 
 var shows_rooms = false
 
@@ -30,6 +31,13 @@ view Header() {
         "They creep only when unseen. Find the invisible ghosts, then sneak one statue out."
       </p>
     </hgroup>
+    <button
+      class="ghost icon"
+      aria-label={if sound.is_muted { "Unmute" } else { "Mute" }}
+      on.click={sound.toggle()}
+    >
+      <Icon name={if sound.is_muted { icons.volume_x } else { icons.volume_2 }}/>
+    </button>
     <button on.click={@shows_rooms = true}><Icon name={icons.door_open}/>"Rooms"</button>
   </header>
 }

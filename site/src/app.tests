@@ -13,3 +13,11 @@ test "a newcomer can ring the bell at once" {
   tab.click("Ring the bell")
   expect drawn(tab, ".pose-frozen") == "D3 B4" and drawn(tab, ".pose-crept") == "F1"
 }
+
+test "muting is remembered" {
+  tab = open_tab("/")
+  tab.click("Mute")
+  tab.reload()
+  tab.click("Unmute")
+  expect tab.is_visible("Mute")
+}

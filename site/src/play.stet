@@ -5,6 +5,7 @@ import ./rules/progress { Progress }
 import ./rules/room { Room }
 import ./rules/tile { Tile }
 import ./rules/verdict
+import ./sound
 
 // Everyone gets the same gallery on their first visit to a room.
 const first_seed = 1
@@ -106,7 +107,11 @@ pub fn drag(from: Tile, to: Tile) -> Bool {
   @game != before
 }
 
-pub fn ring() { make_move(it => it.ring()) }
+pub fn ring() {
+  if not @game.can_ring() { return }
+  make_move(it => it.ring())
+  sound.bell()
+}
 
 // The outcome is settled as the statue sets off, and the walk only acts it out.
 pub action set_off() {
@@ -116,8 +121,10 @@ pub action set_off() {
   make_move(it => it.set_off())
   for position in 0..=verdict.last_step(@game) {
     @steps_walked = position
+    sound.footstep()
     await sleep(step_time)
   }
 
   @steps_walked = none
+  sound.outcome(verdict.stars(@game))
 }
