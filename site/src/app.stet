@@ -3,12 +3,14 @@ import icons { Icon }
 import widgets/dialog
 import widgets/toasts
 import ./board/board { Board }
+import ./help { HelpDialog }
 import ./keys
 import ./panel/panel { Panel }
 import ./rooms { RoomsDialog }
 import ./sound
 
 var shows_rooms = false
+var shows_help = false
 
 view Page() {
   <div class="app dark" on.keydown={keys.press(event)}>
@@ -18,6 +20,7 @@ view Page() {
       <Panel/>
     </main>
     if @shows_rooms { <RoomsDialog on.close={@shows_rooms = false}/> }
+    if @shows_help { <HelpDialog on.close={@shows_help = false}/> }
     <dialog.ConfirmDialog/>
     <toasts.ToastList/>
   </div>
@@ -37,6 +40,9 @@ view Header() {
       on.click={sound.toggle()}
     >
       <Icon name={if sound.is_muted { icons.volume_x } else { icons.volume_2 }}/>
+    </button>
+    <button class="ghost icon" aria-label="Help" on.click={@shows_help = true}>
+      <Icon name={icons.circle_question_mark}/>
     </button>
     <button on.click={@shows_rooms = true}><Icon name={icons.door_open}/>"Rooms"</button>
   </header>

@@ -21,3 +21,17 @@ test "muting is remembered" {
   tab.click("Unmute")
   expect tab.is_visible("Mute")
 }
+
+test "the help shows an example, and keeps its keys from the game behind it" {
+  tab = open_tab("/")
+  tab.click("Help")
+  expect drawn(tab, "dialog g:has(.frozen)") == "D1 F3"
+  tab.press("b")
+  tab.click("Back to the gallery")
+  expect tab.count(css("dialog")) == 0 and tab.is_visible("0 / par 4")
+}
+
+test "the page survives random use" {
+  set_time_limit(120s)
+  open_tab("/").run_random_steps(150)
+}
