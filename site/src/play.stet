@@ -34,6 +34,8 @@ pub live stage: Stage = match @steps_walked {
   none => :planning
 }
 
+pub live is_caught = @stage == :revealed and not verdict.has_escaped(@game)
+
 // The led statue's position on its path.
 pub live step = @steps_walked else (if @game.has_set_off { verdict.last_step(@game) } else { 0 })
 

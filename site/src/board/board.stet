@@ -7,7 +7,7 @@ import ./layout { place }
 import ./pointer
 import ./scenery { Hall, Pillar }
 import ./tiles { TileButtons }
-import ./walk { LedStatue, Stares, Trail }
+import ./walk { LedStatue, RiskySteps, Stares, Trail }
 
 pub view Board() {
   live floor = play.game.gallery.floor
@@ -24,25 +24,29 @@ pub view Board() {
       on.pointerup={pointer.release()}
       on.pointercancel={pointer.release()}
     >
-      <g aria-hidden="true">
-        <Hall floor={@floor}/>
-        if play.stage == :revealed { <TrueSight/> } else { <SuspectedSight/> }
-        <Clues/>
-        <Trail/>
-        for pillar in @floor.pillars key pillar.name() { <Pillar tile={pillar}/> }
-        if play.stage == :planning { <Statues/> }
-        <Marks/>
-        if play.stage == :revealed {
-          <TrueGhosts/>
-        } else if not play.game.marks.is_empty() {
-          <Misfits/>
-        }
-        if play.tool == :escape or play.stage != :planning { <LedStatue/> }
-      </g>
+      <g aria-hidden="true"><Layers/></g>
       <TileButtons/>
     </svg>
     if play.game.bells > 0 { <div class="blackout" key={play.game.bells}></div> }
   </div>
+}
+
+view Layers() {
+  live floor = play.game.gallery.floor
+
+  <Hall floor={@floor}/>
+  if play.stage == :revealed { <TrueSight/> } else { <SuspectedSight/> }
+  <Clues/>
+  <Trail/>
+  if play.stage == :planning { <Statues/> }
+  for pillar in @floor.pillars key pillar.name() { <Pillar tile={pillar}/> }
+  <Marks/>
+  if play.stage == :revealed { <TrueGhosts/> }
+  if play.tool == :escape or play.stage != :planning { <LedStatue/> }
+  if play.stage == :planning {
+    <RiskySteps/>
+    if not play.game.marks.is_empty() { <Misfits/> }
+  }
 }
 
 view Clues() {

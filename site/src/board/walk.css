@@ -1,5 +1,7 @@
 .entrance { fill: none; stroke: var(--candle); stroke-opacity: 0.6; stroke-width: 3 }
-.trail { fill: none; stroke: var(--candle); stroke-opacity: 0.85; stroke-width: 7; stroke-linejoin: round; stroke-linecap: round }
+.trail, .safe-route { fill: none; stroke: var(--candle); stroke-opacity: 0.85; stroke-width: 7; stroke-linejoin: round; stroke-linecap: round }
+.safe-route { stroke-dasharray: 10 18 }
+.fatal { stroke: var(--alarm) }
 .trail-end { fill: var(--candle) }
 .risky { fill: none; stroke: var(--alarm); stroke-width: 7 }
 .stare { stroke: var(--alarm); stroke-width: 6; stroke-dasharray: 1 13; stroke-linecap: round }

@@ -1,37 +1,47 @@
 // The path that the player draws, and the gilded statue that walks it.
 import ../play
 import ../rules/theory
-import ../rules/verdict
+import ../rules/tile { Tile }
 import ./figures { Angel }
 import ./layout { place, tile_size }
 
 pub view Trail() {
-  live points = play.game.path.map(tile => "{tile.x * tile_size},{tile.y * tile_size}")
+  live path = play.game.path
 
   <circle class="entrance" transform={place(play.game.gallery.floor.entrance)} r="36"/>
-  <polyline class="trail" points={@points.join(" ")}/>
-  if play.stage != :planning { return }
-  if play.game.path.last() is some(end) {
+  if play.is_caught {
+    <polyline class="safe-route" points={points(play.game.gallery.safe_route)}/>
+    <polyline class="trail fatal" points={points(@path[..=play.step])}/>
+  } else {
+    <polyline class="trail" points={points(@path)}/>
+  }
+  if play.stage == :planning and @path.last() is some(end) {
     <circle class="trail-end" transform={place(end)} r="11"/>
   }
+}
+
+fn points(path: [Tile]) -> Text {
+  path.map(tile => "{tile.x * tile_size},{tile.y * tile_size}").join(" ")
+}
+
+pub view RiskySteps() {
   for tile in theory.risky_steps(play.game) key tile.name() {
-    <circle class="risky" transform={place(tile)} r="17"/>
+    <circle class="risky" transform={place(tile)} r="30"/>
   }
 }
 
 pub view LedStatue() {
   live tile = play.game.path[play.step]
-  live is_caught = play.stage == :revealed and not verdict.has_escaped(play.game)
 
   <g
     class="led"
     class.walking={play.stage == :walking}
-    class.escaped={play.stage == :revealed and not @is_caught}
+    class.escaped={play.stage == :revealed and not play.is_caught}
     style.--x="{@tile.x * tile_size}px"
     style.--y="{@tile.y * tile_size}px"
   >
     <g class="motion">
-      <Angel pose={if @is_caught { :frozen } else { :waiting }} is_gilded={true}/>
+      <Angel pose={if play.is_caught { :frozen } else { :waiting }} is_gilded={true}/>
     </g>
   </g>
 }

@@ -12,6 +12,7 @@ pub view Ending() {
       <h3 tabindex="-1" autofocus>{headline(@stars)}</h3>
       if @stars == 0 {
         <p>"Your statue froze on {play.game.path[play.step].name()}."</p>
+        <p>"The dashed gold line was a safe way out."</p>
       }
     </div>
     <ul>

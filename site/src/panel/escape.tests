@@ -37,6 +37,9 @@ test "the statue freezes on the first watched tile, and the board then takes no 
   expect led_position(tab) == "--x:400px --y:400px" and tab.count(css(".led .frozen")) == 1
   expect ["x1", "y1", "x2", "y2"].filter_map(name => tab.attribute(css(".stare"), name))
     == ["500", "300", "400", "400"]
+  expect tab.attribute(css(".trail"), "points") == "400,500 400,400"
+  expect tab.attribute(css(".safe-route"), "points")
+    == "400,500 500,500 600,500 600,400 600,300 600,200 600,100 600,0 500,0 400,0 300,0"
 
   tab.click("Try a new gallery in this room")
   expect tab.is_visible("The Vestibule") and drawn(tab, ".mark") == ""
