@@ -5,9 +5,19 @@
   margin-inline: auto;
   overflow: hidden;
   border-radius: 14px;
-  background: #13152b;
+  background: hsl(var(--hue) 34% 10%);
   box-shadow: 0 0 0 1px var(--edge), 0 24px 60px #0009;
 }
+
+/* Each room's walls and floor have their own tint. */
+.room-vestibule { --hue: 233 }
+.room-cloister { --hue: 205 }
+.room-orangery { --hue: 160 }
+.room-library { --hue: 20 }
+.room-armory { --hue: 218 }
+.room-ballroom { --hue: 335 }
+.room-crypt { --hue: 185 }
+.room-hall_of_eyes { --hue: 252 }
 
 svg { display: block; width: 100%; user-select: none; touch-action: pinch-zoom }
 
@@ -19,8 +29,9 @@ svg { display: block; width: 100%; user-select: none; touch-action: pinch-zoom }
 .stage-revealed .mark { opacity: 0.3 }
 .stage-revealed .clue { opacity: 0.45 }
 
-/* The statues stand back while the player is working on something else. */
-.statue { transition: opacity 0.3s }
+/* Statues and marks stand back while the player is working on something else. */
+.using-statues.stage-planning .mark { opacity: 0.55 }
+.statue, .mark { transition: opacity 0.3s }
 .board:not(.using-statues) .statue { opacity: 0.18 }
 
 .pose-bumped .motion { translate: 0 -22px }

@@ -13,7 +13,7 @@ pub view Board() {
   live floor = play.game.gallery.floor
 
   <div
-    class="board using-{play.tool.name} stage-{play.stage.name}"
+    class="board room-{play.game.room.name} using-{play.tool.name} stage-{play.stage.name}"
     style.--aspect={F64(layout.width(@floor)) / F64(layout.height(@floor))}
   >
     <svg

@@ -1,14 +1,16 @@
-.wall { fill: #1b1d39 }
-.molding { stroke: #34395f; stroke-width: 10 }
-.floor-edge { stroke: #34395f; stroke-width: 4 }
+.wall { fill: hsl(var(--hue) 30% 14%) }
+.dark-tiles { fill: hsl(var(--hue) 27% 17%) }
+.light-tiles { fill: hsl(var(--hue) 26% 21%) }
+.molding { stroke: hsl(var(--hue) 25% 26%); stroke-width: 10 }
+.floor-edge { stroke: hsl(var(--hue) 25% 26%); stroke-width: 4 }
 .vein { fill: none; stroke: #fff; stroke-opacity: 0.035; stroke-width: 2 }
-.grout { fill: none; stroke: #15172e; stroke-width: 2 }
+.grout { fill: none; stroke: hsl(var(--hue) 30% 11%); stroke-width: 2 }
 
-text { fill: #959bc4; font: 23px var(--font-heading); text-anchor: middle }
+text { fill: hsl(var(--hue) 22% 66%); font: 23px var(--font-heading); text-anchor: middle }
 
 .door-frame { stroke: #8a7a66; stroke-width: 8; filter: drop-shadow(0 0 16px #f3c56699) }
 .door-leaf { fill: #6e4423 }
-.pane { fill: #354784; stroke: #3c426c; stroke-width: 5 }
+.pane { fill: #354784; stroke: hsl(var(--hue) 25% 30%); stroke-width: 5 }
 .mullions { stroke: #1b1d39; stroke-width: 3 }
 .portrait { fill: #121429; stroke: #5a4f4c; stroke-width: 4 }
 .sitter { fill: #2d3156 }

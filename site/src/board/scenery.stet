@@ -24,8 +24,8 @@ pub view Hall(floor: Floor) {
 view Paints() {
   <defs>
     <pattern id="checkers" x="-50" y="-50" width="200" height="200" patternUnits="userSpaceOnUse">
-      <rect width="200" height="200" fill="#232746"/>
-      <path d="M 0 0 h 100 v 200 h 100 v -100 h -200 Z" fill="#2b3053"/>
+      <rect class="dark-tiles" width="200" height="200"/>
+      <path class="light-tiles" d="M 0 0 h 100 v 200 h 100 v -100 h -200 Z"/>
       <path class="vein" d="M 8 70 q 25 -8 34 -30 t 44 -28 M 112 186 q 30 -4 40 -32 t 40 -24"/>
       <path class="vein" d="M 120 12 q 8 34 36 44 t 30 36 M 14 124 q 30 8 38 34 t 36 30"/>
       <path class="grout" d="M 0 0 h 200 v 200 h -200 Z M 100 0 v 200 M 0 100 h 200"/>

@@ -26,7 +26,7 @@ pub view BellControls() {
     </button>
   </div>
   <p class="hint">
-    "Tap a tile to set out a statue, and again to pick it up. When your hand is empty, a tap fetches one from the floor."
+    "Tap a tile to set out a statue, and again to pick it up. With none in hand, a tap fetches one from the floor. Once a wedge takes shape, go and mark its ghost."
   </p>
 }
 

@@ -14,6 +14,9 @@ pub view Legend() {
     <Entry text="Safe, so the mark that sees it is wrong.">
       <g transform="scale(2.2)"><FitBadge fit={:contradicted}/></g>
     </Entry>
+    <Entry text="Your escape starts here.">
+      <circle class="entrance" r="36"/>
+    </Entry>
   </ul>
 }
 

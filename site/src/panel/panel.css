@@ -15,7 +15,14 @@ dd { margin: 0; color: var(--marble); font: 1.25rem var(--font-heading) }
 .controls :global(p[role="status"]) { min-height: 2lh }
 .hush { margin: 7.5rem 0 6rem; color: var(--candle); font: italic 1.5rem var(--font-heading); text-align: center }
 
-/* On a phone, the controls come straight after the board. */
+/* On a phone, the placard goes above the board, and the controls come straight after that. */
 @media (max-width: 52rem) {
-  .controls { order: -1; padding: 0.75rem }
+  aside { display: contents }
+  .controls { padding: 0 0.75rem 0.75rem }
+  .placard { order: -1; display: grid; grid-template-columns: 1fr auto; align-items: center; padding: 0.3rem 0.75rem 0.5rem }
+  .top-line { grid-area: 1 / 2; margin-top: 0 }
+  .eyebrow { display: none }
+  h2 { margin: 0; font-size: 1.25rem }
+  dl { grid-column: 1 / -1 }
+  dd { font-size: 1.1rem }
 }
