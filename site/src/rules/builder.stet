@@ -11,6 +11,10 @@ import ./tile { Tile }
 const least_own_tiles = 4
 const tries_for_each_ghost = 80
 
+// Each of the first few ghosts has to watch part of what was the safe route, which makes it wind.
+// Later ones are let off, since so little floor is left that nearly all of them would close it.
+const route_cutters = 3
+
 pub fn build(room: Room, seed: Int) -> Gallery {
   claim result.ghosts.size == room.ghosts
 
@@ -49,7 +53,6 @@ fn haunt(floor: Floor, room: Room, edit rng: Rng) -> Gallery? {
   gallery
 }
 
-// The new ghost watches part of what was the safe route, which makes that route wind.
 fn add_ghost(gallery: Gallery, room: Room, edit rng: Rng) -> Gallery? {
   claim if result is some(haunted) { haunted.ghosts.size == gallery.ghosts.size + 1 }
 
@@ -57,7 +60,9 @@ fn add_ghost(gallery: Gallery, room: Room, edit rng: Rng) -> Gallery? {
   (tiles, gazes) = (floor.open_tiles(), room.gazes())
   for _ in 0..tries_for_each_ghost {
     ghost = Ghost { tile: try rng.choice(tiles), gaze: try rng.choice(gazes) }
-    if not gallery.safe_route.any(tile => ghost.sees(tile, floor.pillars)) { continue }
+    cut = gallery.safe_route.filter(tile => ghost.sees(tile, floor.pillars))
+    if cut.is_empty() and gallery.ghosts.size < route_cutters { continue }
+    if cut.has(floor.entrance) or cut.has(floor.door) { continue }
     next = Gallery.haunted_by(copy gallery.ghosts + [ghost], floor) else continue
     if next.ghosts.all(other => count_own_tiles(other, next) >= least_own_tiles) { return next }
   }
