@@ -65,3 +65,10 @@ pub proof fn sight_runs_both_ways(pillar: Tile, a: Tile, b: Tile) {
 pub proof fn a_ghost_watches_its_own_tile(ghost: Ghost, pillars: [Tile]) {
   claim ghost.sees(ghost.tile, pillars)
 }
+
+// A ghost never sees a tile that's behind it, or level with its shoulders.
+pub proof fn nothing_is_seen_from_behind(ghost: Ghost, target: Tile, pillars: [Tile]) {
+  require target != ghost.tile
+  require (target.x - ghost.tile.x) * ghost.gaze.dx + (target.y - ghost.tile.y) * ghost.gaze.dy <= 0
+  claim not ghost.sees(target, pillars)
+}

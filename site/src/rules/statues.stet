@@ -19,14 +19,29 @@ pub fn after_bell(statues: [Statue], gallery: Gallery) -> List<Statue> {
   claim every i in 0..statues.size { obeys_bell(statues[i], result[i], gallery) }
   claim if stand_apart(statues, gallery.floor) { stand_apart(result, gallery.floor) }
 
+  // An unseen statue with an empty tile ahead always steps onto it.
+  claim every i in 0..statues.size {
+    if not gallery.is_watched(statues[i].tile)
+        and has_room_ahead(statues[i].tile, statues, gallery.floor) {
+      result[i].pose == :crept
+    }
+  }
+
   statues.map(statue => respond(statue.tile, statues, gallery))
 }
 
 // A statue freezes exactly when its starting tile is watched, and only one that crept has moved.
 pub spec fn obeys_bell(before: Statue, after: Statue, gallery: Gallery) -> Bool {
-  (after.pose == :frozen) == gallery.is_watched(before.tile)
+  after.pose != :waiting
+    and (after.pose == :frozen) == gallery.is_watched(before.tile)
     and after.tile.x == before.tile.x
     and after.tile.y == before.tile.y - (if after.pose == :crept { 1 } else { 0 })
+}
+
+spec fn has_room_ahead(tile: Tile, statues: [Statue], floor: Floor) -> Bool {
+  if tile.y == 0 { return false }
+  ahead = Tile { x: tile.x, y: tile.y - 1 }
+  floor.is_open(ahead) and every statue in statues { statue.tile != ahead }
 }
 
 fn respond(tile: Tile, statues: [Statue], gallery: Gallery) -> Statue {
