@@ -42,5 +42,5 @@ fn report(game: Game) -> Text {
   }
 
   frozen = game.statues.count(statue => statue.pose == :frozen)
-  "{frozen} froze, and {game.statues.size - frozen} shuffled forward.{advice}"
+  "Of the statues on the floor, {frozen} froze and {game.statues.size - frozen} shuffled forward.{advice}"
 }

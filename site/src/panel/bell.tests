@@ -8,7 +8,7 @@ test "the bell freezes the watched statues, moves the rest, and leaves clues whe
   tap(tab, "D4 B2 E6 A1 C2")
   expect status(tab) == "The next bell will test 5 new tiles."
   tab.click("Ring the bell")
-  expect status(tab) == "2 froze, and 3 shuffled forward."
+  expect status(tab) == "Of the statues on the floor, 2 froze and 3 shuffled forward."
   expect drawn(tab, ".pose-frozen") == "B2 D4"
   expect drawn(tab, ".pose-crept") == "C1 E5"
   expect drawn(tab, ".pose-bumped") == "A1"
@@ -30,7 +30,7 @@ test "a bell can't be wasted on no statues, or on tiles that are known" {
   tab.click("Ring the bell")
   expect tab.is_disabled("Ring the bell")
   expect status(tab)
-    == "1 froze, and 0 shuffled forward. Put one on an untested tile to ring again."
+    == "Of the statues on the floor, 1 froze and 0 shuffled forward. Put one on an untested tile to ring again."
 }
 
 test "statues are set out, fetched, picked up and gathered" {

@@ -29,6 +29,8 @@ test "the compass aims and erases a mark, and there are never more marks than gh
   tap(tab, "A1 C3 B2")
   tab.click("Look north")
   expect drawn(tab, ".mark") == "B2" and drawn(tab, ".suspected") == "A1 B1 C1 B2"
+  corners = (tab.attribute(css(".beam"), "points") else "").words().list()
+  expect Set.of(corners) == Set.of("0.0,0.0 -150.0,-150.0 150.0,-150.0".words().list())
   tab.click("Erase the mark")
   expect drawn(tab, ".mark") == "" and drawn(tab, ".beam") == ""
   expect status(tab) == "0 of 1 marked. Ring the bell for clues to test your marks against."
