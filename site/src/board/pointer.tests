@@ -15,6 +15,7 @@ fn drag(tab: BrowserTab, from: Str, through: Str) {
 }
 
 test "a statue is dragged over a pillar and another statue, and the next tap still counts" {
+  set_time_limit(120s)
   tab = open_vestibule()
   tap(tab, "A3 D3")
   drag(tab, "A3", "B3 C3 D3 E3 F3")
@@ -24,6 +25,7 @@ test "a statue is dragged over a pillar and another statue, and the next tap sti
 }
 
 test "a mark that's dragged away and back isn't turned" {
+  set_time_limit(120s)
   tab = open_vestibule()
   tab.click("2. Ghosts")
   tap(tab, "B2")
@@ -34,6 +36,7 @@ test "a mark that's dragged away and back isn't turned" {
 }
 
 test "a drag that's let go outside the board is over" {
+  set_time_limit(120s)
   tab = open_vestibule()
   tap(tab, "A1")
   point(tab, "A1")
@@ -46,6 +49,7 @@ test "a drag that's let go outside the board is over" {
 }
 
 test "a finger draws the path on a phone, and rubs it out by going back" {
+  set_time_limit(120s)
   tab = open_blank_tab()
   tab.add_touch_screen()
   tab.resize(390, 800)

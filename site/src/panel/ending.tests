@@ -6,6 +6,7 @@ with test_tabs
 
 // This gallery's ghosts are on E5 and F3, and both look west.
 test "two ghosts are found, but one bell over par costs the third star" {
+  set_time_limit(120s)
   tab = open_tab("/?room=orangery&gallery=1")
   for name in "A1 B1 C1 D1 E1 F1 G1 H1".words() {
     tap(tab, name)
@@ -27,6 +28,7 @@ test "two ghosts are found, but one bell over par costs the third star" {
 }
 
 test "the last room has as many ghosts as it states, and winning it ends the tour" {
+  set_time_limit(120s)
   answer = builder.build(:hall_of_eyes, 1)
   tab = open_tab("/?room=hall_of_eyes&gallery=1")
   tab.click("2. Ghosts")

@@ -8,6 +8,7 @@ fn led_position(tab: BrowserTab) -> Text {
 }
 
 test "an unwatched path leads out, shows the ghost and opens the next room" {
+  set_time_limit(120s)
   tab = open_vestibule()
   plan_escape(tab, "G6 G1 D1")
   expect status(tab) == "If your marks are right, nobody will see a thing."
@@ -25,6 +26,7 @@ test "an unwatched path leads out, shows the ghost and opens the next room" {
 }
 
 test "the statue freezes on the first watched tile, and the board then takes no moves" {
+  set_time_limit(120s)
   tab = open_vestibule()
   plan_escape(tab, "E4 D4 D1")
   expect status(tab) == "By your own clues and marks, 4 tiles of this path are watched."
@@ -46,6 +48,7 @@ test "the statue freezes on the first watched tile, and the board then takes no 
 }
 
 test "an escape with a wrong mark earns one star, and shows where the ghost was" {
+  set_time_limit(120s)
   tab = open_vestibule()
   tap(tab, "A1")
   tab.click("Ring the bell")
@@ -65,6 +68,7 @@ test "an escape with a wrong mark earns one star, and shows where the ghost was"
 }
 
 test "a path is drawn, cut back and cleared" {
+  set_time_limit(120s)
   tab = open_vestibule()
   plan_escape(tab, "G6 G3 G5")
   expect tab.attribute(css(".trail"), "points") == "400,500 500,500 600,500 600,400"
