@@ -1,6 +1,9 @@
 // Steps and questions that the page's tests share.
+import json
 import test_tabs { BrowserTab, css, open_tab }
+import ./rules/game { Game }
 import ./rules/helpers { at }
+import ./rules/progress { Progress }
 import ./rules/tile { Tile }
 
 // Opens the gallery that's drawn above `vestibule` in rules/helpers.tests, with a bare floor.
@@ -37,4 +40,9 @@ pub fn plan_escape(tab: BrowserTab, corners: Str) {
   tap(tab, "F4 F4")
   tab.click("3. Escape")
   tap(tab, corners)
+}
+
+pub fn saved_game(tab: BrowserTab) -> Game? {
+  saved = try json.try_decode<Progress>(try tab.stored(:local, "progress"))
+  saved.game_in(saved.latest_room)
 }

@@ -1,5 +1,7 @@
 import test_tabs { css, open_tab }
 import ./driver { drawn }
+import ./rules/game { Game }
+import ./rules/room { Room }
 
 with test_tabs
 
@@ -16,6 +18,14 @@ test "a friend who opens the link gets the same gallery, without the clues" {
   expect drawn(friend, ".pillar") == drawn(tab, ".pillar") and drawn(friend, ".clue") == ""
   tab.visit("/?{query}")
   expect drawn(tab, ".clue") == "A1"
+}
+
+// The page builds its galleries in JavaScript, and the rules' tests check those of native code.
+test "a link to any room opens the gallery that the rules build" {
+  (place, seed) = (each(Room.all), each(4, Int.max_value()))
+  tab = open_tab("/?room={place.name}&gallery={seed}")
+  expect driver.saved_game(tab) == Game(place, seed)
+  expect tab.is_visible(place.title) and tab.is_visible("Exactly {place.ghosts}")
 }
 
 test "a broken link says so, and leaves a game to play" {

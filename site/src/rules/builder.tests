@@ -1,3 +1,8 @@
+// What the links to each room's first galleries open, a line for each. Players have shared these,
+// so if the builder stops matching them, mend the builder.
+const shared_galleries: Str = embed "shared_galleries.txt"
+const shared_seeds = 30
+
 test "a gallery is what its room promises" (place: Room, seed: Int) {
   set_time_limit(120s)
   built = build(place, seed)
@@ -12,4 +17,22 @@ test "a seed always gives the same gallery, and another seed gives another" {
   place = each(Room.all)
   expect build(place, 1) == build(place, 1)
   expect build(place, 1) != build(place, 2)
+}
+
+fn describe(place: Room, seed: Int) -> Text {
+  built = build(place, seed)
+  plan = built.floor
+  way = "{plan.columns}x{plan.rows} {plan.entrance.name()} to {plan.door.name()}"
+  pillars = plan.pillars.map(pillar => pillar.name()).sorted().join(" ")
+  ghosts = built.ghosts.map(ghost => "{ghost.tile.name()} {ghost.gaze.name}").sorted().join(", ")
+  "{place.name} {seed} | {way} | {pillars} | {ghosts}"
+}
+
+test "a link opens the gallery that it always has" {
+  set_time_limit(120s)
+  place = each(Room.all)
+  seeds = List.filled_by(shared_seeds, i => i + 1) + [1_000_001, Int.min_value(), Int.max_value()]
+  recorded = shared_galleries.lines().filter(line => line.starts_with("{place.name} "))
+  expect recorded.size == seeds.size
+  for i, seed in seeds { expect describe(place, seed) == recorded[i] }
 }
