@@ -18,11 +18,19 @@ const route_cutters = 3
 pub fn build(room: Room, seed: Int) -> Gallery {
   claim result.ghosts.size == room.ghosts
 
+  // A mark only turns to the room's gazes, so a ghost with another could never be found.
+  claim keeps_to_gazes(result, room)
+  claim result.safe_route.size - 1 > result.floor.entrance.steps_to(result.floor.door)
+
   var rng = random.stream(seed, Int(room))
   loop {
     gallery = haunt(draw_floor(room, edit rng), room, edit rng) else continue
     if needs_detour(gallery) and deduction.has_one_answer(gallery) { return gallery }
   }
+}
+
+pub spec fn keeps_to_gazes(gallery: Gallery, room: Room) -> Bool {
+  every ghost in gallery.ghosts { room.gazes().has(ghost.gaze) }
 }
 
 // Pillars stand in mirrored pairs, as an architect would have them, and never touch each other.
@@ -47,6 +55,7 @@ fn touch(a: Tile, b: Tile) -> Bool { (a.x - b.x).abs() <= 1 and (a.y - b.y).abs(
 
 fn haunt(floor: Floor, room: Room, edit rng: Rng) -> Gallery? {
   claim if result is some(haunted) { haunted.ghosts.size == room.ghosts }
+  claim if result is some(haunted) { keeps_to_gazes(haunted, room) }
 
   var gallery = try Gallery.haunted_by([], floor)
   for _ in 0..room.ghosts { gallery = try add_ghost(gallery, room, edit rng) }
@@ -55,6 +64,9 @@ fn haunt(floor: Floor, room: Room, edit rng: Rng) -> Gallery? {
 
 fn add_ghost(gallery: Gallery, room: Room, edit rng: Rng) -> Gallery? {
   claim if result is some(haunted) { haunted.ghosts.size == gallery.ghosts.size + 1 }
+  claim if result is some(haunted) and keeps_to_gazes(gallery, room) {
+    keeps_to_gazes(haunted, room)
+  }
 
   floor = gallery.floor
   (tiles, gazes) = (floor.open_tiles(), room.gazes())

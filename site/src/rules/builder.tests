@@ -36,3 +36,44 @@ test "a link opens the gallery that it always has" {
   expect recorded.size == seeds.size
   for i, seed in seeds { expect describe(place, seed) == recorded[i] }
 }
+
+// Whether a statue can get out unseen with every step taking it nearer to the door. This doesn't
+// use the gallery's safe route, or the search that found it.
+fn can_head_straight(built: Gallery) -> Bool {
+  plan = built.floor
+  safe = plan.open_tiles().filter(spot => not built.is_watched(spot))
+  var reached = safe.filter(spot => spot == plan.entrance)
+  for distance in reverse 0..plan.entrance.steps_to(plan.door) {
+    nearer = safe.filter(spot => spot.steps_to(plan.door) == distance)
+    reached = nearer.filter(spot => reached.any(other => other.steps_to(spot) == 1))
+  }
+
+  reached.has(plan.door)
+}
+
+test "heading straight for the door never works" {
+  set_time_limit(120s)
+  expect not can_head_straight(build(each(Room.all), each(1..=shared_seeds)))
+}
+
+// A gallery as the builder first draws it, which may not be good enough to keep.
+fn draft(place: Room, seed: Int) -> Gallery {
+  var rng = random.new(seed)
+  loop {
+    return haunt(draw_floor(place, edit rng), place, edit rng) else continue
+  }
+}
+
+test "a draft needs a detour just when no straight way is safe" (place: Room, seed: Int) {
+  set_time_limit(120s)
+  drafted = draft(place, seed)
+  expect needs_detour(drafted) == not can_head_straight(drafted)
+}
+
+test "every ghost watches at least four tiles that no other does" {
+  set_time_limit(120s)
+  built = build(each(Room.all), each(1..=shared_seeds))
+  pillars = built.floor.pillars
+  watchers = built.floor.open_tiles().map(spot => built.ghosts.filter(it => it.sees(spot, pillars)))
+  for ghost in built.ghosts { expect watchers.count(those => those == [ghost]) >= 4 }
+}
