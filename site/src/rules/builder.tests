@@ -10,7 +10,7 @@ test "a gallery is what its room promises" (place: Room, seed: Int) {
   expect built.ghosts.all(ghost => place.gazes().has(ghost.gaze))
   expect (built.floor.columns, built.floor.rows) == place.size
   expect 4 <= built.floor.pillars.size <= place.pillars
-  expect deduction.has_one_answer(built)
+  expect deduction.has_one_answer(built) and deduction.is_only_answer(built)
 }
 
 test "a seed always gives the same gallery, and another seed gives another" {
@@ -68,6 +68,23 @@ test "a draft needs a detour just when no straight way is safe" (place: Room, se
   set_time_limit(120s)
   drafted = draft(place, seed)
   expect needs_detour(drafted) == not can_head_straight(drafted)
+}
+
+test "the search for a second answer agrees with a slow model, in every room" {
+  set_time_limit(120s)
+  place = each(Room.all)
+  drafts = List.filled_by(60, seed => draft(place, seed))
+  for drafted in drafts {
+    expect deduction.has_one_answer(drafted) == deduction.is_only_answer(drafted)
+  }
+
+  // Agreeing would show little if no draft had a second answer to find.
+  if place.ghosts >= 3 { expect not drafts.all(deduction.has_one_answer) }
+}
+
+test "no shared gallery has a second answer" {
+  set_time_limit(120s)
+  expect deduction.is_only_answer(build(each(Room.all), each(1..=shared_seeds)))
 }
 
 test "every ghost watches at least four tiles that no other does" {

@@ -34,6 +34,39 @@ fn is_only_pair(hall: Gallery) -> Bool {
   true
 }
 
+// The tiles that these ghosts would watch, as a bit for each open tile.
+fn sight_bits(ghosts: [Ghost], plan: Floor) -> i128 {
+  var bits = i128(0)
+  for spot in plan.open_tiles() {
+    bits = 2 * bits + (if sight.is_seen(spot, ghosts, plan.pillars) { 1 } else { 0 })
+  }
+
+  bits
+}
+
+// A slow model for any number of ghosts. Another answer has to do without one of the true ghosts,
+// so this leaves out each in turn, and lists all that the same number of others could watch.
+pub fn is_only_answer(hall: Gallery) -> Bool {
+  watched = sight_bits(hall.ghosts, hall.floor)
+  everyone = hall.floor.open_tiles().flat_map(tile => Gaze.all.map(gaze => Ghost { tile, gaze }))
+  fitting = everyone.filter(ghost => (sight_bits([ghost], hall.floor) | watched) == watched)
+  for absent in hall.ghosts {
+    sights = fitting.filter(ghost => ghost != absent).map(ghost => sight_bits([ghost], hall.floor))
+    widest =
+      sights.filter(bits => not sights.any(wider => wider != bits and (wider | bits) == wider))
+    var unions = Set.of([i128(0)])
+    for _ in hall.ghosts {
+      for union in copy unions {
+        for bits in widest { unions.add(union | bits) }
+      }
+    }
+
+    if unions.has(watched) { return false }
+  }
+
+  true
+}
+
 test "the search agrees with trying every pair" (seed: Int) {
   var rng = random.new(seed)
   spots = rng.sample(small_floor("").tiles(), 5)
@@ -41,4 +74,5 @@ test "the search agrees with trying every pair" (seed: Int) {
   ghosts = spots[..2].map(tile => Ghost { tile, gaze: Gaze.all[rng.below(8)] })
   hall = Gallery.haunted_by(ghosts, plan) else return
   expect has_one_answer(hall) == is_only_pair(hall)
+  expect is_only_answer(hall) == is_only_pair(hall)
 }
