@@ -20,6 +20,7 @@ pub fn build(room: Room, seed: Int) -> Gallery {
 
   // A mark only turns to the room's gazes, so a ghost with another could never be found.
   claim keeps_to_gazes(result, room)
+  claim deduction.is_fair(result)
   claim result.safe_route.size - 1 > result.floor.entrance.steps_to(result.floor.door)
 
   var rng = random.stream(seed, Int(room))

@@ -12,10 +12,31 @@ pub fn Floor.is_open(self, tile: Tile) -> Bool { @contains(tile) and not @pillar
 
 // Every tile, row by row from the top.
 pub fn Floor.tiles(self) -> List<Tile> {
-  List.filled_by(@columns * @rows, i => Tile { x: i % @columns, y: i / @columns })
+  claim every tile: Tile { result.has(tile) == @contains(tile) }
+
+  tiles = List.filled_by(@columns * @rows, i => Tile { x: i % @columns, y: i / @columns })
+  prove every tile: Tile {
+    if @contains(tile) { tiles.has(tile) }
+  } by {
+    has_an_index(tile, @columns, @rows)
+    prove tiles[tile.y * @columns + tile.x] == tile
+  }
+
+  tiles
 }
 
-pub fn Floor.open_tiles(self) -> List<Tile> { @tiles().filter(tile => @is_open(tile)) }
+proof fn has_an_index(tile: Tile, columns: Side, rows: Side) {
+  require tile.x < columns and tile.y < rows
+
+  spec index = tile.y * columns + tile.x
+  claim 0 <= index < columns * rows and index % columns == tile.x and index / columns == tile.y
+}
+
+pub fn Floor.open_tiles(self) -> List<Tile> {
+  claim every tile: Tile { result.has(tile) == @is_open(tile) }
+
+  @tiles().filter(tile => @is_open(tile))
+}
 
 // A path starts at the entrance, and goes a step at a time over open tiles.
 pub fn Floor.is_path(self, path: [Tile]) -> Bool {
