@@ -27,6 +27,7 @@ test "the help shows an example, and keeps its keys from the game behind it" {
   tab = open_tab("/")
   tab.click("Help")
   expect drawn(tab, "dialog g:has(.frozen)") == "D1 F3"
+  expect drawn(tab, "dialog g:has({driver.free_figure})") == "G2 A3"
   tab.press("b")
   tab.click("Back to the gallery")
   expect tab.count(css("dialog")) == 0 and tab.is_visible("0 / par 4")

@@ -34,6 +34,11 @@ pub fn drawn(tab: BrowserTab, selector: Str) -> Text {
   names.join(" ")
 }
 
+// An angel as a player knows it. A frozen one is blue, and has its hands drawn over its head. A
+// free one isn't, and has its face drawn there.
+pub const frozen_figure = ".angel.frozen > circle + .robe"
+pub const free_figure = ".angel:not(.frozen) > circle + .folds:last-child"
+
 // Marks the first gallery's ghost correctly, and draws a path through these corners.
 pub fn plan_escape(tab: BrowserTab, corners: Str) {
   tab.click("2. Ghosts")

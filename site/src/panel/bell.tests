@@ -1,5 +1,6 @@
-import test_tabs { css, role }
-import ../driver { drawn, open_vestibule, status, tap }
+import test_tabs { BrowserTab, css, role, wait }
+import ../driver { drawn, free_figure, frozen_figure, open_vestibule, status, tap }
+import ../rules/helpers { at }
 
 with test_tabs
 
@@ -21,6 +22,39 @@ test "the bell freezes the watched statues, moves the rest, and leaves clues whe
   tab.click("Ring the bell")
   expect drawn(tab, ".pose-frozen") == "B2 D4 E5"
   expect tab.texts(css(".placard dd")) == ["Exactly 1", "4 ways", "2 / par 4"]
+}
+
+test "only a watched statue looks frozen, whatever stands in an unseen one's way" {
+  set_time_limit(120s)
+  tab = open_vestibule()
+
+  // The wall blocks A1, a pillar blocks F6, and the frozen statue on E5 blocks E6.
+  tap(tab, "A1 F6 E5 E6 G3")
+  expect drawn(tab, ".statue:has({free_figure})") == "A1 G3 E5 E6 F6"
+  tab.click("Ring the bell")
+  if each(false, true) { tab.reload() }
+  expect drawn(tab, ".statue:has({frozen_figure})") == "E5"
+  expect drawn(tab, ".statue:has({free_figure})") == "A1 G2 E6 F6"
+  expect status(tab) == "Of the statues on the floor, 1 froze and 4 shuffled forward."
+}
+
+// How far a statue's feet are from the top of its tile, in hundredths of a tile.
+fn footing(tab: BrowserTab, name: Str) -> F64 {
+  square = tab.bounding_box(css(driver.tile_selector(name)))
+  statue = ".statue[transform='translate({at(name).x * 100} {at(name).y * 100})']"
+  feet = tab.bounding_box(css("{statue} .shadow"))
+  (100.0 * (feet.y + feet.height / 2.0 - square.y) / square.height).round()
+}
+
+test "a blocked statue ends up ahead of a frozen one, with or without animation" {
+  set_time_limit(120s)
+  tab = open_vestibule()
+  tab.set_reduced_motion(each(false, true))
+  tap(tab, "A1 F6 E5 E6 G3")
+  tab.click("Ring the bell")
+  wait(2s)
+  expect ["E5", "G2"].map(name => footing(tab, name)) == [80.0, 80.0]
+  expect ["A1", "F6", "E6"].map(name => footing(tab, name)) == [58.0, 58.0, 58.0]
 }
 
 test "a bell can't be wasted on no statues, or on tiles that are known" {

@@ -1,5 +1,5 @@
 import test_tabs { BrowserTab, css, wait }
-import ../driver { drawn, open_vestibule, plan_escape, status, tap }
+import ../driver { drawn, free_figure, frozen_figure, open_vestibule, plan_escape, status, tap }
 
 with test_tabs
 
@@ -16,10 +16,12 @@ test "an unwatched path leads out, shows the ghost and opens the next room" {
   wait(1s)
   expect status(tab) == "Hold your breath…" and tab.count(css(".real")) == 0
   expect led_position(tab) == "--x:600px --y:400px"
+  expect tab.count(css(".led {free_figure}")) == 1
 
   wait(3s)
   expect status(tab) == "A flawless escape" and tab.count(css(".won")) == 3
   expect drawn(tab, ".true-ghost:has(.found)") == "F4" and tab.count(css(".stare")) == 0
+  expect tab.count(css(".led.escaped {free_figure}")) == 1
   tab.click("On to The Cloister")
   expect tab.texts(css(".placard dd")) == ["Exactly 1", "8 ways", "0 / par 4"]
   expect tab.count(css(".real")) == 0 and tab.is_visible("Ring the bell")
@@ -37,6 +39,7 @@ test "the statue freezes on the first watched tile, and the board then takes no 
   tap(tab, "E6")
   expect tab.is_visible("Your statue froze on E5.") and tab.count(css(".won")) == 0
   expect led_position(tab) == "--x:400px --y:400px" and tab.count(css(".led .frozen")) == 1
+  expect tab.count(css(".led:not(.escaped) {frozen_figure}")) == 1
   expect ["x1", "y1", "x2", "y2"].filter_map(name => tab.attribute(css(".stare"), name))
     == ["500", "300", "400", "400"]
   expect tab.attribute(css(".trail"), "points") == "400,500 400,400"
