@@ -34,6 +34,10 @@ pub live stage: Stage = match @steps_walked {
   none => :planning
 }
 
+// A game's stars are saved as its statue sets off, and showing them then would give the end away.
+var progress_before_walk = Progress()
+pub live shown_progress = if @stage == :walking { @progress_before_walk } else { @progress }
+
 pub live is_caught = @stage == :revealed and not verdict.has_escaped(@game)
 
 // The led statue's position on its path.
@@ -120,6 +124,7 @@ pub action set_off() {
   skip if running
 
   if not @game.can_set_off() { return }
+  @progress_before_walk = @progress
   make_move(it => it.set_off())
   for position in 0..=verdict.last_step(@game) {
     @steps_walked = position

@@ -10,7 +10,7 @@ pub view RoomsDialog(on.close) {
   <dialog.Dialog class="rooms" aria-label="Rooms" on.close={on.close()}>
     <h2>"The museum after dark"</h2>
     <p class="muted">
-      "You have {play.progress.total_stars()} of {3 * Room.all.size} stars. Every room is open, and each keeps your game until you come back."
+      "You have {play.shown_progress.total_stars()} of {3 * Room.all.size} stars. Every room is open, and each keeps your game until you come back."
     </p>
     <div class="doors">
       for room in Room.all {
@@ -28,7 +28,7 @@ pub view RoomsDialog(on.close) {
 }
 
 view RoomButton(room: Room, on.choose) {
-  live stars = play.progress.stars_in(room)
+  live stars = play.shown_progress.stars_in(room)
   live gazes = room.gazes()
 
   <button

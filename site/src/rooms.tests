@@ -22,11 +22,31 @@ test "stars are kept if the player leaves during the walk, and when they play th
   tab.click("Set off for the door")
   wait(1s)
   tab.click("Rooms")
-  tab.click("The Vestibule, 1 ghost, 3 of 3 stars")
+  tab.click("The Vestibule, 1 ghost, 0 of 3 stars")
   wait(4s)
   expect tab.is_visible("Ring the bell") and tab.count(css(".real")) == 0
 
   tap(tab, "A1")
   tab.click("Rooms")
+  expect tab.count(css(".earned")) == 3 and tab.has_text(css("dialog"), "You have 3 of 24 stars.")
+  expect tab.is_visible("The Vestibule, 1 ghost, 3 of 3 stars")
+}
+
+test "a walk's stars show once it's over, and those won before it show throughout" {
+  tab = open_vestibule()
+  tab.click("Mute")
+  plan_escape(tab, "G6 G1 D1")
+  tab.click("2. Ghosts")
+  tab.click("Look north")
+  tab.click("3. Escape")
+  tab.click("Set off for the door")
+
+  // Going by another gallery gives a second try at this one.
+  for seed in [2, 1] { tab.visit("/?room=vestibule&gallery={seed}") }
+  plan_escape(tab, "G6 G1 D1")
+  tab.click("Set off for the door")
+  tab.click("Rooms")
+  expect tab.count(css(".earned")) == 1 and tab.has_text(css("dialog"), "You have 1 of 24 stars.")
+  wait(4s)
   expect tab.count(css(".earned")) == 3 and tab.has_text(css("dialog"), "You have 3 of 24 stars.")
 }

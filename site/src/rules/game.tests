@@ -104,3 +104,10 @@ test "nothing changes once the statue has set off" (spot: Tile) {
   game.lead_to(spot)
   expect game == before
 }
+
+// A new game that has the same room, seed and floor as this one, but other ghosts.
+pub fn with_other_ghosts(game: Game, ghosts: [Ghost]) -> Game {
+  plan = game.gallery.floor
+  other = Gallery.haunted_by(ghosts, plan) else panic("those ghosts leave no way out")
+  Game { room: game.room, seed: game.seed, gallery: other, path: [plan.entrance] }
+}
