@@ -1,4 +1,4 @@
-import test_tabs { css, open_tab, wait }
+import test_tabs { css, open_blank_tab, open_tab, wait }
 import ./driver { drawn, open_vestibule, plan_escape }
 
 with test_tabs
@@ -39,6 +39,15 @@ test "a walk stops if another tab starts a new gallery" {
   second.click("Try a new gallery in this room")
   wait(4s)
   expect first.is_visible("Ring the bell") and first.count(css(".real")) == 0
+}
+
+const first_version_save: Str = embed "first_version_save.json"
+
+test "a game that the page's first version saved still opens" {
+  tab = open_blank_tab()
+  tab.store(:local, "progress", first_version_save)
+  tab.visit("/")
+  expect drawn(tab, ".statue") == "F1 D3 B4" and drawn(tab, ".clue.watched") == "D3 B4"
 }
 
 test "a saved game that breaks the rules is set aside" {

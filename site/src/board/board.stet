@@ -1,5 +1,6 @@
 // The picture of the gallery, in layers from the floor up.
 import ../play
+import ../rules/sight { Ghost }
 import ../rules/theory
 import ./figures { Angel, ClueSign, FitBadge, SightDot }
 import ./ghosts { Beam, Specter }
@@ -35,13 +36,13 @@ view Layers() {
   live floor = play.game.gallery.floor
 
   <Hall floor={@floor}/>
-  if play.stage == :revealed { <TrueSight/> } else { <SuspectedSight/> }
+  if play.answer is some(answer) { <TrueSight ghosts={answer.ghosts}/> } else { <SuspectedSight/> }
   <Clues/>
   <Trail/>
   if play.stage == :planning { <Statues/> }
   for pillar in @floor.pillars key pillar.name() { <Pillar tile={pillar}/> }
   <Marks/>
-  if play.stage == :revealed { <TrueGhosts/> }
+  if play.answer is some(answer) { <TrueGhosts ghosts={answer.ghosts}/> }
   if play.tool == :escape or play.stage != :planning { <LedStatue/> }
   if play.stage == :planning {
     <RiskySteps/>
@@ -95,20 +96,18 @@ view Misfits() {
   }
 }
 
-view TrueSight() {
-  live gallery = play.game.gallery
-
+view TrueSight(ghosts: [Ghost]) {
   <g class="apparition">
-    for ghost in @gallery.ghosts key ghost.tile.name() {
-      <Beam ghost={ghost} floor={@gallery.floor} is_real={true}/>
+    for ghost in ghosts key ghost.tile.name() {
+      <Beam ghost={ghost} floor={play.game.gallery.floor} is_real={true}/>
     }
   </g>
 }
 
-view TrueGhosts() {
+view TrueGhosts(ghosts: [Ghost]) {
   <g class="apparition">
-    <Stares/>
-    for ghost in play.game.gallery.ghosts key ghost.tile.name() {
+    <Stares ghosts={ghosts}/>
+    for ghost in ghosts key ghost.tile.name() {
       <g class="true-ghost" transform={place(ghost.tile)}>
         if play.game.marks.has(ghost) { <circle class="found" r="46"/> }
         <Specter gaze={ghost.gaze} is_real={true}/>

@@ -1,5 +1,6 @@
 // The path that the player draws, and the gilded statue that walks it.
 import ../play
+import ../rules/sight { Ghost }
 import ../rules/theory
 import ../rules/tile { Tile }
 import ./figures { Angel }
@@ -9,8 +10,8 @@ pub view Trail() {
   live path = play.game.path
 
   <circle class="entrance" transform={place(play.game.gallery.floor.entrance)} r="36"/>
-  if play.is_caught {
-    <polyline class="safe-route" points={points(play.game.gallery.safe_route)}/>
+  if play.is_caught and play.answer is some(answer) {
+    <polyline class="safe-route" points={points(answer.safe_route)}/>
     <polyline class="trail fatal" points={points(@path[..=play.step])}/>
   } else {
     <polyline class="trail" points={points(@path)}/>
@@ -47,12 +48,11 @@ pub view LedStatue() {
 }
 
 // A line from each ghost that caught the statue.
-pub view Stares() {
-  live gallery = play.game.gallery
+pub view Stares(ghosts: [Ghost]) {
+  live pillars = play.game.gallery.floor.pillars
   live tile = play.game.path[play.step]
 
-  for ghost in @gallery.ghosts.filter(it => it.sees(@tile, @gallery.floor.pillars))
-      key ghost.tile.name() {
+  for ghost in ghosts.filter(it => it.sees(@tile, @pillars)) key ghost.tile.name() {
     <line
       class="stare"
       x1={ghost.tile.x * tile_size}

@@ -1,6 +1,7 @@
 import test_tabs { css, open_tab, wait }
 import ../driver { drawn, status, tap }
-import ../rules/builder
+import ../rules/game { Game }
+import ../rules/helpers
 
 with test_tabs
 
@@ -29,7 +30,7 @@ test "two ghosts are found, but one bell over par costs the third star" {
 
 test "the last room has as many ghosts as it states, and winning it ends the tour" {
   set_time_limit(120s)
-  answer = builder.build(:hall_of_eyes, 1)
+  answer = helpers.peek(Game(:hall_of_eyes, 1))
   tab = open_tab("/?room=hall_of_eyes&gallery=1")
   tab.click("2. Ghosts")
   for ghost in answer.ghosts {

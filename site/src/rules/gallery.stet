@@ -4,10 +4,11 @@ import ./floor { Floor }
 import ./sight { Ghost }
 import ./tile { Tile }
 
+// All but the floor is secret, so only the rules can read it. The page asks verdict.answer.
 pub type Gallery {
   pub readonly floor: Floor,
-  pub readonly ghosts: List<Ghost>,
-  pub readonly safe_route: List<Tile>,
+  internal readonly ghosts: List<Ghost>,
+  internal readonly safe_route: List<Tile>,
 }
   claim stand_apart(@ghosts, @floor)
   // There's a route to the door, and no ghost sees any tile of it.
@@ -31,7 +32,7 @@ pub fn stand_apart(ghosts: [Ghost], floor: Floor) -> Bool {
 }
 
 // Returns none for a gallery that isn't fit to keep.
-pub fn Gallery.haunted_by(ghosts: [Ghost], floor: Floor) -> Gallery? {
+internal fn Gallery.haunted_by(ghosts: [Ghost], floor: Floor) -> Gallery? {
   claim if result is some(gallery) { gallery.ghosts == ghosts and gallery.floor == floor }
 
   if not stand_apart(ghosts, floor) { return none }
@@ -47,4 +48,6 @@ pub fn Gallery.haunted_by(ghosts: [Ghost], floor: Floor) -> Gallery? {
   Gallery { floor: copy floor, ghosts, safe_route }
 }
 
-pub fn Gallery.is_watched(self, tile: Tile) -> Bool { sight.is_seen(tile, @ghosts, @floor.pillars) }
+internal fn Gallery.is_watched(self, tile: Tile) -> Bool {
+  sight.is_seen(tile, @ghosts, @floor.pillars)
+}

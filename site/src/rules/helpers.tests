@@ -3,6 +3,7 @@ import ./gallery { Gallery }
 import ./game { Game }
 import ./sight { Gaze, Ghost }
 import ./tile { Tile }
+import ./verdict { Answer }
 
 // Reads a tile's name, such as "C4".
 pub fn at(name: Str) -> Tile {
@@ -42,3 +43,8 @@ pub fn small_gallery() -> Gallery {
 //     5 . O x x x O .
 //     6 x x x x . . .
 pub fn vestibule() -> Game { Game(:vestibule, 1) }
+
+// The answer to a game that isn't over, for the tests outside this folder.
+pub fn peek(visit: Game) -> Answer {
+  Answer { ghosts: visit.gallery.ghosts, safe_route: visit.gallery.safe_route }
+}

@@ -14,7 +14,7 @@ pub spec fn stand_apart(statues: [Statue], floor: Floor) -> Bool {
   }
 }
 
-pub fn after_bell(statues: [Statue], gallery: Gallery) -> List<Statue> {
+internal fn after_bell(statues: [Statue], gallery: Gallery) -> List<Statue> {
   claim result.size == statues.size
   claim every i in 0..statues.size { obeys_bell(statues[i], result[i], gallery) }
   claim if stand_apart(statues, gallery.floor) { stand_apart(result, gallery.floor) }

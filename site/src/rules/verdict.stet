@@ -1,7 +1,22 @@
-// How a game turns out when the led statue walks its path.
+// How a game turns out when the led statue walks its path. All of this gives the ghosts away, so
+// package.stet lets only a few modules use it.
 import ./game { Game }
+import ./sight { Ghost }
+import ./tile { Tile }
 
 pub type Stars = Int where 0 <= it <= 3
+
+pub data Answer { ghosts: List<Ghost>, safe_route: List<Tile> }
+
+pub fn answer(game: Game) -> Answer? {
+  claim (result is not none) == game.has_set_off
+  claim if result is some(shown) {
+    shown.ghosts == game.gallery.ghosts and shown.safe_route == game.gallery.safe_route
+  }
+
+  if not game.has_set_off { return none }
+  Answer { ghosts: game.gallery.ghosts, safe_route: game.gallery.safe_route }
+}
 
 // The position on the path of the first watched tile, where the led statue freezes.
 pub fn caught_at(game: Game) -> Int? {
