@@ -6,6 +6,6 @@ limits site
   // A verdict gives the ghosts away, so the board and the planning controls can't ask for one.
   only site/src/play, site/src/panel/ending, site/src/rules/progress may use site/src/rules/verdict.stet
   // Nor can they learn anything by ringing the bell in a copy of the game.
-  only site/src/play may use site/src/rules/game.Game.ring
+  only site/src/play, site/src/rules/lemmas/moves may use site/src/rules/game.Game.ring
 
 ui site/

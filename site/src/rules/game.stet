@@ -85,12 +85,28 @@ pub fn Game.can_ring(self) -> Bool {
   not @has_set_off and @statues.any(statue => @clue_at(statue.tile) is none)
 }
 
+pub spec fn untested(listeners: [Statue], clues: [Clue]) -> [Statue] {
+  listeners.filter(statue => not clues.any(clue => clue.tile == statue.tile))
+}
+
+pub spec fn clues_from(listeners: [Statue], hall: Gallery) -> [Clue] {
+  listeners.map(statue => Clue { tile: statue.tile, is_watched: hall.is_watched(statue.tile) })
+}
+
 pub fn Game.ring(edit self) {
   claim @statues.size == old @statues.size
   claim if old @can_ring() {
     @bells == old @bells + 1 and every i in 0..@statues.size {
       statues.obeys_bell((old @statues)[i], @statues[i], @gallery)
     }
+  }
+
+  claim if old @can_ring() { @statues == statues.after_bell(old @statues, @gallery) }
+  claim if not old @can_ring() { identical(self, old self) }
+
+  // Each statue on an untested tile leaves a clue there, and there are no other new clues.
+  claim if old @can_ring() {
+    @clues == old @clues + clues_from(untested(old @statues, old @clues), @gallery)
   }
 
   if not @can_ring() { return }

@@ -15,6 +15,8 @@ pub spec fn stand_apart(statues: [Statue], floor: Floor) -> Bool {
 }
 
 internal fn after_bell(statues: [Statue], gallery: Gallery) -> List<Statue> {
+  claim never panics except ["deep recursion"]
+  claim terminates
   claim result.size == statues.size
   claim every i in 0..statues.size { obeys_bell(statues[i], result[i], gallery) }
   claim if stand_apart(statues, gallery.floor) { stand_apart(result, gallery.floor) }
@@ -52,8 +54,38 @@ fn respond(tile: Tile, statues: [Statue], gallery: Gallery) -> Statue {
 
 // The statues move together, so one can step onto a tile that another is leaving.
 fn can_creep(tile: Tile, statues: [Statue], gallery: Gallery) -> Bool {
+  decreases tile.y
+
   if tile.y == 0 or gallery.is_watched(tile) { return false }
   ahead = Tile { x: tile.x, y: tile.y - 1 }
   is_taken = statues.any(statue => statue.tile == ahead)
   gallery.floor.is_open(ahead) and (not is_taken or can_creep(ahead, statues, gallery))
+}
+
+// Whether two galleries have the same floor, and watch the same of these statues.
+internal spec fn agree(statues: [Statue], a: Gallery, b: Gallery) -> Bool {
+  a.floor == b.floor
+    and every statue in statues { a.is_watched(statue.tile) == b.is_watched(statue.tile) }
+}
+
+// How the statues move says nothing about the tiles that they didn't start on.
+internal proof fn the_bell_tells_no_more(statues: [Statue], a: Gallery, b: Gallery) {
+  require agree(statues, a, b)
+  claim after_bell(statues, a) == after_bell(statues, b)
+
+  prove every statue in statues {
+    can_creep(statue.tile, statues, a) == can_creep(statue.tile, statues, b)
+  } by {
+    creeps_alike(statue.tile, statues, a, b)
+  }
+}
+
+proof fn creeps_alike(tile: Tile, statues: [Statue], a: Gallery, b: Gallery) {
+  require agree(statues, a, b) and a.is_watched(tile) == b.is_watched(tile)
+  claim can_creep(tile, statues, a) == can_creep(tile, statues, b)
+  decreases tile.y
+
+  if tile.y == 0 { return }
+  ahead = Tile { x: tile.x, y: tile.y - 1 }
+  if statues.any(statue => statue.tile == ahead) { creeps_alike(ahead, statues, a, b) }
 }
