@@ -8,7 +8,12 @@ pub data Floor { columns: Side, rows: Side, pillars: List<Tile>, entrance: Tile,
 
 pub fn Floor.contains(self, tile: Tile) -> Bool { tile.x < @columns and tile.y < @rows }
 
-pub fn Floor.is_open(self, tile: Tile) -> Bool { @contains(tile) and not @pillars.has(tile) }
+pub fn Floor.is_open(self, tile: Tile) -> Bool {
+  claim result
+    == (tile.x < @columns and tile.y < @rows and every pillar in @pillars { pillar != tile })
+
+  @contains(tile) and not @pillars.has(tile)
+}
 
 // Every tile, row by row from the top.
 pub fn Floor.tiles(self) -> List<Tile> {
@@ -53,7 +58,11 @@ pub fn Floor.is_path(self, path: [Tile]) -> Bool {
 }
 
 // A route is a path that gets to the door.
-pub fn Floor.is_route(self, path: [Tile]) -> Bool { @is_path(path) and path.last() == @door }
+pub fn Floor.is_route(self, path: [Tile]) -> Bool {
+  claim result == (@is_path(path) and path[path.size - 1] == @door)
+
+  @is_path(path) and path.last() == @door
+}
 
 // A shortest way between two tiles that keeps to the allowed ones. It includes both ends.
 pub fn Floor.find_way(self, from: Tile, to: Tile, is_allowed: fn(Tile) -> Bool) -> List<Tile>? {

@@ -49,5 +49,11 @@ internal fn Gallery.haunted_by(ghosts: [Ghost], floor: Floor) -> Gallery? {
 }
 
 internal fn Gallery.is_watched(self, tile: Tile) -> Bool {
+  // The claims about bells, clues and escapes all rest on this one.
+  claim result == any ghost in @ghosts {
+    ghost.faces(tile)
+      and every pillar in @floor.pillars { not sight.blocks(pillar, ghost.tile, tile) }
+  }
+
   sight.is_seen(tile, @ghosts, @floor.pillars)
 }

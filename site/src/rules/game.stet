@@ -2,6 +2,7 @@
 // changes nothing, and none is allowed once the led statue has set off.
 import json { Json }
 import ./builder
+import ./deduction
 import ./gallery { Gallery }
 import ./room { Room }
 import ./sight { Gaze, Ghost }
@@ -39,6 +40,9 @@ pub type Game {
 pub Game is Json
 
 pub fn Game.new(room: Room, seed: Int) -> Game {
+  claim result.room == room and result.seed == seed
+  claim deduction.is_fair(result.gallery) and builder.keeps_to_gazes(result.gallery, room)
+
   built = builder.build(room, seed)
   Game { room, seed, path: [built.floor.entrance], gallery: built }
 }
@@ -82,6 +86,11 @@ pub fn Game.gather_statues(edit self) {
 
 // Bells count against the player, so one that could teach nothing can't be rung.
 pub fn Game.can_ring(self) -> Bool {
+  claim result
+    == (not @has_set_off and any statue in @statues {
+      every clue in @clues { clue.tile != statue.tile }
+    })
+
   not @has_set_off and @statues.any(statue => @clue_at(statue.tile) is none)
 }
 
@@ -187,5 +196,9 @@ pub fn Game.can_set_off(self) -> Bool {
 }
 
 pub fn Game.set_off(edit self) {
+  claim @has_set_off
+    == (old @has_set_off or (@marks.size == @room.ghosts and @path.last() == @gallery.floor.door))
+  claim @marks == old @marks and @path == old @path
+
   if @can_set_off() { @has_set_off = true }
 }

@@ -25,6 +25,14 @@ pub fn Progress.record(edit self, game: Game) {
   claim every room: Room { @stars_in(room) >= (old self).stars_in(room) }
   claim @stars_in(game.room) == max(old @stars_in(game.room), verdict.stars(game))
 
+  // The game is kept, and no other room is touched.
+  claim @game_in(game.room) == game and @latest_room == game.room
+  claim every room: Room {
+    if room != game.room {
+      @stars_in(room) == (old self).stars_in(room) and @game_in(room) == (old self).game_in(room)
+    }
+  }
+
   @best[game.room] = max(@stars_in(game.room), verdict.stars(game))
   @games[game.room] = game
   @latest_room = game.room

@@ -16,7 +16,11 @@ pub fn column_letter(x: Coordinate) -> Text { column_letters[x] }
 pub fn Tile.name(self) -> Text { "{column_letter(@x)}{@y + 1}" }
 
 // Steps are taken along rows and columns, and never diagonally.
-pub fn Tile.steps_to(self, other: Tile) -> Int { (other.x - @x).abs() + (other.y - @y).abs() }
+pub fn Tile.steps_to(self, other: Tile) -> Int {
+  claim (result == 1) == ((other.x - @x, other.y - @y) is (0, 1) | (0, -1) | (1, 0) | (-1, 0))
+
+  (other.x - @x).abs() + (other.y - @y).abs()
+}
 
 pub fn Tile.neighbors(self) -> List<Tile> {
   [(0, -1), (-1, 0), (1, 0), (0, 1)].filter_map(((dx, dy)) => Tile.at(@x + dx, @y + dy))
