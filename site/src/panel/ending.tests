@@ -43,6 +43,10 @@ test "the last room has as many ghosts as it states, and winning it ends the tou
   tab.click("Set off for the door")
   wait(15s)
   expect tab.is_visible("Exactly 5") and tab.count(css(".true-ghost")) == 5
+  for ghost in answer.ghosts {
+    expect drawn(tab, ".true-ghost:has(.looks-{ghost.gaze.name})").contains(ghost.tile.name())
+  }
+
   expect tab.count(css(".won")) == 3
   expect tab.is_visible("That was the last room, and your statue is out under the stars.")
 }

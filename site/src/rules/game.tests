@@ -111,3 +111,12 @@ pub fn with_other_ghosts(game: Game, ghosts: [Ghost]) -> Game {
   other = Gallery.haunted_by(ghosts, plan) else panic("those ghosts leave no way out")
   Game { room: game.room, seed: game.seed, gallery: other, path: [plan.entrance] }
 }
+
+test "a mark can't be carried into a pillar, onto another mark or off the floor" {
+  var game = Game(:orangery, 1)
+  for spot in tiles("A1 B1") { game.mark(spot) }
+  for spot in tiles("C3 B1 K9") { game.carry_mark(at("A1"), spot) }
+  expect game.marks == [ghost_at("A1", :south), ghost_at("B1", :south)]
+  game.carry_mark(at("A1"), at("A2"))
+  expect game.marks == [ghost_at("B1", :south), ghost_at("A2", :south)]
+}

@@ -34,11 +34,15 @@ test "a diagonal gaze covers a corner, and a pillar behind the ghost hides nothi
     """
 }
 
-test "a wedge reaches 45 degrees to each side" (ghost: Ghost, target: Tile) {
-  if target == ghost.tile { return }
-  bearing = F64(target.x - ghost.tile.x).atan2(F64(ghost.tile.y - target.y))
-  turn = bearing - F64(Int(ghost.gaze)) * tau / 8.0
-  expect ghost.faces(target) == (turn.cos() > (tau / 8.0).cos() - 1e-9)
+const all_tiles = List.filled_by(11 * 11, i => Tile { x: i % 11, y: i / 11 })
+
+test "a wedge reaches 45 degrees to each side" {
+  ghost = Ghost { tile: each(all_tiles), gaze: each(Gaze.all) }
+  for target in all_tiles.filter(spot => spot != ghost.tile) {
+    bearing = F64(target.x - ghost.tile.x).atan2(F64(ghost.tile.y - target.y))
+    turn = bearing - F64(Int(ghost.gaze)) * tau / 8.0
+    expect ghost.faces(target) == (turn.cos() > (tau / 8.0).cos() - 1e-9)
+  }
 }
 
 // A slow model, which walks the line in tiny steps and feels for the pillar.

@@ -1,4 +1,5 @@
 import ./helpers { at, tiles, vestibule }
+import ./room { Room }
 import ./sight { Gaze }
 
 fn played(bells: Int, gaze: Gaze, corners: Str) -> Game {
@@ -26,4 +27,27 @@ test "the stars are for escaping, for finding every ghost, and for keeping to pa
   expect stars(played(0, :north, "G6 G1 D1")) == 1
   expect stars(played(5, :west, "G6 G1 D1")) == 2
   expect stars(played(4, :west, "G6 G1 D1")) == 3
+}
+
+test "in every room, a player's own moves can find each ghost and win all three stars" (
+  place: Room,
+  seed: Int,
+) {
+  set_time_limit(120s)
+  var visit = Game(place, seed)
+  hall = copy visit.gallery
+  for found, ghost in hall.ghosts {
+    visit.mark(ghost.tile)
+    for _ in place.gazes() {
+      if visit.marks.last() == ghost { break }
+      expect ghosts_found(visit) == found
+      visit.turn_mark()
+    }
+
+    expect ghosts_found(visit) == found + 1
+  }
+
+  for spot in hall.safe_route { visit.lead_to(spot) }
+  visit.set_off()
+  expect stars(visit) == 3
 }
