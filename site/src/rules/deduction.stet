@@ -69,7 +69,6 @@ fn find_suspects(gallery: Gallery, watched: [Tile]) -> List<Suspect> {
     }
 
     for j, gaze in Gaze.all {
-      invariant has_all_sights(suspects, gallery, watched)
       invariant every other: Ghost {
         if is_plausible(other, gallery, watched)
             and (watched[..i].has(other.tile) or (other.tile == tile and Int(other.gaze) < j)) {

@@ -23,18 +23,10 @@ pub fn Floor.tiles(self) -> List<Tile> {
   prove every tile: Tile {
     if @contains(tile) { tiles.has(tile) }
   } by {
-    has_an_index(tile, @columns, @rows)
     prove tiles[tile.y * @columns + tile.x] == tile
   }
 
   tiles
-}
-
-proof fn has_an_index(tile: Tile, columns: Side, rows: Side) {
-  require tile.x < columns and tile.y < rows
-
-  spec index = tile.y * columns + tile.x
-  claim 0 <= index < columns * rows and index % columns == tile.x and index / columns == tile.y
 }
 
 pub fn Floor.open_tiles(self) -> List<Tile> {

@@ -72,6 +72,7 @@ proof fn starts_in_reach(
   claim is_in_reach(guess, gallery.ghosts.size, suspects, [], tiles)
 
   prove every ghost in guess { is_plausible(ghost, gallery, watched) } by {
+    // This is why the search only has to look for ghosts on watched tiles.
     sight.a_ghost_watches_its_own_tile(ghost, gallery.floor.pillars)
   }
 }
@@ -91,18 +92,4 @@ proof fn stays_in_reach(
   require more == chosen + [suspects[choice].ghost]
   require every tile in rest { tiles.has(tile) and not suspects[choice].seen.has(tile) }
   claim is_in_reach(guess, limit, suspects, more, rest)
-
-  prove every ghost: Ghost {
-    more.has(ghost) == (chosen.has(ghost) or ghost == suspects[choice].ghost)
-  }
-
-  fewer_are_unchosen(guess, chosen, more, suspects[choice].ghost)
-}
-
-proof fn fewer_are_unchosen(guess: [Ghost], chosen: [Ghost], more: [Ghost], added: Ghost) {
-  require includes(more, chosen) and more.has(added) and not chosen.has(added)
-  claim count_unchosen(guess, more) + (if guess.has(added) { 1 } else { 0 })
-    <= count_unchosen(guess, chosen)
-
-  if guess.size > 0 { fewer_are_unchosen(guess[1..], chosen, more, added) }
 }

@@ -75,7 +75,6 @@ pub fn the_bell_keeps_the_secret(edit a: Game, edit b: Game) {
   claim look_alike(a, b)
 
   proof statues.the_bell_tells_no_more(a.statues, a.gallery, b.gallery)
-  prove a.can_ring() == b.can_ring()
   spec listeners = untested(a.statues, a.clues)
   prove listeners == untested(b.statues, b.clues)
   prove clues_from(listeners, a.gallery) == clues_from(listeners, b.gallery)
