@@ -24,36 +24,57 @@ The brief leaves these open, so they're choices that the owner may want to chang
 - "Forward" is one tile toward the door's wall. An unseen statue with something in its way shuffles to the edge of its tile, so that it isn't taken for a frozen one.
 - The bell can be rung any number of times, but only while some statue is on an untested tile.
 - The gilded statue only comes on for the escape, and ignores the bell. It walks along rows and columns, and won't set off until there's a mark for every ghost.
+- The ghosts stay secret until the walk is over, apart from what the clues tell. So the list of rooms doesn't show a game's stars while its statue is walking. A reload or a second tab skips the walk, and goes straight to the ending.
+- Each gallery has one answer and needs a detour, and a link always opens the same gallery.
 
 **Proved**
 
+The proofs cover rules/, and none says what the page draws. They take the shapes of wedges and shadows from the code, and those shapes are only tested.
+
 - At the bell, a statue freezes exactly when a ghost faces its starting tile and no pillar blocks the line. A frozen statue stays put, an unseen one with an empty tile ahead steps onto it, and no statue ends up in a pillar or on another statue.
-- A pillar blocks a line in both directions or in neither. A ghost always sees its own tile, and never what's behind it. The exact shapes of wedges and shadows are only tested.
+- A pillar blocks a line in both directions or in neither. A ghost always sees its own tile, and never what's behind it.
+- Until the statue sets off, the bell rings exactly when some statue is on an untested tile, and leaves a clue on each such tile. No clue is lost, and none comes without a bell being counted.
 - Every clue is true, and marks that match the ghosts fit every clue.
 - A game has exactly the number of ghosts that its room states, each on an open tile of its own.
-- Every gallery has an unwatched route from its entrance to its door. The search for it isn't proved, so its answer is checked on every call.
+- Every gallery that's built has one answer: no other ghosts of that number, or fewer, would watch the same tiles. Its ghosts only look the ways that the room allows.
+- Two games that differ only in their ghosts still look alike after the same move, unless it's a bell and a statue's tile is watched in just one of them. They get the same hints about marks and paths too.
+- No move shifts a ghost, and none changes a game whose statue has set off. The proofs about all moves cover those listed in rules/lemmas/moves.stet, so add any new one there.
+- The statue can set off exactly when there are as many marks as ghosts and the path reaches the door. It escapes exactly when no tile of its path is watched, and otherwise is caught on the first that is.
+- Stars are given as described above. Recording a game never lowers a room's best, or touches another room.
+
+**Checked by the compiler**
+
+- Only rules/ can read a gallery's ghosts, its safe route or whether a tile is watched. Of the page's own modules, only play.stet and the ending can ask for the answer or the outcome. That they wait for the walk to end is only tested.
+
+**Checked as it runs**
+
+- Every gallery has an unwatched route from its entrance to its door. The search for it isn't proved, so its answer is checked on every call, and it's proved that no gallery is made without a route that passes.
 - The player's path never skips a tile or enters a pillar. That too is checked on every call that extends it.
-- A statue that has set off escapes exactly when no tile of its path is watched, and otherwise is caught on the first that is.
-- Stars are given as described above, and recording a game never lowers a room's best.
+- A saved game is set aside if it has a false clue, the wrong number of ghosts or no safe route. Having one answer isn't checked again.
 
 **Only tested**
 
 - Wedges and shadows agree with slow models that use angles and tiny steps, and the drawn beams light the centers of just the tiles that are seen.
-- Building a gallery comes to an end, and no other ghosts of that number would watch the same tiles, so enough bells always settle the answer.
-- Which moves are allowed, and that none changes a game that's over.
-- What the page draws and says, its mouse, touch and keyboard input, links, saving, and two tabs at once.
+- Building a gallery comes to an end, and each ghost watches at least four tiles that no other does.
+- Heading straight for the door never works, in any room. It's proved that a built gallery's safe route is longer than a straight one, but that no safe route is shorter is only tested.
+- 264 links, 33 for each room, still open the galleries in rules/shared_galleries.txt.
+- The page keeps the ghosts secret. secrecy.tests makes the same moves in two Orangeries that have different ghosts, and compares their words, spoken labels, elements and a long list of attributes. It doesn't compare sounds or drags.
+- Only a watched statue has the frozen figure, and a blocked one ends up ahead of where it stood.
+- Where statues and marks may be put, and that a player's moves can win three stars in every room.
+- The rest of what the page draws and says, its mouse, touch and keyboard input, links, saving, and two tabs at once.
 
-**Neither.** Par is a judgment, and nothing shows that every gallery can be deduced within it. The sounds run in the tests, but nobody has listened to them. The ghosts are in the browser's storage, for anyone who wants to cheat.
+**Not checked.** Par is a judgment, and nothing shows that every gallery can be deduced within it. The sounds run in the tests, but nobody has listened to them. The tests read classes, and not the colors that the style sheets give them. The ghosts are in the browser's storage, for anyone who wants to cheat.
 
 ## The code
 
 | In site/src | |
 |-|-|
 | rules/ | Sight, galleries, moves and scoring, with their claims. It has no vars or views. |
+| rules/lemmas/ | The longer proofs, which never run. |
 | play.stet | The game that's on the screen, and saving it. |
 | board/ | The SVG picture, and its input. |
 | panel/ | The controls beside it. |
 
-A link holds only a room and a seed, so a change to rules/builder.stet or rules/room.stet can change which gallery an old link opens.
+A link holds only a room and a seed, so a change to rules/builder.stet or rules/room.stet can change which gallery an old link opens. A test fails if that happens to one of the recorded links.
 
 The page uses Stet's look, icons, dialog, toasts, tabs and shortcuts. It leaves out extra/zoomable, since the board fits a phone and a drag already moves pieces; tooltips, since a finger can't hover and the legend is always there; and extra/undo, since a bell mustn't be taken back and the other planning moves are easy to reverse.
