@@ -64,3 +64,12 @@ test "a finger draws the path on a phone, and rubs it out by going back" {
   expect tab.attribute(css(".trail"), "points") == "400,500 500,500 600,500 600,400"
   expect not tab.overflows_horizontally(css("html"))
 }
+
+test "a mark that's dragged against a pillar isn't turned" {
+  set_time_limit(120s)
+  tab = open_vestibule()
+  tab.click("2. Ghosts")
+  tap(tab, "B3")
+  drag(tab, "B3", "C3")
+  expect drawn(tab, ".mark:has(.looks-south)") == "B3"
+}
