@@ -73,3 +73,48 @@ test "a mark that's dragged against a pillar isn't turned" {
   drag(tab, "B3", "C3")
   expect drawn(tab, ".mark:has(.looks-south)") == "B3"
 }
+
+// The piece on B3 has another to its west and a pillar to its east, and B2 is empty.
+test "a drag that has nothing to move, or nowhere to put it, changes nothing" {
+  set_time_limit(120s)
+  tab = open_blank_tab()
+  tab.visit("/?room=orangery&gallery=1")
+  tab.click(each("1. Statues", "2. Ghosts"))
+  tap(tab, "A3 B3")
+  before = driver.saved_game(tab)
+  for (from, through) in [("B3", "A3"), ("B3", "C3"), ("B3", "C3 B3"), ("B2", "C2")] {
+    drag(tab, from, through)
+    expect (from, through, driver.saved_game(tab) == before) == (from, through, true)
+  }
+
+  point(tab, "B3")
+  tab.pointer_down()
+  tab.point_at(css("h1"), 5.0, 5.0)
+  tab.pointer_up()
+  expect driver.saved_game(tab) == before
+}
+
+test "a click that slips a little is a tap, even over the tile's edge" {
+  set_time_limit(120s)
+  tab = open_vestibule()
+  square = css(tile_selector("B2"))
+  for expected in ["B2", ""] {
+    tab.point_at(square, 1.0, 20.0)
+    tab.pointer_down()
+    tab.point_at(square, -2.0, 20.0)
+    tab.pointer_up()
+    expect drawn(tab, ".statue") == expected
+  }
+}
+
+// A screen reader can click a tile with no pointer, and a finger's drag ends with no click.
+test "a click with no pointer is a tap, even just after a finger's drag" {
+  set_time_limit(120s)
+  tab = open_vestibule()
+  tap(tab, "A1")
+  tab.finger_down(css(tile_selector("A1")), 20.0, 20.0)
+  tab.finger_move(css(tile_selector("B1")), 20.0, 20.0)
+  tab.finger_up()
+  tab.fire_event(css(tile_selector("D2")), "click")
+  expect drawn(tab, ".statue") == "B1 D2"
+}
