@@ -22,8 +22,8 @@ pub view Board() {
       role="group"
       aria-label="The gallery"
       on.pointermove={pointer.move(event)}
-      on.pointerup={pointer.release()}
-      on.pointercancel={pointer.release()}
+      on.pointerup={pointer.release(event)}
+      on.pointercancel={pointer.release(event)}
     >
       <g aria-hidden="true"><Layers/></g>
       <TileButtons/>

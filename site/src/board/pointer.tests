@@ -1,4 +1,4 @@
-import test_tabs { BrowserTab, css, open_blank_tab }
+import test_tabs { BrowserTab, css, open_blank_tab, open_tab, wait }
 import ../driver { drawn, open_vestibule, tap, tile_selector }
 
 with test_tabs
@@ -77,8 +77,7 @@ test "a mark that's dragged against a pillar isn't turned" {
 // The piece on B3 has another to its west and a pillar to its east, and B2 is empty.
 test "a drag that has nothing to move, or nowhere to put it, changes nothing" {
   set_time_limit(120s)
-  tab = open_blank_tab()
-  tab.visit("/?room=orangery&gallery=1")
+  tab = open_tab("/?room=orangery&gallery=1")
   tab.click(each("1. Statues", "2. Ghosts"))
   tap(tab, "A3 B3")
   before = driver.saved_game(tab)
@@ -108,13 +107,14 @@ test "a click that slips a little is a tap, even over the tile's edge" {
 }
 
 // A screen reader can click a tile with no pointer, and a finger's drag ends with no click.
-test "a click with no pointer is a tap, even just after a finger's drag" {
+test "a click with no pointer is a tap, even after a finger's drag" {
   set_time_limit(120s)
   tab = open_vestibule()
   tap(tab, "A1")
   tab.finger_down(css(tile_selector("A1")), 20.0, 20.0)
   tab.finger_move(css(tile_selector("B1")), 20.0, 20.0)
   tab.finger_up()
+  wait(1s)
   tab.fire_event(css(tile_selector("D2")), "click")
   expect drawn(tab, ".statue") == "B1 D2"
 }

@@ -30,7 +30,7 @@ pub view TileButtons() {
       y="-50"
       width="100"
       height="100"
-      on.click={pointer.click(tile)}
+      on.click={pointer.click(event, tile)}
       on.pointerdown={pointer.press(event, tile)}
       on.pointermove={}
       on.focus={@visited = tile}
