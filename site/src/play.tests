@@ -30,6 +30,17 @@ test "two tabs play one game, and neither undoes the other's moves" {
   expect drawn(first, ".statue") == "A1 B1 C1" and drawn(second, ".statue") == "A1 B1 C1"
 }
 
+// A tab that's frozen, or waiting behind the Back button, doesn't hear what another one saves.
+test "a tab that slept through a bell doesn't erase its clues" {
+  sleeper = open_vestibule()
+  other = open_tab("/", browser: "other")
+  other.click("Ring the bell")
+  sleeper.store(:local, "progress", other.stored(:local, "progress"), is_heard: false)
+  driver.tap(sleeper, "A1")
+  sleeper.reload()
+  expect drawn(sleeper, ".clue") == "F2 D3 B4"
+}
+
 test "a walk stops if another tab starts a new gallery" {
   first = open_vestibule()
   second = open_tab("/")
