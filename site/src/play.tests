@@ -1,4 +1,4 @@
-import test_tabs { css, open_blank_tab, open_tab, wait }
+import test_tabs { BrowserTab, css, open_blank_tab, open_tab, wait }
 import ./driver { drawn, open_vestibule, plan_escape }
 
 with test_tabs
@@ -30,15 +30,73 @@ test "two tabs play one game, and neither undoes the other's moves" {
   expect drawn(first, ".statue") == "A1 B1 C1" and drawn(second, ".statue") == "A1 B1 C1"
 }
 
-// A tab that's frozen, or waiting behind the Back button, doesn't hear what another one saves.
-test "a tab that slept through a bell doesn't erase its clues" {
-  sleeper = open_vestibule()
-  other = open_tab("/", browser: "other")
+// Another tab rings a bell in this gallery of the Vestibule. The sleeper doesn't hear of it, as a
+// tab doesn't while it's frozen or waiting behind the Back button.
+fn ring_elsewhere(sleeper: BrowserTab, seed: Int) -> Game? {
+  other = open_tab("/?room=vestibule&gallery={seed}", browser: "other")
+  other.click("Mute")
+  driver.tap(other, "A2 G2")
   other.click("Ring the bell")
   sleeper.store(:local, "progress", other.stored(:local, "progress"), is_heard: false)
+  driver.saved_game(other)
+}
+
+test "a tab that slept through a bell doesn't erase its clues" {
+  sleeper = open_vestibule()
+  _ = ring_elsewhere(sleeper, 1)
   driver.tap(sleeper, "A1")
   sleeper.reload()
-  expect drawn(sleeper, ".clue") == "F2 D3 B4"
+  expect drawn(sleeper, ".clue") == "A2 G2"
+}
+
+test "whatever is pressed in a tab that has fallen behind, it catches up and loses nothing" {
+  (before, after) = each(
+    ("1. Statues", "A1"),
+    ("1. Statues", "Gather"),
+    ("1. Statues", "Ring the bell"),
+    ("2. Ghosts", "Erase the mark"),
+    ("3. Escape", "Clear the path"),
+    ("3. Escape", "Set off for the door"),
+    ("1. Statues", "New gallery, then Keep it"),
+    ("Rooms", "The Vestibule, 1 ghost, 0 of 3 stars"),
+    ("Set off for the door, then Rooms", "The Vestibule, 1 ghost, 3 of 3 stars"),
+    ("Set off for the door", "Try a new gallery in this room, then Keep it"),
+    (
+      "Set off for the door, then On to The Cloister, then Rooms",
+      "The Vestibule, 1 ghost, 3 of 3 stars",
+    ),
+  )
+
+  sleeper = open_tab("/")
+  sleeper.click("Mute")
+  plan_escape(sleeper, "G6 G1 D1")
+  click_through(sleeper, before)
+  newer = ring_elsewhere(sleeper, each(1, 2))
+  click_through(sleeper, after)
+  expect driver.saved_game(sleeper) == newer
+  expect drawn(sleeper, ".clue") == "A2 G2" and sleeper.count(css(".real")) == 0
+}
+
+fn click_through(tab: BrowserTab, controls: Str) {
+  for control in controls.split_text(", then ") {
+    tab.click(control)
+    wait(4s)
+  }
+}
+
+test "agreeing to leave a game doesn't throw away one that was begun after the question" {
+  first = open_tab("/")
+  first.click("Mute")
+  first.click("Ring the bell")
+  first.click("New gallery")
+  second = open_tab("/?room=vestibule&gallery=2")
+  second.click("Leave it")
+  driver.tap(second, "A2 G2")
+  second.click("Ring the bell")
+  click_through(first, "Leave it")
+  expect drawn(second, ".clue") == "A2 G2"
+  first.click("Leave it")
+  expect drawn(second, ".clue") == ""
 }
 
 test "a walk stops if another tab starts a new gallery" {
