@@ -56,18 +56,29 @@ fn follow_other_tab() {
 }
 
 pub fn enter(room: Room) {
-  match @progress.game_in(room) {
-    none => open(Game(room, first_seed))
-    some(earlier) if earlier.has_set_off => start_afresh(room)
-    some(unfinished) => open(unfinished)
+  earlier = @progress.game_in(room)
+  next = match earlier {
+    none => Game(room, first_seed)
+    some(finished) if finished.has_set_off => Game(room, fresh_seed())
+    some(unfinished) => unfinished
   }
+
+  _ = open(next, earlier)
 }
 
-pub fn start_afresh(room: Room) { open(Game(room, first_seed + 1 + Random.below(1_000_000))) }
+pub fn fresh_seed() -> Int { first_seed + 1 + Random.below(1_000_000) }
 
-pub fn open(next: Game) {
+pub fn open(next: Game, seen: Game?) -> Bool {
+  if not save(next, seen) { return false }
   show(next)
-  @saved.change(it => it.record(next))
+  true
+}
+
+// If another tab has saved something else in place of `seen`, this shows that and returns false.
+fn save(next: Game, seen: Game?) -> Bool {
+  if @saved.change(it => it.record(next, seen)) { return true }
+  show(@progress.game_in(next.room) else panic("only a saved game can be in the way"))
+  false
 }
 
 fn show(next: Game) {
@@ -79,13 +90,13 @@ fn show(next: Game) {
 
 pub fn choose_tool(choice: Tool) { @tool = choice }
 
-// Every move goes through here.
-pub fn make_move(move: fn(edit Game)) {
+// Every move goes through here. Returns whether it was made.
+pub fn make_move(move: fn(edit Game)) -> ignorable Bool {
   var next = copy @game
   move(edit next)
-  if next == @game { return }
-  @saved.change(it => it.record(next))
+  if next == @game or not save(next, @game) { return false }
   @game = next
+  true
 }
 
 pub fn tap(tile: Tile) {
@@ -101,7 +112,6 @@ pub fn tap(tile: Tile) {
 
 // Returns whether anything followed the pointer.
 pub fn drag(from: Tile, to: Tile) -> Bool {
-  before = copy @game
   match @tool {
     :statues => make_move(it => it.carry_statue(from, to))
     :ghosts => make_move(it => it.carry_mark(from, to))
@@ -110,23 +120,18 @@ pub fn drag(from: Tile, to: Tile) -> Bool {
       it.lead_to(to)
     })
   }
-
-  @game != before
 }
 
 pub fn ring() {
-  if not @game.can_ring() { return }
-  make_move(it => it.ring())
-  sound.bell()
+  if make_move(it => it.ring()) { sound.bell() }
 }
 
 // The outcome is settled as the statue sets off, and the walk only acts it out.
 pub action set_off() {
   skip if running
 
-  if not @game.can_set_off() { return }
   @progress_before_walk = @progress
-  make_move(it => it.set_off())
+  if not make_move(it => it.set_off()) { return }
   for position in 0..=verdict.last_step(@game) {
     @steps_walked = position
     sound.footstep()

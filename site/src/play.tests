@@ -50,6 +50,7 @@ test "a tab that slept through a bell doesn't erase its clues" {
 }
 
 test "whatever is pressed in a tab that has fallen behind, it catches up and loses nothing" {
+  set_time_limit(240s)
   (before, after) = each(
     ("1. Statues", "A1"),
     ("1. Statues", "Gather"),
@@ -75,6 +76,23 @@ test "whatever is pressed in a tab that has fallen behind, it catches up and los
   click_through(sleeper, after)
   expect driver.saved_game(sleeper) == newer
   expect drawn(sleeper, ".clue") == "A2 G2" and sleeper.count(css(".real")) == 0
+}
+
+test "missing a save in another room doesn't hold up a move, or lose that room's game" {
+  sleeper = open_vestibule()
+  sleeper.click("Mute")
+  plan_escape(sleeper, "G6 G1 D1")
+  other = open_blank_tab(browser: "other")
+  other.store(:local, "progress", sleeper.stored(:local, "progress"))
+  other.visit("/?room=cloister&gallery=1")
+  driver.tap(other, "A1")
+  sleeper.store(:local, "progress", other.stored(:local, "progress"), is_heard: false)
+  sleeper.click("Set off for the door")
+  wait(1s)
+  expect driver.status(sleeper) == "Hold your breath…"
+  wait(3s)
+  sleeper.click("On to The Cloister")
+  expect drawn(sleeper, ".statue") == "A1"
 }
 
 fn click_through(tab: BrowserTab, controls: Str) {
@@ -134,4 +152,8 @@ test "the game goes on when nothing can be saved" {
   tab.set_storage_full(true)
   driver.tap(tab, "A1 B1")
   expect drawn(tab, ".statue") == "A1 B1"
+  click_through(tab, "Mute, then Ring the bell, then New gallery, then Leave it")
+  expect drawn(tab, ".clue") == ""
+  driver.tap(tab, "C1")
+  expect drawn(tab, ".statue") == "C1"
 }

@@ -25,7 +25,7 @@ data Worlds { right: BrowserTab, wrong: BrowserTab }
 
 fn open_world(visit: Game, browser: Str) -> BrowserTab {
   var saved = Progress()
-  saved.record(visit)
+  expect saved.record(visit, none)
   tab = open_blank_tab(browser: browser)
   tab.store(:local, "progress", json.encode(saved))
   tab.visit("/")

@@ -21,8 +21,7 @@ pub action copy_link() {
 pub action reshuffle() {
   skip if running
 
-  room = play.game.room
-  if await may_abandon(room) { play.start_afresh(room) }
+  await switch_to(play.game.room, play.fresh_seed())
 }
 
 task follow_link {
@@ -36,18 +35,26 @@ task follow_link {
     return
   }
 
-  if play.progress.game_in(room) is some(earlier) and earlier.seed == seed {
-    play.open(earlier)
-  } else if await may_abandon(room) {
-    play.open(Game(room, seed))
+  await switch_to(room, seed)
+}
+
+fn switch_to(room: Room, seed: Int) {
+  // This goes round again if another tab has changed the game that the player was asked about.
+  loop {
+    earlier = play.progress.game_in(room)
+    if earlier is some(same) and same.seed == seed {
+      if play.open(same, earlier) { return }
+    } else {
+      if earlier is some(other) and not await may_abandon(other) { return }
+      if play.open(Game(room, seed), earlier) { return }
+    }
   }
 }
 
-fn may_abandon(room: Room) -> Bool {
-  earlier = play.progress.game_in(room) else return true
+fn may_abandon(earlier: Game) -> Bool {
   if earlier.has_set_off or earlier.bells == 0 { return true }
   await dialog.confirm(
-    "Leave your game in {room.title}?",
+    "Leave your game in {earlier.room.title}?",
     detail: "Another gallery will take its place, and your clues will be lost.",
     accept: "Leave it",
     decline: "Keep it",

@@ -2,6 +2,7 @@
 import icons { Icon }
 import ../play
 import ../rules/verdict
+import ../sharing
 
 pub view Ending() {
   live room = play.game.room
@@ -31,7 +32,7 @@ pub view Ending() {
     } else if @stars > 0 {
       <p>"That was the last room, and your statue is out under the stars."</p>
     }
-    <button class.primary={@stars == 0} on.click={play.start_afresh(@room)}>
+    <button class.primary={@stars == 0} on.click={sharing.reshuffle()}>
       "Try a new gallery in this room"
     </button>
   </div>

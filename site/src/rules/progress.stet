@@ -20,20 +20,28 @@ pub fn Progress.stars_in(self, room: Room) -> Stars { @best.get(room) else 0 }
 
 pub fn Progress.total_stars(self) -> Int { Room.all.sum(room => @stars_in(room)) }
 
-pub fn Progress.record(edit self, game: Game) {
+// Another tab may have saved since this one last looked, so the caller has to say which game it has
+// `seen` in that room. Returns false if a different one is there now.
+pub fn Progress.record(edit self, game: Game, seen: Game?) -> Bool {
+  // A saved game is never replaced by someone who hasn't seen it.
+  claim result == (old @game_in(game.room) is none or old @game_in(game.room) == seen)
+  claim if not result { identical(self, old self) }
+
   // A star that's been won is never taken away.
   claim every room: Room { @stars_in(room) >= (old self).stars_in(room) }
-  claim @stars_in(game.room) == max(old @stars_in(game.room), verdict.stars(game))
+  claim if result { @stars_in(game.room) == max(old @stars_in(game.room), verdict.stars(game)) }
 
   // The game is kept, and no other room is touched.
-  claim @game_in(game.room) == game and @latest_room == game.room
+  claim if result { @game_in(game.room) == game and @latest_room == game.room }
   claim every room: Room {
     if room != game.room {
       @stars_in(room) == (old self).stars_in(room) and @game_in(room) == (old self).game_in(room)
     }
   }
 
+  if @game_in(game.room) is some(saved) and saved != seen { return false }
   @best[game.room] = max(@stars_in(game.room), verdict.stars(game))
   @games[game.room] = game
   @latest_room = game.room
+  true
 }
