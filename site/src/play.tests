@@ -30,6 +30,15 @@ test "two tabs play one game, and neither undoes the other's moves" {
   expect drawn(first, ".statue") == "A1 B1 C1" and drawn(second, ".statue") == "A1 B1 C1"
 }
 
+test "a move in another tab doesn't take away the tool that's in use" {
+  first = open_vestibule()
+  second = open_tab("/")
+  first.click("2. Ghosts")
+  driver.tap(second, "A1")
+  driver.tap(first, "B1")
+  expect drawn(first, ".mark") == "B1"
+}
+
 // Another tab rings a bell in this gallery of the Vestibule. The sleeper doesn't hear of it, as a
 // tab doesn't while it's frozen or waiting behind the Back button.
 fn ring_elsewhere(sleeper: BrowserTab, seed: Int) -> Game? {
