@@ -39,6 +39,24 @@ test "a move in another tab doesn't take away the tool that's in use" {
   expect drawn(first, ".mark") == "B1"
 }
 
+test "a tab keeps its tool for as long as it's in the same gallery" {
+  first = open_vestibule()
+  second = open_tab("/")
+  in_use = "{Int(each(Tool.all)) + 1}"
+  first.press(in_use)
+  for choice in Tool.all {
+    second.press("{Int(choice) + 1}")
+    driver.tap(second, "A1")
+    expect first.texts(css("[role=tab][aria-selected=true]"))[0].starts_with(in_use)
+  }
+
+  click_through(
+    second,
+    "Mute, then 1. Statues, then Ring the bell, then New gallery, then Leave it",
+  )
+  expect first.is_visible("Ring the bell")
+}
+
 // Another tab rings a bell in this gallery of the Vestibule. The sleeper doesn't hear of it, as a
 // tab doesn't while it's frozen or waiting behind the Back button.
 fn ring_elsewhere(sleeper: BrowserTab, seed: Int) -> Game? {
