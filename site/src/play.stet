@@ -84,7 +84,7 @@ fn save(next: Game, seen: Game?) -> Bool {
 fn show(next: Game) {
   set_off.stop()
   @steps_walked = none
-  @tool = :statues
+  if (next.room, next.seed) != (@game.room, @game.seed) { @tool = :statues }
   @game = next
 }
 
