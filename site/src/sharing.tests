@@ -51,3 +51,10 @@ test "neither a link nor a new gallery throws away clues without asking" {
   tab.click("Leave it")
   expect tab.count(css(".clue")) == 0
 }
+
+test "a link doesn't throw away marks and a path without asking" {
+  tab = driver.open_vestibule()
+  driver.plan_escape(tab, "G6 G1 D1")
+  tab.visit("/?room=vestibule&gallery=2")
+  expect tab.is_visible("Keep it")
+}
