@@ -58,3 +58,21 @@ test "a link doesn't throw away marks and a path without asking" {
   tab.visit("/?room=vestibule&gallery=2")
   expect tab.is_visible("Keep it")
 }
+
+test "whatever the player has put on the floor is kept, until they agree to leave it" {
+  tab = driver.open_vestibule()
+  tab.click(each("1. Statues", "2. Ghosts", "3. Escape"))
+  driver.tap(tab, "F6")
+  before = driver.saved_game(tab)
+  is_by_link = each(false, true)
+  for answer in ["Keep it", "Leave it"] {
+    if is_by_link { tab.visit("/?room=vestibule&gallery=2") } else { tab.click("New gallery") }
+    expect driver.saved_game(tab) == before
+    tab.click(answer)
+    expect (driver.saved_game(tab) == before) == (answer == "Keep it")
+  }
+
+  // The new gallery is untouched, so there's nothing to ask about.
+  tab.visit("/?room=vestibule&gallery=3")
+  expect driver.saved_game(tab) == Game(:vestibule, 3)
+}
