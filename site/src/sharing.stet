@@ -52,10 +52,10 @@ fn switch_to(room: Room, seed: Int) {
 }
 
 fn may_abandon(earlier: Game) -> Bool {
-  if earlier.has_set_off or earlier.bells == 0 { return true }
+  if not earlier.is_under_way() { return true }
   await dialog.confirm(
     "Leave your game in {earlier.room.title}?",
-    detail: "Another gallery will take its place, and your clues will be lost.",
+    detail: "Another gallery will take its place, and your clues, marks and path will be lost.",
     accept: "Leave it",
     decline: "Keep it",
   )

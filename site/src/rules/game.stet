@@ -47,6 +47,12 @@ pub fn Game.new(room: Room, seed: Int) -> Game {
   Game { room, seed, path: [built.floor.entrance], gallery: built }
 }
 
+// Whether the game is unfinished, and the player would lose something if another took its place.
+pub fn Game.is_under_way(self) -> Bool {
+  untouched = Game { room: @room, seed: @seed, gallery: @gallery, path: [@gallery.floor.entrance] }
+  not @has_set_off and self != untouched
+}
+
 pub fn Game.statue_at(self, tile: Tile) -> Statue? { @statues.first_where(it => it.tile == tile) }
 
 pub fn Game.clue_at(self, tile: Tile) -> Clue? { @clues.first_where(it => it.tile == tile) }
