@@ -174,6 +174,17 @@ test "a saved game that breaks the rules is set aside" {
   expect drawn(tab, ".clue") == "" and tab.is_visible("0 / par 4")
 }
 
+test "a saved game that's set aside doesn't take the player's stars with it" {
+  tab = open_vestibule()
+  plan_escape(tab, "G6 G1 D1")
+  click_through(tab, "Mute, then Set off for the door")
+  text = tab.stored(:local, "progress") else panic("the walk was saved")
+  tab.store(:local, "progress", text.replace(`"west"`, `"upward"`))
+  tab.reload()
+  tab.click("Rooms")
+  expect tab.has_text(css("dialog"), "You have 3 of 24 stars.")
+}
+
 test "the game goes on when nothing can be saved" {
   tab = open_vestibule()
   tab.set_storage_full(true)
