@@ -185,6 +185,44 @@ test "a saved game that's set aside doesn't take the player's stars with it" {
   expect tab.has_text(css("dialog"), "You have 3 of 24 stars.")
 }
 
+// Three rooms with a win in the first, and a bell rung in each of the others.
+fn save_three_rooms(tab: BrowserTab) -> Text {
+  plan_escape(tab, "G6 G1 D1")
+  click_through(tab, "Mute, then Set off for the door")
+  for place in ["orangery", "cloister"] {
+    tab.visit("/?room={place}&gallery=1")
+    driver.tap(tab, "A1")
+    tab.click("Ring the bell")
+  }
+
+  tab.stored(:local, "progress") else panic("the games were saved")
+}
+
+test "whatever is wrong with one room's save, the stars and the other rooms' games are kept" {
+  (honest, damaged) = each(
+    (`"room":"cloister"`, `"room":"crypt"`),
+    (`"room":"cloister","seed":1`, `"room":"cloister","seed":"one"`),
+    (`"columns":7,"rows":7`, `"columns":7,"rows":2`),
+    (`["cloister",0]`, `["cloister",4]`),
+    (`"latest_room":"cloister"`, `"latest_room":"attic"`),
+    (`"cloister"`, `"attic"`),
+  )
+
+  tab = open_vestibule()
+  text = save_three_rooms(tab)
+  expect text.contains(honest)
+  tab.store(:local, "progress", text.replace(honest, damaged))
+  tab.visit("/?room=orangery&gallery=1")
+  expect drawn(tab, ".clue") == "A1"
+
+  // They outlast the next save too, and what was set aside is still in the browser.
+  driver.tap(tab, "B1")
+  tab.reload()
+  tab.click("Rooms")
+  expect tab.has_text(css("dialog"), "You have 3 of 24 stars.")
+  expect tab.stored_keys(:local).any(key => (tab.stored(:local, key) else "").contains(damaged))
+}
+
 test "the game goes on when nothing can be saved" {
   tab = open_vestibule()
   tab.set_storage_full(true)
