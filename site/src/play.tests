@@ -85,7 +85,7 @@ test "whatever is pressed in a tab that has fallen behind, it catches up and los
     ("2. Ghosts", "Erase the mark"),
     ("3. Escape", "Clear the path"),
     ("3. Escape", "Set off for the door"),
-    ("1. Statues", "New gallery, then Keep it"),
+    ("1. Statues", "New gallery, then Leave it, then Keep it"),
     ("Rooms", "The Vestibule, 1 ghost, 0 of 3 stars"),
     ("Set off for the door, then Rooms", "The Vestibule, 1 ghost, 3 of 3 stars"),
     ("Set off for the door", "Try a new gallery in this room, then Keep it"),
