@@ -19,7 +19,13 @@ pub table Tool | label: Str {
   escape       | "Escape"
 }
 
-live saved = storage.slot("progress", Progress(), on.outside_change: follow_other_tab())
+live saved = storage.slot(
+  "progress",
+  Progress(),
+  from_text: Progress.read,
+  on.outside_change: follow_other_tab(),
+)
+
 pub live progress = @saved.value
 
 pub var game = @progress.game_in(@progress.latest_room) else first_game()

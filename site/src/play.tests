@@ -199,19 +199,25 @@ fn save_three_rooms(tab: BrowserTab) -> Text {
 }
 
 test "whatever is wrong with one room's save, the stars and the other rooms' games are kept" {
-  (honest, damaged) = each(
-    (`"room":"cloister"`, `"room":"crypt"`),
-    (`"room":"cloister","seed":1`, `"room":"cloister","seed":"one"`),
-    (`"columns":7,"rows":7`, `"columns":7,"rows":2`),
-    (`["cloister",0]`, `["cloister",4]`),
-    (`"latest_room":"cloister"`, `"latest_room":"attic"`),
-    (`"cloister"`, `"attic"`),
+  set_time_limit(120s)
+
+  // Without the Cloister's game to go back to, the page opens on the Vestibule's.
+  (honest, damaged, opens_on) = each(
+    (`"room":"cloister"`, `"room":"crypt"`, "The Vestibule"),
+    (`"room":"cloister","seed":1`, `"room":"cloister","seed":"one"`, "The Vestibule"),
+    (`"columns":7,"rows":7`, `"columns":7,"rows":2`, "The Vestibule"),
+    (`["cloister",0]`, `["cloister",4]`, "The Cloister"),
+    (`["cloister",{`, `["crypt",{`, "The Cloister"),
+    (`"latest_room":"cloister"`, `"latest_room":"attic"`, "The Vestibule"),
+    (`"cloister"`, `"attic"`, "The Vestibule"),
   )
 
   tab = open_vestibule()
   text = save_three_rooms(tab)
   expect text.contains(honest)
   tab.store(:local, "progress", text.replace(honest, damaged))
+  tab.reload()
+  expect tab.texts(css(".placard h2")) == [opens_on]
   tab.visit("/?room=orangery&gallery=1")
   expect drawn(tab, ".clue") == "A1"
 

@@ -1,5 +1,5 @@
 // All that's kept between visits: the latest game in each room, and the best result there.
-import json { Json }
+import json { Json, RawJson }
 import ./game { Game }
 import ./room { Room }
 import ./verdict { Stars }
@@ -9,10 +9,38 @@ pub type Progress {
   best: Map<Room, Stars> = Map(),
   pub readonly latest_room: Room = :vestibule,
 }
+  // A room never opens on another room's game.
+  claim every room, game in @games { game.room == room }
 
 pub Progress is Json
 
 pub fn Progress.new() -> Progress { Progress {} }
+
+// A saved Progress, whose parts haven't been read yet.
+data Parts is Json { games: List<RawJson> = [], best: List<RawJson> = [], latest_room: Text = "" }
+
+// Reading a save whole comes first, since that's what `stet check` compares with earlier releases.
+pub fn Progress.read(text: Str) -> Progress? {
+  json.decode_saved<Progress>(text) catch _ { return salvage(text) }
+}
+
+// Leaves out any part that can't be read, such as a game that was saved under other rules, so that
+// it doesn't take the stars and the other games with it.
+fn salvage(text: Str) -> Progress? {
+  parts = try json.try_decode<Parts>(text)
+  games = parts.games.filter_map(entry => json.try_decode<(Room, Game)>(entry.text()))
+  best = parts.best.filter_map(entry => json.try_decode<(Room, Stars)>(entry.text()))
+  var progress = Progress {
+    games: Map.of(games, ((_, game)) => (game.room, game)),
+    best: Map.of(best, entry => entry),
+  }
+
+  if Room.from_name(parts.latest_room) is some(room) and progress.games.has(room) {
+    progress.latest_room = room
+  }
+
+  progress
+}
 
 pub fn Progress.game_in(self, room: Room) -> Game? { @games.get(room) }
 
@@ -29,7 +57,9 @@ pub fn Progress.record(edit self, game: Game, seen: Game?) -> Bool {
 
   // A star that's been won is never taken away.
   claim every room: Room { @stars_in(room) >= (old self).stars_in(room) }
-  claim if result { @stars_in(game.room) == max(old @stars_in(game.room), verdict.stars(game)) }
+  claim if result {
+    @stars_in(game.room) == max(old @stars_in(game.room), verdict.stars(game))
+  }
 
   // The game is kept, and no other room is touched.
   claim if result { @game_in(game.room) == game and @latest_room == game.room }

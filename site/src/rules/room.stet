@@ -1,5 +1,6 @@
 // The museum's rooms, from the easiest to the hardest. Each is a recipe for any number of
 // galleries.
+import json { Json }
 import ./floor { Side }
 import ./sight { Gaze }
 
@@ -17,6 +18,8 @@ pub table Room | title: Str | size: (Side, Side) | pillars: Count | ghosts: Coun
   crypt        | "The Crypt"        | (11, 9) | 12 | 4 | 7 | 9
   hall_of_eyes | "The Hall of Eyes" | (11, 9) | 14 | 5 | 7 | 10
 }
+
+pub Room is Json
 
 pub fn Room.has_diagonals(self) -> Bool { self is not (:vestibule | :orangery | :armory) }
 

@@ -1,0 +1,22 @@
+import ./helpers { at }
+
+const first_version_save: Str = embed "../first_version_save.json"
+
+test "salvaging a sound save loses nothing" (places: List<Room>) {
+  set_time_limit(120s)
+  var saved = Progress()
+  for place in places {
+    var visit = Game(place, 1)
+    visit.set_out(at("A1"))
+    visit.ring()
+    expect saved.record(visit, saved.game_in(place))
+    saved.best[place] = Int(place) % 4
+  }
+
+  expect salvage(json.encode(saved)) == saved
+}
+
+test "a real save is read whole, and text that's no save isn't read" {
+  expect Progress.read(first_version_save) == json.decode<Progress>(first_version_save)
+  expect Progress.read(each("", "[]", first_version_save[..100])) is none
+}
