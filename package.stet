@@ -7,5 +7,10 @@ limits site
   only site/src/play, site/src/panel/ending, site/src/rules/progress may use site/src/rules/verdict.stet
   // Nor can they learn anything by ringing the bell in a copy of the game.
   only site/src/play, site/src/rules/lemmas/moves may use site/src/rules/game.Game.ring
+  only site/src/rules/lemmas/ may use site/src/rules/lemmas/moves.stet
+  // Nor by scoring a copy, or by reading a game as it's saved.
+  only site/src/play may use site/src/rules/progress.Progress.record
+  only site/src/rules/ may use json.encode
+  only site/src/play, site/src/sound may use Storage
 
 ui site/

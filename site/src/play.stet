@@ -26,7 +26,7 @@ live saved = storage.slot(
   on.outside_change: follow_other_tab(),
 )
 
-pub live progress = @saved.value
+live progress = @saved.value
 
 pub var game = @progress.game_in(@progress.latest_room) else first_game()
 pub var tool = Tool.statues
@@ -71,6 +71,8 @@ pub fn enter(room: Room) {
 
   _ = open(next, earlier)
 }
+
+pub fn saved_game(room: Room) -> Game? { @progress.game_in(room) }
 
 pub fn fresh_seed() -> Int { first_seed + 1 + Random.below(1_000_000) }
 

@@ -41,7 +41,7 @@ task follow_link {
 fn switch_to(room: Room, seed: Int) {
   // This goes round again if another tab has changed the game that the player was asked about.
   loop {
-    earlier = play.progress.game_in(room)
+    earlier = play.saved_game(room)
     if earlier is some(same) and same.seed == seed {
       if play.open(same, earlier) { return }
     } else {
