@@ -56,6 +56,25 @@ pub fn no_move_cheats(move: Move, edit game: Game) {
   make(move, edit game)
 }
 
+// A move with one tool never undoes what the player has made with another.
+pub fn each_tool_keeps_to_its_own(move: Move, edit game: Game) {
+  claim game.statues == old game.statues
+    or move is :set_out(_) | :carry_statue(_, _) | :pick_up(_) | :gather_statues | :ring
+  claim game.marks == old game.marks
+    or move is :mark(_)
+      | :choose_mark(_)
+      | :carry_mark(_, _)
+      | :aim_mark(_)
+      | :turn_mark
+      | :erase_mark
+  claim game.path == old game.path or move is :lead_to(_)
+
+  // Nor does it spend the one try.
+  claim game.has_set_off == old game.has_set_off or move == :set_off
+
+  make(move, edit game)
+}
+
 // Whether two games are the same in all but their ghosts and their safe routes.
 pub spec fn look_alike(a: Game, b: Game) -> Bool {
   a.room == b.room
