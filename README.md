@@ -15,6 +15,16 @@ It's written in Stet, whose pages are experimental. It has only been tried in Ch
     stet prove
     stet release        # writes site/dist, to be served at the top of a site
 
+## Questions for the owner
+
+The brief doesn't settle these, so they've been left as they were built.
+
+- **Should a gallery whose ghosts have been shown still earn stars?** A room remembers only its latest gallery. So a player can see the ghosts, take a new gallery, follow a link back, and win three stars with no bells. Stopping that means remembering every gallery that's been played.
+- **Should choosing a room whose game is over show its ending?** It deals a new gallery at once, even if that's the room on the screen. So a player who leaves during the walk never sees the ghosts. The ending could come first, since it has a button for a new gallery.
+- **Should a reload or a second tab replay the walk?** Both go straight to the ending, which is settled by then.
+- **Should a double click on the bell ring it once?** It rings twice if a statue has crept onto an untested tile, and both count against par. The bell could wait for the statues to stop.
+- **Should the ending say in words where the ghosts were?** It only draws them, so a screen reader tells how many were found, and not where they stood.
+
 ## The rules that it keeps
 
 The brief leaves these open, so they're choices that the owner may want to change:
@@ -25,6 +35,8 @@ The brief leaves these open, so they're choices that the owner may want to chang
 - The bell can be rung any number of times, but only while some statue is on an untested tile.
 - The gilded statue only comes on for the escape, and ignores the bell. It walks along rows and columns, and won't set off until there's a mark for every ghost.
 - The ghosts stay secret until the walk is over, apart from what the clues tell. So the list of rooms doesn't show a game's stars while its statue is walking. A reload or a second tab skips the walk, and goes straight to the ending.
+- A link or New gallery asks before it replaces an unfinished game that has any statue, clue, mark or path.
+- A tab that has missed another tab's save catches up at its next move in that room, and drops that move.
 - Each gallery has one answer and needs a detour, and a link always opens the same gallery.
 
 **Proved**
@@ -38,19 +50,20 @@ The proofs cover rules/, and none says what the page draws. They take the shapes
 - A game has exactly the number of ghosts that its room states, each on an open tile of its own.
 - Every gallery that's built has one answer: no other ghosts of that number, or fewer, would watch the same tiles. Its ghosts only look the ways that the room allows.
 - Two games that differ only in their ghosts still look alike after the same move, unless it's a bell and a statue's tile is watched in just one of them. They get the same hints about marks and paths too.
-- No move shifts a ghost, and none changes a game whose statue has set off. The proofs about all moves cover those listed in rules/lemmas/moves.stet, so add any new one there.
+- No move shifts a ghost, and none changes a game whose statue has set off. A move with one tool never changes the statues, marks or path that belong to another. The proofs about all moves cover those listed in rules/lemmas/moves.stet, so add any new one there.
 - The statue can set off exactly when there are as many marks as ghosts and the path reaches the door. It escapes exactly when no tile of its path is watched, and otherwise is caught on the first that is.
-- Stars are given as described above. Recording a game never lowers a room's best, or touches another room.
+- Stars are given as described above. Recording a game never lowers a room's best, or touches another room. It's refused exactly when the room has a saved game other than the one that the caller says it has seen. That the page names the right one is only tested.
 
 **Checked by the compiler**
 
 - Only rules/ can read a gallery's ghosts, its safe route or whether a tile is watched. Of the page's own modules, only play.stet and the ending can ask for the answer or the outcome. That they wait for the walk to end is only tested.
+- That rules out a slip, and not a view that sets out to cheat. A game can be saved, so its ghosts can be written as JSON. The page's modules can't call `json.encode`, but that library's other writers aren't barred.
 
 **Checked as it runs**
 
 - Every gallery has an unwatched route from its entrance to its door. The search for it isn't proved, so its answer is checked on every call, and it's proved that no gallery is made without a route that passes.
 - The player's path never skips a tile or enters a pillar. That too is checked on every call that extends it.
-- A saved game is set aside if it has a false clue, the wrong number of ghosts or no safe route. Having one answer isn't checked again.
+- A saved game is set aside if it has a false clue, the wrong number of ghosts or no safe route. Having one answer isn't checked again, and nor is where its marks stand.
 
 **Only tested**
 
@@ -62,6 +75,7 @@ The proofs cover rules/, and none says what the page draws. They take the shapes
 - Only a watched statue has the frozen figure, and a blocked one ends up ahead of where it stood.
 - Where statues and marks may be put, and that a player's moves can win three stars in every room.
 - The rest of what the page draws and says, its mouse, touch and keyboard input, links, saving, and two tabs at once.
+- A game that's set aside leaves the stars and the other rooms' games. If the save isn't JSON of the right outline, all of it is set aside. The player isn't told in either case.
 
 **Not checked.** Par is a judgment, and nothing shows that every gallery can be deduced within it. The sounds run in the tests, but nobody has listened to them. The tests read classes, and not the colors that the style sheets give them. The ghosts are in the browser's storage, for anyone who wants to cheat.
 
