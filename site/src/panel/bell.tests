@@ -1,4 +1,4 @@
-import test_tabs { BrowserTab, css, role, wait }
+import test_tabs { BrowserTab, css, open_tab, role, wait }
 import ../driver { drawn, free_figure, frozen_figure, open_vestibule, status, tap }
 import ../rules/helpers { at }
 
@@ -75,4 +75,29 @@ test "statues are set out, fetched, picked up and gathered" {
   expect tab.is_visible(role(:img, "1 statue in hand")) and tab.count(css(".gone")) == 4
   tab.click("Gather")
   expect drawn(tab, ".statue") == "" and tab.is_visible(role(:img, "5 statues in hand"))
+}
+
+test "a double click rings once, and the bell is ready again two seconds later" {
+  tab = open_tab("/")
+  if each(true, false) {
+    tab.double_click("Ring the bell")
+  } else {
+    tab.press("b")
+    wait(100ms)
+    tab.press("b")
+  }
+
+  expect tab.is_visible("1 / par 4") and drawn(tab, ".clue") == "F2 D3 B4"
+  wait(2s)
+  expect tab.is_visible("1 / par 4")
+  tab.click("Ring the bell")
+  expect tab.is_visible("2 / par 4") and drawn(tab, ".clue:not(.watched)") == "F1 F2"
+}
+
+test "setting out a statue readies the bell at once" {
+  tab = open_tab("/")
+  tab.click("Ring the bell")
+  tap(tab, "A1")
+  tab.click("Ring the bell")
+  expect tab.is_visible("2 / par 4") and drawn(tab, ".clue:not(.watched)") == "A1 F1 F2"
 }
