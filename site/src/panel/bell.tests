@@ -101,3 +101,105 @@ test "setting out a statue readies the bell at once" {
   tab.click("Ring the bell")
   expect tab.is_visible("2 / par 4") and drawn(tab, ".clue:not(.watched)") == "A1 F1 F2"
 }
+
+type Press = mouse | finger | shortcut | enter | space
+
+fn press_bell(tab: BrowserTab, way: Press) {
+  match way {
+    :mouse => tab.click("Ring the bell")
+    :finger => tab.tap("Ring the bell")
+    :shortcut => tab.press("b")
+    :enter | :space => tab.press_in("Ring the bell", way.name)
+  }
+}
+
+fn bells(tab: BrowserTab) -> Int? { driver.saved_game(tab)?.bells }
+
+// Nobody watches column G, so the statue there creeps onto an untested tile at every bell.
+fn open_for_ringing() -> BrowserTab {
+  tab = open_tab("/")
+  tab.click("Mute")
+  tap(tab, "G6")
+  tab
+}
+
+test "however the bell is pressed, it takes no other press for just half a second" {
+  set_time_limit(240s)
+  (first, second) = (each(Press.all), each(Press.all))
+  tab = open_for_ringing()
+  press_bell(tab, first)
+  for pause in [0ms, 100ms, 399ms] {
+    wait(pause)
+    press_bell(tab, second)
+    expect bells(tab) == 1
+  }
+
+  wait(2ms)
+  expect bells(tab) == 1
+  press_bell(tab, second)
+  press_bell(tab, first)
+  wait(2s)
+  expect bells(tab) == 2
+}
+
+fn hold_bell(tab: BrowserTab, key: Str?, time: Duration) {
+  if key is some(name) {
+    tab.focus("Ring the bell")
+    tab.key_down(name)
+    wait(time)
+    tab.key_repeat(name)
+    tab.key_up(name)
+  } else {
+    tab.hover("Ring the bell")
+    tab.pointer_down()
+    wait(time)
+    tab.pointer_up()
+  }
+}
+
+test "a press that's held rings once, and not at all if it began too soon" {
+  set_time_limit(120s)
+  key: Str? = each(none, "b", "enter", "space")
+  tab = open_for_ringing()
+  hold_bell(tab, key, 1s)
+  expect bells(tab) == 1
+  wait(1s)
+  tab.press("b")
+  wait(400ms)
+  hold_bell(tab, key, 200ms)
+  expect bells(tab) == 2
+  press_bell(tab, each(Press.mouse, Press.enter))
+  expect bells(tab) == 3
+}
+
+// After the first bell there are statues on F1, D3, B4 and G5, and C3 is a pillar.
+test "only setting out or moving a statue readies the bell early" {
+  set_time_limit(240s)
+  (tool, steps, is_ready) = each(
+    ("1", "A1", true),
+    ("1", "A1 A1", true),
+    ("1", "B4 B4", true),
+    ("1", "B4>A4", true),
+    ("1", "B4>A4 A4>B4", true),
+    ("1", "B4", false),
+    ("1", "C3", false),
+    ("1", "D3>C3", false),
+    ("2", "A1 A1>B1", false),
+    ("3", "F6", false),
+  )
+
+  tab = open_for_ringing()
+  tab.press("b")
+  tab.press(tool)
+  for step in steps.words() {
+    match step.cut('>') {
+      (from, some(to)) => tab.drag(css(driver.tile_selector(from)), css(driver.tile_selector(to)))
+      (name, none) => tap(tab, name)
+    }
+  }
+
+  // A press that's too soon doesn't even bring up the bell's tool.
+  tab.press("b")
+  expect bells(tab) == (if is_ready { 2 } else { 1 })
+  expect tab.texts(css("[role=tab][aria-selected=true]"))[0].starts_with(tool)
+}
