@@ -22,7 +22,6 @@ The brief doesn't settle these, so they've been left as they were built.
 - **Should a gallery whose ghosts have been shown still earn stars?** A room remembers only its latest gallery. So a player can see the ghosts, take a new gallery, follow a link back, and win three stars with no bells. Stopping that means remembering every gallery that's been played.
 - **Should choosing a room whose game is over show its ending?** It deals a new gallery at once, even if that's the room on the screen. So a player who leaves during the walk never sees the ghosts. The ending could come first, since it has a button for a new gallery.
 - **Should a reload or a second tab replay the walk?** Both go straight to the ending, which is settled by then.
-- **Should a double click on the bell ring it once?** It rings twice if a statue has crept onto an untested tile, and both count against par. The bell could wait for the statues to stop.
 - **Should the ending say in words where the ghosts were?** It only draws them, so a screen reader tells how many were found, and not where they stood.
 
 ## The rules that it keeps
@@ -33,6 +32,7 @@ The brief leaves these open, so they're choices that the owner may want to chang
 - Sight runs between the centers of tiles. A pillar is a circle three quarters of a tile wide, and nothing else blocks sight. Statues can walk onto a ghost's tile.
 - "Forward" is one tile toward the door's wall. An unseen statue with something in its way shuffles to the edge of its tile, so that it isn't taken for a frozen one.
 - The bell can be rung any number of times, but only while some statue is on an untested tile.
+- One press of the bell, single or double, costs one bell at most. For half a second after it rings, a press in that tab does nothing, even if it's let go later, unless a statue has been set out or moved in between. Picking one up doesn't count.
 - The gilded statue only comes on for the escape, and ignores the bell. It walks along rows and columns, and won't set off until there's a mark for every ghost.
 - The ghosts stay secret until the walk is over, apart from what the clues tell. So the list of rooms doesn't show a game's stars while its statue is walking. A reload or a second tab skips the walk, and goes straight to the ending.
 - A link or New gallery asks before it replaces an unfinished game that has any statue, clue, mark or path.

@@ -21,6 +21,7 @@ pub fn press(event: KeyEvent) {
 
   // A key that's held down would spend one bell after another.
   if event.repeat { return }
+  if shortcut == :ring and play.ring.running { return }
   play.choose_tool(tool_for(shortcut))
   match shortcut {
     :use(_) => return

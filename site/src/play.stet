@@ -10,6 +10,7 @@ import ./sound
 // Everyone gets the same gallery on their first visit to a room.
 const first_seed = 1
 const step_time = 300ms
+const swing_time = 500ms
 
 pub type Stage = planning | walking | revealed
 
@@ -107,9 +108,16 @@ pub fn make_move(move: fn(edit Game)) -> ignorable Bool {
   true
 }
 
+// A player who has set out or moved a statue means their next press of the bell, however soon.
+fn place_statue(move: fn(edit Game)) -> ignorable Bool {
+  if not make_move(move) { return false }
+  ring.stop()
+  true
+}
+
 pub fn tap(tile: Tile) {
   match @tool {
-    :statues if @game.statue_at(tile) is none => make_move(it => it.set_out(tile))
+    :statues if @game.statue_at(tile) is none => place_statue(it => it.set_out(tile))
     :statues => make_move(it => it.pick_up(tile))
     :ghosts if @game.mark_at(tile) is none => make_move(it => it.mark(tile))
     :ghosts if @game.marks.last()?.tile == tile => make_move(it => it.turn_mark())
@@ -121,7 +129,7 @@ pub fn tap(tile: Tile) {
 // Returns whether anything followed the pointer.
 pub fn drag(from: Tile, to: Tile) -> Bool {
   match @tool {
-    :statues => make_move(it => it.carry_statue(from, to))
+    :statues => place_statue(it => it.carry_statue(from, to))
     :ghosts => make_move(it => it.carry_mark(from, to))
     :escape => make_move(it => {
       it.lead_to(from)
@@ -130,8 +138,13 @@ pub fn drag(from: Tile, to: Tile) -> Bool {
   }
 }
 
-pub fn ring() {
-  if make_move(it => it.ring()) { sound.bell() }
+// The bell takes no presses while it swings, so that a double click spends only one.
+pub action ring() {
+  skip if running
+
+  if not make_move(it => it.ring()) { return }
+  sound.bell()
+  await sleep(swing_time)
 }
 
 // The outcome is settled as the statue sets off, and the walk only acts it out.

@@ -7,9 +7,7 @@ import ../rules/game { Game }
 pub view BellControls() {
   live in_hand = play.game.statues_in_hand()
 
-  <button class="primary large" disabled={not play.game.can_ring()} on.click={play.ring()}>
-    <Icon name={icons.bell_ring}/>"Ring the bell"
-  </button>
+  <BellButton/>
   <p role="status">{report(play.game)}</p>
   <div class="hand">
     <div role="img" aria-label="{@in_hand.with_noun("statue", "statues")} in hand">
@@ -28,6 +26,24 @@ pub view BellControls() {
   <p class="hint">
     "Tap a tile to set out a statue, and again to pick it up. With none in hand, a tap fetches one from the floor. Once a wedge takes shape, go and mark its ghost."
   </p>
+}
+
+// A pointer or Space clicks as it's let go, when a bell that it found swinging may have stopped.
+view BellButton() {
+  var was_pressed_too_soon = false
+
+  <button
+    class="primary large"
+    disabled={not play.game.can_ring()}
+    on.pointerdown={@was_pressed_too_soon = play.ring.running}
+    on.keydown.space={if event.repeat or play.ring.running { event.prevent_default() }}
+    on.click={
+      has_pointer = event.click_count > 0
+      if not (has_pointer and @was_pressed_too_soon) { play.ring() }
+    }
+  >
+    <Icon name={icons.bell_ring}/>"Ring the bell"
+  </button>
 }
 
 fn report(game: Game) -> Text {

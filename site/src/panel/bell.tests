@@ -19,6 +19,7 @@ test "the bell freezes the watched statues, moves the rest, and leaves clues whe
   expect tab.is_visible("D4, watched, statue") and tab.is_visible("E6, entrance, unwatched")
 
   // The statue that crept into the ghost's sight only freezes at the next bell.
+  wait(1s)
   tab.click("Ring the bell")
   expect drawn(tab, ".pose-frozen") == "B2 D4 E5"
   expect tab.texts(css(".placard dd")) == ["Exactly 1", "4 ways", "2 / par 4"]
