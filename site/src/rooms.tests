@@ -1,4 +1,4 @@
-import test_tabs { BrowserTab, css, wait }
+import test_tabs { BrowserTab, css, open_tab, wait }
 import ./driver { drawn, open_vestibule, plan_escape, status, tap }
 
 with test_tabs
@@ -65,4 +65,50 @@ test "a player who leaves during the walk comes back to its ending" {
   choose(tab, "The Vestibule")
   expect status(tab) == "A flawless escape" and drawn(tab, ".true-ghost") == "F4"
   expect driver.saved_game(tab)?.seed == 1
+}
+
+type Point = untouched | under_way | walking | escaped | caught
+
+fn play_until(point: Point) -> BrowserTab {
+  tab = open_tab("/")
+  tab.click("Mute")
+  tab.click("Gather")
+  if point == :untouched { return tab }
+  plan_escape(tab, if point == :caught { "E4 D4 D1" } else { "G6 G1 D1" })
+  if point == :under_way { return tab }
+  tab.click("Set off for the door")
+  wait(if point == :walking { 1s } else { 4s })
+  tab
+}
+
+test "whatever point a game has reached, a tour of the rooms comes back to it" {
+  set_time_limit(120s)
+  tab = play_until(each(Point.all))
+  left = driver.saved_game(tab) else panic("the game was saved")
+  choose(tab, "The Cloister")
+  if each(false, true) { tab.reload() }
+  choose(tab, "The Orangery")
+  choose(tab, "The Vestibule")
+  expect driver.saved_game(tab) == left and tab.texts(css(".placard h2")) == ["The Vestibule"]
+  expect tab.count(css(".ending")) == (if left.has_set_off { 1 } else { 0 })
+}
+
+test "whatever point a game has reached, choosing its own room only closes the list" {
+  set_time_limit(120s)
+  tab = play_until(each(Point.all))
+
+  // Another tab has played since, so even saving the same game again would show.
+  _ = open_tab("/?room=cloister&gallery=1")
+  before = (tab.screen(), tab.stored(:local, "progress"))
+  choose(tab, "The Vestibule")
+  expect (tab.screen(), tab.stored(:local, "progress")) == before
+}
+
+test "a walk goes on if its own room is chosen, and keeps its ghosts hidden to the end" {
+  tab = play_until(:walking)
+  choose(tab, "The Vestibule")
+  wait(2200ms)
+  expect status(tab) == "Hold your breath…" and tab.count(css(".real, .ending")) == 0
+  wait(200ms)
+  expect status(tab) == "A flawless escape" and drawn(tab, ".true-ghost") == "F4"
 }
