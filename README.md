@@ -20,7 +20,6 @@ It's written in Stet, whose pages are experimental. It has only been tried in Ch
 The brief doesn't settle these, so they've been left as they were built.
 
 - **Should a gallery whose ghosts have been shown still earn stars?** A room remembers only its latest gallery. So a player can see the ghosts, take a new gallery, follow a link back, and win three stars with no bells. Stopping that means remembering every gallery that's been played.
-- **Should choosing a room whose game is over show its ending?** It deals a new gallery at once, even if that's the room on the screen. So a player who leaves during the walk never sees the ghosts. The ending could come first, since it has a button for a new gallery.
 - **Should a reload or a second tab replay the walk?** Both go straight to the ending, which is settled by then.
 - **Should the ending say in words where the ghosts were?** It only draws them, so a screen reader tells how many were found, and not where they stood.
 
@@ -35,8 +34,9 @@ The brief leaves these open, so they're choices that the owner may want to chang
 - One press of the bell, single or double, costs one bell at most. For half a second after it rings, a press in that tab does nothing, even if it's let go later, unless a statue has been set out or moved in between. Picking one up doesn't count.
 - The gilded statue only comes on for the escape, and ignores the bell. It walks along rows and columns, and won't set off until there's a mark for every ghost.
 - The ghosts stay secret until the walk is over, apart from what the clues tell. So the list of rooms doesn't show a game's stars while its statue is walking. A reload or a second tab skips the walk, and goes straight to the ending.
+- Choosing a room from the list never replaces a game, and shows the ending of one that's over. Choosing the room that's on the screen only closes the list, and any walk goes on. Going to another room ends the walk. "On to …" deals a new gallery if the next room's game is over.
 - A link or New gallery asks before it replaces an unfinished game that has any statue, clue, mark or path.
-- A tab that has missed another tab's save catches up at its next move in that room, and drops that move.
+- A tab that has missed another tab's save catches up at its next move in that room, and drops that move. Choosing that room from the list catches it up too.
 - Each gallery has one answer and needs a detour, and a link always opens the same gallery.
 
 **Proved**
@@ -53,6 +53,7 @@ The proofs cover rules/, and none says what the page draws. They take the shapes
 - No move shifts a ghost, and none changes a game whose statue has set off. A move with one tool never changes the statues, marks or path that belong to another. The proofs about all moves cover those listed in rules/lemmas/moves.stet, so add any new one there.
 - The statue can set off exactly when there are as many marks as ghosts and the path reaches the door. It escapes exactly when no tile of its path is watched, and otherwise is caught on the first that is.
 - Stars are given as described above. Recording a game never lowers a room's best, or touches another room. It's refused exactly when the room has a saved game other than the one that the caller says it has seen. That the page names the right one is only tested.
+- Visiting a room gives the game that's saved there, and never replaces any room's game or changes its stars. That the list of rooms does no more than visit is only tested.
 
 **Checked by the compiler**
 

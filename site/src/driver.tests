@@ -1,6 +1,6 @@
 // Steps and questions that the page's tests share.
 import json
-import test_tabs { BrowserTab, css, open_tab }
+import test_tabs { BrowserTab, css, open_tab, wait }
 import ./rules/game { Game }
 import ./rules/helpers { at }
 import ./rules/progress { Progress }
@@ -45,6 +45,16 @@ pub fn plan_escape(tab: BrowserTab, corners: Str) {
   tap(tab, "F4 F4")
   tab.click("3. Escape")
   tap(tab, corners)
+}
+
+// Marks these tiles, takes the shortest way to the door, and waits for the ending.
+pub fn finish(tab: BrowserTab, marks: Str) {
+  tab.click("2. Ghosts")
+  tap(tab, marks)
+  tab.click("3. Escape")
+  tab.click(css("[aria-label*=', door']"))
+  tab.click("Set off for the door")
+  wait(10s)
 }
 
 pub fn saved_game(tab: BrowserTab) -> Game? {

@@ -63,6 +63,17 @@ fn follow_other_tab() {
 }
 
 pub fn enter(room: Room) {
+  if room == @game.room {
+    // There's nothing to do, unless this tab has missed another's save.
+    @saved.read_again()
+    follow_other_tab()
+  } else {
+    show(@saved.change(it => it.visit(room, first_seed)))
+  }
+}
+
+// A player who goes on from an ending wants a game to play, so one that's over is replaced.
+pub fn go_on_to(room: Room) {
   earlier = @progress.game_in(room)
   next = match earlier {
     none => Game(room, first_seed)

@@ -22,7 +22,9 @@ test "stars are kept if the player leaves during the walk, and when they play th
   tab.click("Set off for the door")
   wait(1s)
   tab.click("Rooms")
-  tab.click("The Vestibule, 1 ghost, 0 of 3 stars")
+  tab.click("The Crypt, 4 ghosts, 0 of 3 stars")
+  choose(tab, "The Vestibule")
+  tab.click("Try a new gallery in this room")
   wait(4s)
   expect tab.is_visible("Ring the bell") and tab.count(css(".real")) == 0
 
@@ -111,4 +113,30 @@ test "a walk goes on if its own room is chosen, and keeps its ghosts hidden to t
   expect status(tab) == "Hold your breath…" and tab.count(css(".real, .ending")) == 0
   wait(200ms)
   expect status(tab) == "A flawless escape" and drawn(tab, ".true-ghost") == "F4"
+}
+
+test "an ending that's chosen from the list takes the focus, even from another ending" {
+  tab = play_until(:escaped)
+  choose(tab, "The Cloister")
+  if each(false, true) { driver.finish(tab, "A1") }
+  choose(tab, "The Vestibule")
+  expect tab.is_focused(css("h3", text: "A flawless escape"))
+}
+
+test "going on from an ending deals a new gallery if the next room's game is over" {
+  tab = play_until(:escaped)
+  choose(tab, "The Cloister")
+  driver.finish(tab, "A1")
+  choose(tab, "The Vestibule")
+  tab.click("On to The Cloister")
+  next = driver.saved_game(tab) else panic("the game was saved")
+  expect next.room == :cloister and next.seed != 1 and tab.is_visible("Ring the bell")
+}
+
+test "choosing a room keeps a game that couldn't be saved" {
+  tab = open_vestibule()
+  tab.set_storage_full(true)
+  tap(tab, "A1")
+  for title in ["The Vestibule", "The Cloister", "The Vestibule"] { choose(tab, title) }
+  expect drawn(tab, ".statue") == "A1"
 }

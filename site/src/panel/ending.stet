@@ -28,7 +28,7 @@ pub view Ending() {
       />
     </ul>
     if @stars > 0 and @room.next() is some(next) {
-      <button class="primary large" on.click={play.enter(next)}>"On to {next.title}"</button>
+      <button class="primary large" on.click={play.go_on_to(next)}>"On to {next.title}"</button>
     } else if @stars > 0 {
       <p>"That was the last room, and your statue is out under the stars."</p>
     }

@@ -16,7 +16,7 @@ pub view Panel() {
       match play.stage {
         :planning => <Tools/>
         :walking => <p class="hush" role="status">"Hold your breath…"</p>
-        :revealed => <Ending/>
+        :revealed => <Ending key={play.game.room}/>
       }
     </section>
     <Legend/>

@@ -48,6 +48,24 @@ pub fn Progress.stars_in(self, room: Room) -> Stars { @best.get(room) else 0 }
 
 pub fn Progress.total_stars(self) -> Int { Room.all.sum(room => @stars_in(room)) }
 
+// Returns the room's game, which is only begun from `seed` if the room has none.
+pub fn Progress.visit(edit self, room: Room, seed: Int) -> Game {
+  claim result.room == room and @game_in(room) == result and @latest_room == room
+
+  // No game is replaced, finished or not, and no star is won or lost.
+  claim every other: Room {
+    if (old self).game_in(other) is some(kept) { @game_in(other) == kept }
+  }
+
+  claim @best == old @best
+
+  @latest_room = room
+  if @game_in(room) is some(earlier) { return earlier }
+  first = Game(room, seed)
+  @games[room] = first
+  first
+}
+
 // Another tab may have saved since this one last looked, so the caller has to say which game it has
 // `seen` in that room. Returns false if a different one is there now.
 pub fn Progress.record(edit self, game: Game, seen: Game?) -> Bool {
