@@ -4,7 +4,7 @@ A stealth puzzle in HTML and SVG. Invisible ghosts stand in a pillared gallery, 
 
 1. **Statues.** Tap tiles to set out statues, and ring the bell. Those in a ghost's sight freeze, and the rest shuffle forward. Each leaves a clue on the floor.
 2. **Ghosts.** Tap to mark a ghost, tap again to turn it, and drag to move it. The page draws what your marks would see, and flags the clues that they don't fit.
-3. **Escape.** Draw a path to the door, and send the gilded statue along it. You get one try, and then the ghosts show themselves.
+3. **Escape.** Draw a path to the door, and send the gilded statue along it. You get one try, and then the ghosts show themselves. The ending lists them in words too, with what you made of each, and names any that saw the statue.
 
 Escaping earns a star, finding every ghost as well earns two, and doing both within the room's par of bells earns three. There are eight rooms, with one to five ghosts, and each deals new galleries on request. Games are saved in the browser, and Share copies a link to the gallery that's on the screen. Help lists the keys.
 
@@ -21,7 +21,6 @@ The brief doesn't settle these, so they've been left as they were built.
 
 - **Should a gallery whose ghosts have been shown still earn stars?** A room remembers only its latest gallery. So a player can see the ghosts, take a new gallery, follow a link back, and win three stars with no bells. Stopping that means remembering every gallery that's been played.
 - **Should a reload or a second tab replay the walk?** Both go straight to the ending, which is settled by then.
-- **Should the ending say in words where the ghosts were?** It only draws them, so a screen reader tells how many were found, and not where they stood.
 
 ## The rules that it keeps
 
@@ -52,6 +51,7 @@ The proofs cover rules/, and none says what the page draws. They take the shapes
 - Two games that differ only in their ghosts still look alike after the same move, unless it's a bell and a statue's tile is watched in just one of them. They get the same hints about marks and paths too.
 - No move shifts a ghost, and none changes a game whose statue has set off. A move with one tool never changes the statues, marks or path that belong to another. The proofs about all moves cover those listed in rules/lemmas/moves.stet, so add any new one there.
 - The statue can set off exactly when there are as many marks as ghosts and the path reaches the door. It escapes exactly when no tile of its path is watched, and otherwise is caught on the first that is.
+- The list for the ending has each ghost once, row by row and left to right. A ghost is found exactly when a mark has its tile and gaze, and not marked exactly when none has its tile. Otherwise the gaze that's given is that of a mark there. The ghosts that are blamed for a catch are just those that see the tile where the statue froze. Putting all that into words is only tested.
 - Stars are given as described above. Recording a game never lowers a room's best, or touches another room. It's refused exactly when the room has a saved game other than the one that the caller says it has seen. That the page names the right one is only tested.
 - Visiting a room gives the game that's saved there, and never replaces any room's game or changes its stars. That the list of rooms does no more than visit is only tested.
 

@@ -21,6 +21,8 @@ pub fn tap(tab: BrowserTab, names: Str) {
 
 pub fn status(tab: BrowserTab) -> Text { tab.texts(css(".controls [role=status]")).join(" ") }
 
+pub fn listed_ghosts(tab: BrowserTab) -> List<Text> { tab.texts(css(".ending ol li")) }
+
 // The names of the tiles on which such a thing is drawn, row by row.
 pub fn drawn(tab: BrowserTab, selector: Str) -> Text {
   var names = List<Text>()

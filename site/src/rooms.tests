@@ -67,6 +67,7 @@ test "a player who leaves during the walk comes back to its ending" {
   choose(tab, "The Vestibule")
   expect status(tab) == "A flawless escape" and drawn(tab, ".true-ghost") == "F4"
   expect driver.saved_game(tab)?.seed == 1
+  expect driver.listed_ghosts(tab) == ["F4, looking west: found"]
 }
 
 type Point = untouched | under_way | walking | escaped | caught
@@ -124,10 +125,15 @@ test "an ending that's chosen from the list takes the focus, even from another e
 }
 
 test "going on from an ending deals a new gallery if the next room's game is over" {
-  tab = play_until(:escaped)
+  tab = play_until(:untouched)
   choose(tab, "The Cloister")
   driver.finish(tab, "A1")
   choose(tab, "The Vestibule")
+  tab.click("3. Escape")
+  tap(tab, "G6 G1 D1")
+  driver.finish(tab, "A1")
+  expect status(tab) == "Out, with a little luck"
+  expect driver.listed_ghosts(tab) == ["F4, looking west: not marked"]
   tab.click("On to The Cloister")
   next = driver.saved_game(tab) else panic("the game was saved")
   expect next.room == :cloister and next.seed != 1 and tab.is_visible("Ring the bell")

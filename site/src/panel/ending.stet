@@ -1,7 +1,8 @@
 // How the game went, once the ghosts have shown themselves.
 import icons { Icon }
 import ../play
-import ../rules/verdict
+import ../rules/sight { Ghost }
+import ../rules/verdict { Finding }
 import ../sharing
 
 pub view Ending() {
@@ -13,6 +14,7 @@ pub view Ending() {
       <h3 tabindex="-1" autofocus>{headline(@stars)}</h3>
       if @stars == 0 {
         <p>"Your statue froze on {play.game.path[play.step].name()}."</p>
+        <p>"It was seen by {name_ghosts(verdict.witnesses(play.game))}."</p>
         <p>"The dashed gold line was a safe way out."</p>
       }
     </div>
@@ -27,6 +29,7 @@ pub view Ending() {
         text="…in {@room.par} bells or fewer (you rang {play.game.bells})"
       />
     </ul>
+    <RollCall/>
     if @stars > 0 and @room.next() is some(next) {
       <button class="primary large" on.click={play.go_on_to(next)}>"On to {next.title}"</button>
     } else if @stars > 0 {
@@ -43,6 +46,39 @@ table headline(stars: verdict.Stars) -> Str {
   1 => "Out, with a little luck"
   2 => "Out, and never seen"
   3 => "A flawless escape"
+}
+
+fn name_ghosts(ghosts: [Ghost]) -> Text {
+  var tiles = ghosts.map(ghost => ghost.tile.name())
+  last = tiles.pop() else panic("a statue only freezes if a ghost sees it")
+  if tiles.is_empty() {
+    "the ghost on {last}"
+  } else {
+    "the ghosts on {tiles.join(", ")} and {last}"
+  }
+}
+
+// The board only draws the ghosts, which tells a screen reader nothing.
+view RollCall() {
+  <div>
+    <h4 id="roll-call">"Where the ghosts were"</h4>
+    <ol aria-labelledby="roll-call">
+      for ghost in verdict.roll_call(play.game) key ghost.tile.name() {
+        <li>
+          <strong>"{ghost.tile.name()}, looking {ghost.gaze.name}:"</strong>
+          " {describe(verdict.finding(play.game, ghost))}"
+        </li>
+      }
+    </ol>
+  </div>
+}
+
+fn describe(finding: Finding) -> Text {
+  match finding {
+    :found => "found"
+    :misjudged(gaze) => "you marked it looking {gaze.name}"
+    :unmarked => "not marked"
+  }
 }
 
 view Award(is_won: Bool, text: Str) {

@@ -1,5 +1,5 @@
 import test_tabs { css, open_tab, wait }
-import ../driver { drawn, status, tap }
+import ../driver { drawn, listed_ghosts, status, tap }
 import ../rules/game { Game }
 import ../rules/helpers
 
@@ -49,4 +49,55 @@ test "the last room has as many ghosts as it states, and winning it ends the tou
 
   expect tab.count(css(".won")) == 3
   expect tab.is_visible("That was the last room, and your statue is out under the stars.")
+}
+
+test "the ending says where each ghost was, what the player made of it, and which saw the statue" {
+  tab = open_tab("/?room=orangery&gallery=1")
+  tab.click("2. Ghosts")
+  tap(tab, "E5 E5 F3")
+  tab.click("3. Escape")
+  tap(tab, "D6 C6 C4 D4 D1 E1")
+  expect drawn(tab, ".risky") == "C4 D4 C6 D6 D7"
+  tab.click("Set off for the door")
+  expect listed_ghosts(tab).is_empty()
+  wait(6s)
+  expect status(tab)
+    == "Seen! Your statue froze on D6. It was seen by the ghost on E5. The dashed gold line was a safe way out."
+  expect listed_ghosts(tab)
+    == ["F3, looking west: you marked it looking south", "E5, looking west: found"]
+}
+
+test "every ghost that saw the statue is named" {
+  (seed, sentence) = each(
+    (30, "It was seen by the ghosts on H2 and F5."),
+    (31, "It was seen by the ghosts on G7, F8 and I8."),
+  )
+
+  tab = open_tab("/?room=hall_of_eyes&gallery={seed}")
+  driver.finish(tab, "A1 B1 C1 D1 E1")
+  expect tab.is_visible(sentence)
+}
+
+test "five ghosts are listed row by row and left to right, and fit a narrow phone" {
+  set_time_limit(120s)
+  tab = open_tab("/?room=hall_of_eyes&gallery=1")
+  tab.resize(320, 640)
+  tab.click("2. Ghosts")
+  for name in ["H8", "C5", "G4", "E6"] {
+    tap(tab, name)
+    tab.click("Look northeast")
+  }
+
+  driver.finish(tab, "A1")
+  expect listed_ghosts(tab) == [
+    "C4, looking southwest: not marked",
+    "G4, looking northeast: found",
+    "C5, looking north: you marked it looking northeast",
+    "E6, looking southwest: you marked it looking northeast",
+    "H8, looking south: you marked it looking northeast",
+  ]
+
+  expect not tab.overflows_horizontally(css("html, .controls, .ending, .ending li"))
+  expect tab.bounding_boxes(css(".ending ol li"))
+    .all(row => row.x >= 0.0 and row.x + row.width <= 320.0)
 }

@@ -64,7 +64,7 @@ test "an escape with a wrong mark earns one star, and shows where the ghost was"
   tab.click("3. Escape")
   tab.click("Set off for the door")
   wait(4s)
-  expect tab.texts(css(".ending li:not(.won)"))
+  expect tab.texts(css(".ending ul li:not(.won)"))
     == ["…with every ghost found (0 of 1)", "…in 4 bells or fewer (you rang 1)"]
   expect drawn(tab, ".true-ghost:has(.looks-west)") == "F4" and drawn(tab, ".beam.real") == "F4"
   expect tab.count(css(".found")) == 0

@@ -1,7 +1,7 @@
 // How a game turns out when the led statue walks its path. All of this gives the ghosts away, so
 // package.stet lets only a few modules use it.
 import ./game { Game }
-import ./sight { Ghost }
+import ./sight { Gaze, Ghost }
 import ./tile { Tile }
 
 pub type Stars = Int where 0 <= it <= 3
@@ -43,6 +43,42 @@ pub fn has_escaped(game: Game) -> Bool {
 
 // A ghost is found if a mark has both its tile and its gaze.
 pub fn ghosts_found(game: Game) -> Int { game.gallery.ghosts.count(ghost => game.marks.has(ghost)) }
+
+// What the player made of a ghost. One that's `misjudged` has a mark that looks another way.
+pub type Finding = found | misjudged(Gaze) | unmarked
+
+pub fn finding(game: Game, ghost: Ghost) -> Finding {
+  claim (result == :found) == game.marks.has(ghost)
+  claim (result == :unmarked) == every mark in game.marks { mark.tile != ghost.tile }
+  claim if result is :misjudged(gaze) {
+    gaze != ghost.gaze and game.marks.has(Ghost { tile: ghost.tile, gaze })
+  }
+
+  if game.marks.has(ghost) { return :found }
+  mark = game.mark_at(ghost.tile) else return :unmarked
+  :misjudged(mark.gaze)
+}
+
+// The ghosts, row by row from the door's wall, and left to right.
+pub fn roll_call(game: Game) -> List<Ghost> {
+  claim is_permutation(result, game.gallery.ghosts)
+  claim every i in 1..result.size {
+    (result[i - 1].tile.y, result[i - 1].tile.x) <= (result[i].tile.y, result[i].tile.x)
+  }
+
+  game.gallery.ghosts.sorted_by(ghost => (ghost.tile.y, ghost.tile.x))
+}
+
+// The ghosts that see the led statue where it freezes.
+pub fn witnesses(game: Game) -> List<Ghost> {
+  claim result.is_empty() == (caught_at(game) is none)
+  claim if caught_at(game) is some(step) {
+    is_permutation(result, game.gallery.ghosts.filter(ghost => ghost.sees(game.path[step], game.gallery.floor.pillars)))
+  }
+
+  step = caught_at(game) else return []
+  roll_call(game).filter(ghost => ghost.sees(game.path[step], game.gallery.floor.pillars))
+}
 
 // Each star needs those before it, so that a lucky dash with no bells earns only one.
 pub fn stars(game: Game) -> Stars {
