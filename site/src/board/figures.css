@@ -20,3 +20,4 @@
 .badge-contradicted { fill: var(--alarm) }
 text { fill: var(--night); font: bold 23px var(--font-sans); text-anchor: middle }
 .sight-dot { fill: var(--guess) }
+.risk-ring { fill: none; stroke: var(--alarm); stroke-width: 7 }

@@ -59,6 +59,9 @@ pub view FitBadge(fit: Fit) {
 // A beam can graze a tile, so this dot settles whether the tile's center is in it.
 pub view SightDot() { <circle class="sight-dot" r="7"/> }
 
+// A warning on a tile of the path that the player has reason to fear.
+pub view RiskRing() { <circle class="risk-ring" r="30"/> }
+
 // Shows a figure outside the board, as large as a line of text is high.
 pub view Miniature(children: view(), ...svg) {
   <svg class="miniature" viewBox="-50 -52 100 100" aria-hidden="true" ...>children()</svg>

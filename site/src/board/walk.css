@@ -3,7 +3,6 @@
 .safe-route { stroke-dasharray: 10 18 }
 .fatal { stroke: var(--alarm) }
 .trail-end { fill: var(--candle) }
-.risky { fill: none; stroke: var(--alarm); stroke-width: 7 }
 .stare { stroke: var(--alarm); stroke-width: 6; stroke-dasharray: 1 13; stroke-linecap: round }
 
 .led { translate: var(--x) var(--y) }

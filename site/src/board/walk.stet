@@ -3,7 +3,7 @@ import ../play
 import ../rules/sight { Ghost }
 import ../rules/theory
 import ../rules/tile { Tile }
-import ./figures { Angel }
+import ./figures { Angel, RiskRing }
 import ./layout { place, tile_size }
 
 pub view Trail() {
@@ -27,7 +27,7 @@ fn points(path: [Tile]) -> Text {
 
 pub view RiskySteps() {
   for tile in theory.risky_steps(play.game) key tile.name() {
-    <circle class="risky" transform={place(tile)} r="30"/>
+    <g class="risky" transform={place(tile)}><RiskRing/></g>
   }
 }
 

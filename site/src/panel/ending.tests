@@ -57,7 +57,9 @@ test "the ending says where each ghost was, what the player made of it, and whic
   tap(tab, "E5 E5 F3")
   tab.click("3. Escape")
   tap(tab, "D6 C6 C4 D4 D1 E1")
-  expect drawn(tab, ".risky") == "C4 D4 C6 D6 D7"
+  expect drawn(tab, ".risky:has(.risk-ring)") == "C4 D4 C6 D6 D7"
+  expect tab.texts(css(".legend li:has(.risk-ring)"))
+    == ["Risky: a clue or mark says this step is watched."]
   tab.click("Set off for the door")
   expect listed_ghosts(tab).is_empty()
   wait(6s)

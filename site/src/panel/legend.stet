@@ -1,5 +1,5 @@
 // A key to the signs on the floor.
-import ../board/figures { ClueSign, FitBadge, Miniature, SightDot }
+import ../board/figures { ClueSign, FitBadge, Miniature, RiskRing, SightDot }
 
 pub view Legend() {
   <ul class="legend">
@@ -17,6 +17,7 @@ pub view Legend() {
     <Entry text="Your escape starts here.">
       <circle class="entrance" r="36"/>
     </Entry>
+    <Entry text="Risky: a clue or mark says this step is watched."><RiskRing/></Entry>
   </ul>
 }
 
