@@ -36,6 +36,7 @@ The brief leaves these open, so they're choices that the owner may want to chang
 - Choosing a room from the list never replaces a game, and shows the ending of one that's over. Choosing the room that's on the screen only closes the list, and any walk goes on. Going to another room ends the walk. "On to …" deals a new gallery if the next room's game is over.
 - A link or New gallery asks before it replaces an unfinished game that has any statue, clue, mark or path.
 - A tab that has missed another tab's save catches up at its next move in that room, and drops that move. Choosing that room from the list catches it up too.
+- If the page sets aside any of a save as it opens, it says that some saved progress couldn't be read. The message stays until it's dismissed, and doesn't come back once a later move has been saved.
 - Each gallery has one answer and needs a detour, and a link always opens the same gallery.
 
 **Proved**
@@ -76,7 +77,7 @@ The proofs cover rules/, and none says what the page draws. They take the shapes
 - Only a watched statue has the frozen figure, and a blocked one ends up ahead of where it stood.
 - Where statues and marks may be put, and that a player's moves can win three stars in every room.
 - The rest of what the page draws and says, its mouse, touch and keyboard input, links, saving, and two tabs at once.
-- A game that's set aside leaves the stars and the other rooms' games. If the save isn't JSON of the right outline, all of it is set aside. The player isn't told in either case.
+- A game that's set aside leaves the stars and the other rooms' games. If the save isn't JSON of the right outline, all of it is set aside.
 
 **Not checked.** Par is a judgment, and nothing shows that every gallery can be deduced within it. The sounds run in the tests, but nobody has listened to them. The tests read classes, and not the colors that the style sheets give them. The ghosts are in the browser's storage, for anyone who wants to cheat.
 

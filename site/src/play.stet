@@ -1,5 +1,6 @@
 // The game that's on the screen, and what the player's taps and drags do to it.
 import storage
+import widgets/toasts
 import ./rules/game { Game }
 import ./rules/progress { Progress }
 import ./rules/room { Room }
@@ -9,6 +10,7 @@ import ./sound
 
 // Everyone gets the same gallery on their first visit to a room.
 const first_seed = 1
+const save_key = "progress"
 const step_time = 300ms
 const swing_time = 500ms
 
@@ -21,7 +23,7 @@ pub table Tool | label: Str {
 }
 
 live saved = storage.slot(
-  "progress",
+  save_key,
   Progress(),
   from_text: Progress.read,
   on.outside_change: follow_other_tab(),
@@ -56,6 +58,14 @@ fn first_game() -> Game {
   var first = Game(:vestibule, first_seed)
   for (x, y) in [(1, 3), (3, 2), (5, 1)] { first.set_out(Tile { x, y }) }
   first
+}
+
+// The next save writes only what was read, so the message doesn't outlast it.
+task report_damaged_save {
+  text = Storage.get(:local, save_key) else return
+  if not Progress.reads_whole(text) {
+    toasts.show("Some saved progress couldn't be read.", kind: :warning, duration: 0s)
+  }
 }
 
 fn follow_other_tab() {

@@ -164,6 +164,46 @@ test "a game that the page's first version saved still opens" {
   expect drawn(tab, ".statue") == "F1 D3 B4" and drawn(tab, ".clue.watched") == "D3 B4"
 }
 
+const damage_report = "Some saved progress couldn't be read."
+
+fn open_with_save(text: Str?, address: Str) -> BrowserTab {
+  tab = open_blank_tab()
+  tab.store(:local, "progress", text)
+  tab.visit(address)
+  tab
+}
+
+test "the page says that it has set some of a save aside, until a move has been saved" {
+  tab = open_with_save(
+    each(
+      "hello",
+      "",
+      first_version_save.replace(`"west"`, `"north"`),
+      first_version_save.replace(`"clues"`, `"hints"`),
+      first_version_save.replace(`"best"`, `"worst"`),
+    ),
+    "/",
+  )
+
+  wait(1m)
+  expect tab.is_visible(damage_report)
+  tab.reload()
+  expect tab.is_visible(damage_report)
+  driver.tap(tab, "A1")
+  tab.reload()
+  expect not tab.is_visible(damage_report) and drawn(tab, ".statue").starts_with("A1")
+}
+
+test "a link, which saves as the page opens, doesn't hide that a save was set aside" {
+  tab = open_with_save("hello", "/?room=cloister&gallery=1")
+  expect tab.is_visible("The Cloister") and tab.is_visible(damage_report)
+}
+
+test "a first visit and a sound save bring no message" {
+  tab = open_with_save(each(none, some(first_version_save)), "/")
+  expect tab.count(css(".toast")) == 0
+}
+
 test "a saved game that breaks the rules is set aside" {
   (honest, forged) = each((`"west"`, `"north"`), (`"is_watched":true`, `"is_watched":false`))
   tab = open_tab("/")
@@ -217,13 +257,14 @@ test "whatever is wrong with one room's save, the stars and the other rooms' gam
   expect text.contains(honest)
   tab.store(:local, "progress", text.replace(honest, damaged))
   tab.reload()
-  expect tab.texts(css(".placard h2")) == [opens_on]
+  expect tab.texts(css(".placard h2")) == [opens_on] and tab.is_visible(damage_report)
   tab.visit("/?room=orangery&gallery=1")
   expect drawn(tab, ".clue") == "A1"
 
   // They outlast the next save too, and what was set aside is still in the browser.
   driver.tap(tab, "B1")
   tab.reload()
+  expect not tab.is_visible(damage_report)
   tab.click("Rooms")
   expect tab.has_text(css("dialog"), "You have 3 of 24 stars.")
   expect tab.stored_keys(:local).any(key => (tab.stored(:local, key) else "").contains(damaged))

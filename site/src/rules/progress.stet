@@ -24,6 +24,12 @@ pub fn Progress.read(text: Str) -> Progress? {
   json.decode_saved<Progress>(text) catch _ { return salvage(text) }
 }
 
+// Whether `read` takes all of this save, and sets none of it aside.
+pub fn Progress.reads_whole(text: Str) -> Bool {
+  _ = json.decode_saved<Progress>(text) catch _ { return false }
+  true
+}
+
 // Leaves out any part that can't be read, such as a game that was saved under other rules, so that
 // it doesn't take the stars and the other games with it.
 fn salvage(text: Str) -> Progress? {
