@@ -60,6 +60,7 @@ The proofs cover rules/, and none says what the page draws. They take the shapes
 
 - Only rules/ can read a gallery's ghosts, its safe route or whether a tile is watched. Of the page's own modules, only play.stet and the ending can ask for the answer or the outcome. That they wait for the walk to end is only tested.
 - That rules out a slip, and not a view that sets out to cheat. A game can be saved, so its ghosts can be written as JSON. The page's modules can't call `json.encode`, but that library's other writers aren't barred.
+- Only speaker.stet can use the browser's audio, and the tests listen in its place.
 
 **Checked as it runs**
 
@@ -73,7 +74,8 @@ The proofs cover rules/, and none says what the page draws. They take the shapes
 - Building a gallery comes to an end, and each ghost watches at least four tiles that no other does.
 - Heading straight for the door never works, in any room. It's proved that a built gallery's safe route is longer than a straight one, but that no safe route is shorter is only tested.
 - 264 links, 33 for each room, still open the galleries in rules/shared_galleries.txt.
-- The page keeps the ghosts secret. secrecy.tests makes the same moves in two Orangeries that have different ghosts, and compares their words, spoken labels, elements and a long list of attributes. It doesn't compare sounds or drags.
+- The page keeps the ghosts secret. secrecy.tests makes the same moves in two Orangeries that have different ghosts, and compares their words, spoken labels, sounds, elements and a long list of attributes. It doesn't compare drags.
+- Only footsteps play during a walk, and its outcome plays once, at its end. A walk that's left plays no more.
 - Only a watched statue has the frozen figure, and a blocked one ends up ahead of where it stood.
 - Where statues and marks may be put, and that a player's moves can win three stars in every room.
 - The rest of what the page draws and says, its mouse, touch and keyboard input, links, saving, and two tabs at once.

@@ -12,5 +12,7 @@ limits site
   only site/src/play may use site/src/rules/progress.Progress.record
   only site/src/rules/ may use json.encode
   only site/src/play, site/src/sound may use Storage
+  // Every sound goes through the Speaker port, where the tests can hear it.
+  only site/src/speaker may use Media
 
 ui site/

@@ -8,6 +8,9 @@ import ./keys
 import ./panel/panel { Panel }
 import ./rooms { RoomsDialog }
 import ./sound
+import ./speaker { Speaker, WebAudio }
+
+with Speaker = WebAudio {}
 
 var shows_rooms = false
 var shows_help = false

@@ -19,6 +19,11 @@ pub fn tap(tab: BrowserTab, names: Str) {
   for name in names.words() { tab.click(css(tile_selector(name))) }
 }
 
+pub fn choose(tab: BrowserTab, title: Str) {
+  tab.click("Rooms")
+  tab.click(css(".door", showing: title))
+}
+
 pub fn status(tab: BrowserTab) -> Text { tab.texts(css(".controls [role=status]")).join(" ") }
 
 pub fn listed_ghosts(tab: BrowserTab) -> List<Text> { tab.texts(css(".ending ol li")) }

@@ -1,5 +1,5 @@
 import test_tabs { BrowserTab, css, open_tab, wait }
-import ./driver { drawn, open_vestibule, plan_escape, status, tap }
+import ./driver { choose, drawn, open_vestibule, plan_escape, status, tap }
 
 with test_tabs
 
@@ -51,11 +51,6 @@ test "a walk's stars show once it's over, and those won before it show throughou
   expect tab.count(css(".earned")) == 1 and tab.has_text(css("dialog"), "You have 1 of 24 stars.")
   wait(4s)
   expect tab.count(css(".earned")) == 3 and tab.has_text(css("dialog"), "You have 3 of 24 stars.")
-}
-
-fn choose(tab: BrowserTab, title: Str) {
-  tab.click("Rooms")
-  tab.click(css(".door", showing: title))
 }
 
 test "a player who leaves during the walk comes back to its ending" {

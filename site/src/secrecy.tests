@@ -1,13 +1,15 @@
 // The ghosts stay secret until the walk is over, apart from what the clues tell. These tests make
-// the same moves in two worlds that differ only in their ghosts, and compare the two pages.
+// the same moves in two worlds that differ only in their ghosts, and compare what the two pages
+// show, say and play.
 import json
 import test_tabs { BrowserTab, css, open_blank_tab, wait }
 import ./driver { status, tile_selector }
 import ./rules/game { Game }
 import ./rules/helpers { ghost_at }
 import ./rules/progress { Progress }
+import ./speaker { Recorder, Speaker }
 
-with test_tabs
+with test_tabs, Speaker = Recorder {}
 
 // A test can't list an element's attributes, so it asks for these. They're those that say how a
 // thing looks or sounds, including some that the page doesn't use yet.
@@ -29,7 +31,6 @@ fn open_world(visit: Game, browser: Str) -> BrowserTab {
   tab = open_blank_tab(browser: browser)
   tab.store(:local, "progress", json.encode(saved))
   tab.visit("/")
-  tab.click("Mute")  // Sound would move the test to Chromium, where so many questions are slow.
   expect driver.saved_game(tab) == visit
   tab
 }
@@ -70,8 +71,21 @@ fn Worlds.expect_same_inside(self, parent: Str, names: [Str]) {
 fn Worlds.expect_same_page(self) { @expect_same_inside("body", attributes.words().list()) }
 
 fn Worlds.click(self, target: Str) {
+  Speaker.tones.clear()
   @right.click(target)
+  right_tones = copy Speaker.tones
+  Speaker.tones.clear()
   @wrong.click(target)
+  expect Speaker.tones == right_tones
+  @expect_same_words()
+}
+
+// The worlds share one speaker, on which each plays its step in turn.
+fn Worlds.wait_for_step(self) {
+  Speaker.tones.clear()
+  wait(310ms)
+  tones = copy Speaker.tones
+  expect not tones.is_empty() and tones[..tones.size / 2] == tones[tones.size / 2..]
   @expect_same_words()
 }
 
@@ -150,11 +164,7 @@ test "a walk tells nothing until it's over, even on the tile where the statue is
   worlds = open_worlds()
   worlds.plan_escape()
   worlds.click("Set off for the door")
-  for _ in 0..7 {
-    wait(310ms)
-    worlds.expect_same_words()
-  }
-
+  for _ in 0..7 { worlds.wait_for_step() }
   worlds.click("Rooms")
   worlds.expect_same_page()
   worlds.click("Close")

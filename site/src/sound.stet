@@ -1,6 +1,6 @@
 // The bell and the other sounds, which are all made from sine waves that die away.
-import browser
 import storage
+import ./speaker { Speaker, Tone }
 
 // A bell's overtones, as multiples of its pitch, with how loud each is.
 const overtones = [(0.5, 0.5), (1.0, 1.0), (1.19, 0.5), (2.0, 0.4), (2.74, 0.2), (4.07, 0.1)]
@@ -8,9 +8,6 @@ const fanfare = [523.25, 659.25, 783.99, 1046.5]
 
 live muting = storage.slot("is-muted", false)
 pub live is_muted = @muting.value
-
-// A browser allows sound only after a click or a key press, so this is made for the first note.
-var audio: AudioContext? = none
 
 pub fn toggle() { @muting.set(not @is_muted) }
 
@@ -29,17 +26,5 @@ pub fn outcome(stars: Int) {
 }
 
 fn tone(pitch: F64, volume: F64, seconds: F64, delay: F64 = 0.0) {
-  if @is_muted { return }
-  if @audio is none and window.supports("AudioContext") { @audio = AudioContext() }
-  context = @audio else return
-
-  start = context.current_time + delay
-  wave = OscillatorNode(context, frequency: pitch)
-  fader = GainNode(context)
-  fader.gain.set_value_at_time(volume, start)
-  fader.gain.exponential_ramp_to_value_at_time(0.0005, start + seconds)
-  wave.connect(fader)
-  fader.connect(context.destination)
-  wave.start(start)
-  wave.stop(start + seconds)
+  if not @is_muted { Speaker.play(Tone { pitch, volume, seconds, delay }) }
 }
