@@ -11,7 +11,7 @@ Escaping earns a star, finding every ghost as well earns two, and doing both wit
 It's written in Stet, whose pages are experimental. It has only been tried in Chromium.
 
     stet run --watch    # serves the page, and needs Node 22.15 or later
-    stet test           # some of the tests need Chromium
+    stet test --scripts # some tests need Chromium, and those of colors need the flag
     stet prove
     stet release        # writes site/dist, to be served at the top of a site
 
@@ -77,11 +77,12 @@ The proofs cover rules/, and none says what the page draws. They take the shapes
 - The page keeps the ghosts secret. secrecy.tests makes the same moves in two Orangeries that have different ghosts, and compares their words, spoken labels, sounds, elements and a long list of attributes. It doesn't compare drags.
 - Only footsteps play during a walk, and its outcome plays once, at its end. A walk that's left plays no more.
 - Only a watched statue has the frozen figure, and a blocked one ends up ahead of where it stood.
+- board/colors.tests reads the pixels of screenshots. A frozen statue is blue, and any other is marble or gold. The clues can be seen with every tool, during the walk, at the ending, in every room and on a phone.
 - Where statues and marks may be put, and that a player's moves can win three stars in every room.
 - The rest of what the page draws and says, its mouse, touch and keyboard input, links, saving, and two tabs at once.
 - A game that's set aside leaves the stars and the other rooms' games. If the save isn't JSON of the right outline, all of it is set aside.
 
-**Not checked.** Par is a judgment, and nothing shows that every gallery can be deduced within it. The sounds run in the tests, but nobody has listened to them. The tests read classes, and not the colors that the style sheets give them. The ghosts are in the browser's storage, for anyone who wants to cheat.
+**Not checked.** Par is a judgment, and nothing shows that every gallery can be deduced within it. The sounds run in the tests, but nobody has listened to them. The ghosts are in the browser's storage, for anyone who wants to cheat.
 
 ## The code
 
@@ -92,6 +93,7 @@ The proofs cover rules/, and none says what the page draws. They take the shapes
 | play.stet | The game that's on the screen, and saving it. |
 | board/ | The SVG picture, and its input. |
 | panel/ | The controls beside it. |
+| ../tools/screenshots.mjs | Reads screenshots for the tests of colors. |
 
 A link holds only a room and a seed, so a change to rules/builder.stet or rules/room.stet can change which gallery an old link opens. A test fails if that happens to one of the recorded links.
 

@@ -73,7 +73,10 @@ pub fn roll_call(game: Game) -> List<Ghost> {
 pub fn witnesses(game: Game) -> List<Ghost> {
   claim result.is_empty() == (caught_at(game) is none)
   claim if caught_at(game) is some(step) {
-    is_permutation(result, game.gallery.ghosts.filter(ghost => ghost.sees(game.path[step], game.gallery.floor.pillars)))
+    is_permutation(
+      result,
+      game.gallery.ghosts.filter(ghost => ghost.sees(game.path[step], game.gallery.floor.pillars)),
+    )
   }
 
   step = caught_at(game) else return []

@@ -1,0 +1,172 @@
+// What the player sees once the style sheets have had their say. These tests read the pixels of
+// screenshots, which takes a helper program, so they only run with `stet test --scripts`.
+import test_tabs { BoundingBox, BrowserTab, TestColor, css, open_blank_tab, wait }
+import ../driver { tap, tile_selector }
+import ../rules/floor { Floor }
+import ../rules/game { Game }
+import ../rules/helpers { at }
+import ../rules/room { Room }
+import ../rules/tile { Tile }
+
+port Screenshots {
+  load(name: Str)
+
+  // A pixel of the screenshot that was loaded last.
+  pixel(x: Int, y: Int) -> TestColor
+}
+
+with test_tabs, Screenshots = process("../../tools/screenshots.mjs")
+
+// The colors that a player can tell apart, however dim they are.
+type Tint = marble | red | gold | green | blue | violet
+
+fn tint_of(color: TestColor) -> Tint {
+  (r, g, b) = (color.r, color.g, color.b)
+  (low, high) = (min(r, min(g, b)), max(r, max(g, b)))
+  if 8 * (high - low) < high { return :marble }
+  if high == r {
+    return if 4 * (g - low) > high - low { :gold } else { :red }
+  }
+
+  if high == g { return :green }
+  if g > r { :blue } else { :violet }
+}
+
+fn brightness(color: TestColor) -> Int { (color.r + color.g + color.b) / 3 }
+
+// Hundredths of a tile, from its center.
+type Spot = (F64, F64)
+
+// A sign can be seen if all its `spots` have its tint, and are clearly brighter than the `ground`.
+data Sign { tint: Tint, spots: List<Spot>, ground: Spot = (40.0, 25.0) }
+
+const least_contrast = 35
+
+const eye = Sign {
+  tint: :blue,
+  spots: [(0.0, 0.0), (0.0, -11.5), (0.0, 11.5)],
+  ground: (12.0, 0.0),
+}
+
+const footprints = Sign { tint: :gold, spots: [(-10.0, 0.0), (10.0, -12.0)], ground: (0.0, -4.0) }
+
+// Its robe and its wings. One that's blocked stands a little ahead of the others.
+fn statue(tint: Tint, ahead: F64 = 0.0) -> Sign {
+  Sign { tint, spots: [(4.5, 15.0 - ahead), (-24.0, -14.0 - ahead), (24.0, -14.0 - ahead)] }
+}
+
+const pixel_ratio = 2.0
+
+table Screen | width: Int | height: Int | has_motion: Bool {
+  desktop    | 1280       | 800         | true
+  still      | 1280       | 800         | false
+  phone      | 390        | 1000        | true
+}
+
+fn open_on(screen: Screen, address: Str) -> BrowserTab {
+  tab = open_blank_tab()
+  tab.resize(screen.width, screen.height, pixel_ratio: pixel_ratio)
+  tab.set_reduced_motion(not screen.has_motion)
+  tab.visit(address)
+  tab
+}
+
+// `first_tile` is where A1 is.
+data Picture { floor: Floor, first_tile: BoundingBox }
+
+// The figures have stopped after the usual wait. Tests run side by side, so each picture needs a
+// name of its own.
+fn look(tab: BrowserTab, name: Str, after: Duration = 1500ms) -> Picture {
+  wait(after)
+  tab.screenshot(name)
+  Screenshots.load(name)
+  game = driver.saved_game(tab) else panic("a move was made")
+  Picture { floor: game.gallery.floor, first_tile: tab.bounding_box(css(tile_selector("A1"))) }
+}
+
+fn Picture.color(self, tile: Tile, spot: Spot) -> TestColor {
+  x = @first_tile.x + @first_tile.width * (F64(tile.x) + 0.5 + spot.0 / 100.0)
+  y = @first_tile.y + @first_tile.height * (F64(tile.y) + 0.5 + spot.1 / 100.0)
+  [some(across), some(down)] =
+    [x, y].map(it => (it * pixel_ratio).floor().to_int()) else panic("a tile has a size")
+  Screenshots.pixel(across, down)
+}
+
+fn Picture.shows(self, sign: Sign, tile: Tile) -> Bool {
+  ground = brightness(@color(tile, sign.ground))
+  sign.spots.all(spot => {
+    color = @color(tile, spot)
+    tint_of(color) == sign.tint and brightness(color) >= ground + least_contrast
+  })
+}
+
+// The names of the tiles on which the sign can be seen, row by row.
+fn Picture.tiles_with(self, sign: Sign) -> Text {
+  @floor.open_tiles().filter(tile => @shows(sign, tile)).map(tile => tile.name()).join(" ")
+}
+
+test "after the first bell, the watched statues are blue, and every clue can be seen" {
+  set_time_limit(120s)
+  screen = each(Screen.all)
+  tab = open_on(screen, "/")
+  tab.click("Ring the bell")
+  rung = look(tab, "rung-{screen.name}")
+  expect rung.tiles_with(statue(:blue)) == "D3 B4" and rung.tiles_with(statue(:marble)) == "F1"
+
+  tab.click("Gather")
+  gathered = look(tab, "gathered-{screen.name}")
+  expect gathered.tiles_with(eye) == "D3 B4" and gathered.tiles_with(footprints) == "F2"
+}
+
+test "a statue is only blue if it was watched at the bell, and hasn't been moved since" {
+  set_time_limit(120s)
+  tab = open_on(:desktop, "/")
+
+  // The wall blocks A1, and F2 creeps. C6 is set out after the bell, though it's watched.
+  tap(tab, "A1")
+  tab.click("Ring the bell")
+  tap(tab, "D3 D3 C6")
+  picture = look(tab, "poses")
+  expect picture.tiles_with(statue(:blue)) == "B4"
+  expect picture.tiles_with(statue(:marble)) == "F1 D3 C6"
+  expect picture.shows(statue(:marble, ahead: 22.0), at("A1"))
+}
+
+test "the gilded statue is gold until it's caught, and then it's blue" {
+  set_time_limit(120s)
+  tab = open_on(:still, "/")
+  driver.plan_escape(tab, "E4 D4 D1")
+  tab.click("Set off for the door")
+  expect look(tab, "about-to-freeze", after: 450ms).tiles_with(statue(:gold)) == "E5"
+  expect look(tab, "caught").shows(statue(:blue), at("E5"))
+}
+
+test "the clues can be seen with every tool, during the walk and at the ending" {
+  set_time_limit(120s)
+  tab = open_on(:desktop, "/")
+  tab.click("Ring the bell")
+  tab.click("Gather")
+  driver.plan_escape(tab, "G6 G1 D1")
+  for i, control in ["1. Statues", "2. Ghosts", "3. Escape", "Set off for the door"] {
+    tab.click(control)
+    picture = look(tab, "clues-{i}")
+    expect (control, picture.tiles_with(eye), picture.tiles_with(footprints))
+      == (control, "D3 B4", "F2")
+  }
+
+  ending = look(tab, "clues-at-the-ending", after: 4s)
+  expect ending.tiles_with(eye) == "D3 B4" and ending.tiles_with(footprints) == "F2"
+}
+
+test "the clues can be seen on every room's floor" {
+  set_time_limit(240s)
+  place = each(Room.all)
+  answer = helpers.peek(Game(place, 1))
+  (watched, safe) = (answer.ghosts[0].tile.name(), answer.safe_route[1].name())
+  tab = open_on(:desktop, "/?room={place.name}&gallery=1")
+  tap(tab, "{watched} {safe}")
+  tab.click("Ring the bell")
+  tab.click("Gather")
+  picture = look(tab, "floor-{place.name}")
+  expect picture.tiles_with(eye) == watched and picture.tiles_with(footprints) == safe
+}
