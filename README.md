@@ -77,12 +77,12 @@ The proofs cover rules/, and none says what the page draws. They take the shapes
 - The page keeps the ghosts secret. secrecy.tests makes the same moves in two Orangeries that have different ghosts, and compares their words, spoken labels, sounds, elements and a long list of attributes. It doesn't compare drags.
 - Only footsteps play during a walk, and its outcome plays once, at its end. A walk that's left plays no more.
 - Only a watched statue has the frozen figure, and a blocked one ends up ahead of where it stood.
-- board/colors.tests reads the pixels of screenshots. A frozen statue is blue, and any other is marble or gold. The clues can be seen with every tool, during the walk, at the ending, in every room and on a phone.
+- board/colors.tests reads the pixels of screenshots. A frozen statue is blue, and any other is marble or gold. The clues can be seen with every tool, during the walk, at the ending, in every room and on a phone, where no figure stands on them. Marks, beams, warnings, the path and the answer can be seen too, each in its own color.
 - Where statues and marks may be put, and that a player's moves can win three stars in every room.
 - The rest of what the page draws and says, its mouse, touch and keyboard input, links, saving, and two tabs at once.
 - A game that's set aside leaves the stars and the other rooms' games. If the save isn't JSON of the right outline, all of it is set aside.
 
-**Not checked.** Par is a judgment, and nothing shows that every gallery can be deduced within it. The sounds run in the tests, but nobody has listened to them. The ghosts are in the browser's storage, for anyone who wants to cheat.
+**Not checked.** Par is a judgment, and nothing shows that every gallery can be deduced within it. The sounds run in the tests, but nobody has listened to them. Pixels are only sampled, in scenes that have come to rest, so the tests don't judge animations, scenery or the color of text. The ghosts are in the browser's storage, for anyone who wants to cheat.
 
 ## The code
 

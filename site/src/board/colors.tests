@@ -112,6 +112,7 @@ test "after the first bell, the watched statues are blue, and every clue can be 
   tab.click("Ring the bell")
   rung = look(tab, "rung-{screen.name}")
   expect rung.tiles_with(statue(:blue)) == "D3 B4" and rung.tiles_with(statue(:marble)) == "F1"
+  expect rung.tiles_with(footprints) == "F2"
 
   tab.click("Gather")
   gathered = look(tab, "gathered-{screen.name}")
@@ -169,4 +170,86 @@ test "the clues can be seen on every room's floor" {
   tab.click("Gather")
   picture = look(tab, "floor-{place.name}")
   expect picture.tiles_with(eye) == watched and picture.tiles_with(footprints) == safe
+}
+
+// Its sheet, below the eyes and between them. A real one bobs up and down.
+fn specter(tint: Tint) -> Sign {
+  Sign { tint, spots: [(-15.0, 12.0), (15.0, 12.0), (0.0, -25.0)], ground: (-44.0, -30.0) }
+}
+
+fn ring_of(tint: Tint, radius: F64) -> Sign {
+  slant = radius / 2.0.sqrt()
+  Sign { tint, spots: [(-slant, slant), (slant, slant)], ground: (slant + 7.0, slant + 7.0) }
+}
+
+fn badge(tint: Tint) -> Sign { Sign { tint, spots: [(19.0, -30.0), (41.0, -30.0)] } }
+
+const sight_dot = Sign { tint: :violet, spots: [(-4.0, 0.0), (4.0, 0.0)], ground: (14.0, 0.0) }
+
+// The path, where it leaves a tile for the one to its north.
+fn trail(tint: Tint) -> Sign {
+  Sign { tint, spots: [(0.0, -40.0), (0.0, -48.0)], ground: (12.0, -40.0) }
+}
+
+// Whether a dotted line runs between these points, which are in tiles from A1.
+fn Picture.shows_dots(self, tint: Tint, from: Spot, to: Spot) -> Bool {
+  List.filled_by(20, i => F64(i) / 20.0).any(part => {
+    (x, y) = (100.0 * (from.0 + part * (to.0 - from.0)), 100.0 * (from.1 + part * (to.1 - from.1)))
+    @shows(Sign { tint, spots: [(x, y)], ground: (x + 10.0, y + 10.0) }, at("A1"))
+  })
+}
+
+// Whether a beam makes one tile brighter than another, which is as dark without it.
+fn Picture.is_lit(self, tint: Tint, name: Str, unlit: Str) -> Bool {
+  (light, dark) = (@color(at(name), (20.0, 20.0)), @color(at(unlit), (20.0, 20.0)))
+  tint_of(light) == tint and brightness(light) >= brightness(dark) + least_contrast
+}
+
+test "marks, warnings, the path and the answer can all be seen, each in its own color" {
+  set_time_limit(120s)
+  screen = each(Screen.desktop, Screen.phone)
+  tab = open_on(screen, "/")
+  tab.click("Gather")
+  tap(tab, "A4 D3 G6")
+  for control in ["Ring the bell", "Gather", "2. Ghosts"] { tab.click(control) }
+  tap(tab, "F4")
+  wrong = look(tab, "wrong-mark-{screen.name}")
+  expect wrong.tiles_with(specter(:violet)) == "F4" and wrong.tiles_with(sight_dot) == "E5 G5 D6"
+  expect wrong.tiles_with(badge(:blue)) == "D3 A4" and wrong.tiles_with(badge(:red)) == "G6"
+  expect wrong.shows(ring_of(:gold, 36.0), at("E6"))
+
+  tap(tab, "F4")
+  tab.click("3. Escape")
+  tap(tab, "E4 D4 D1")
+  risky = look(tab, "risky-path-{screen.name}")
+  expect risky.is_lit(:violet, "C4", "C2")
+  expect risky.tiles_with(ring_of(:red, 30.0)) == "D3 D4 E4 E5"
+  expect ["E5", "D4", "D3", "D2"].all(name => risky.shows(trail(:gold), at(name)))
+
+  tab.click("Set off for the door")
+  ending = look(tab, "answer-{screen.name}", after: 2s)
+  expect ending.shows(specter(:blue), at("F4")) and ending.is_lit(:blue, "C4", "C2")
+  expect ending.shows(ring_of(:gold, 46.0), at("F4")) and ending.shows(trail(:red), at("E6"))
+  expect ending.shows_dots(:red, (4.4, 3.6), (4.6, 3.4))
+  expect ending.shows_dots(:gold, (6.0, 1.0), (6.0, 1.4))
+}
+
+test "the legend's signs look like those on the floor" {
+  set_time_limit(120s)
+  tab = open_on(:desktop, "/")
+  tab.click("Gather")
+  picture = look(tab, "legend")
+  for (words, sign) in [("Watched:", eye), ("Safe:", footprints), ("Risky:", ring_of(:red, 30.0))] {
+    row = tab.texts(css(".legend li")).find_where(text => text.starts_with(words))
+      else panic("the legend has that row")
+
+    // A miniature is a tile whose center is two hundredths below its own.
+    frame = tab.bounding_boxes(css(".legend svg"))[row]
+    miniature = Picture {
+      ..picture,
+      first_tile: BoundingBox { ..frame, y: frame.y + frame.height / 50.0 },
+    }
+
+    expect (words, miniature.shows(sign, at("A1"))) == (words, true)
+  }
 }
