@@ -15,16 +15,9 @@ It's written in Stet, whose pages are experimental. It has only been tried in Ch
     stet prove
     stet release        # writes site/dist, to be served at the top of a site
 
-## Questions for the owner
-
-The brief doesn't settle these, so they've been left as they were built.
-
-- **Should a gallery whose ghosts have been shown still earn stars?** A room remembers only its latest gallery. So a player can see the ghosts, take a new gallery, follow a link back, and win three stars with no bells. Stopping that means remembering every gallery that's been played.
-- **Should a reload or a second tab replay the walk?** Both go straight to the ending, which is settled by then.
-
 ## The rules that it keeps
 
-The brief leaves these open, so they're choices that the owner may want to change:
+The brief leaves these open:
 
 - A ghost sees a right-angled wedge of any length, including both edges and its own tile.
 - Sight runs between the centers of tiles. A pillar is a circle three quarters of a tile wide, and nothing else blocks sight. Statues can walk onto a ghost's tile.
@@ -32,7 +25,10 @@ The brief leaves these open, so they're choices that the owner may want to chang
 - The bell can be rung any number of times, but only while some statue is on an untested tile.
 - One press of the bell, single or double, costs one bell at most. For half a second after it rings, a press in that tab does nothing, even if it's let go later, unless a statue has been set out or moved in between. Picking one up doesn't count.
 - The gilded statue only comes on for the escape, and ignores the bell. It walks along rows and columns, and won't set off until there's a mark for every ghost.
-- The ghosts stay secret until the walk is over, apart from what the clues tell. So the list of rooms doesn't show a game's stars while its statue is walking. A reload or a second tab skips the walk, and goes straight to the ending.
+- Nothing that the page shows, says or plays tells of the ghosts or the outcome before the walk is over, beyond what the clues tell. So the list of rooms doesn't show a game's stars while its statue is walking.
+- A reload or a second tab skips the walk, and goes straight to the ending.
+- A reload opens the room that was last played in any tab.
+- A gallery whose ghosts have been shown may earn stars again.
 - Choosing a room from the list never replaces a game, and shows the ending of one that's over. Choosing the room that's on the screen only closes the list, and any walk goes on. Going to another room ends the walk. "On to …" deals a new gallery if the next room's game is over.
 - A link or New gallery asks before it replaces an unfinished game that has any statue, clue, mark or path.
 - A tab that has missed another tab's save catches up at its next move in that room, and drops that move. Choosing that room from the list catches it up too.
@@ -78,6 +74,7 @@ The proofs cover rules/, and none says what the page draws. They take the shapes
 - Only footsteps play during a walk, and its outcome plays once, at its end. A walk that's left plays no more.
 - Only a watched statue has the frozen figure, and a blocked one ends up ahead of where it stood.
 - board/colors.tests reads the pixels of screenshots. A frozen statue is blue, and any other is marble or gold. The clues can be seen with every tool, during the walk, at the ending, in every room and on a phone, where no figure stands on them. Marks, beams, warnings, the path and the answer can be seen too, each in its own color.
+- The bell's half second, with a mouse, a finger and each key, and the message about a save that can't be read.
 - Where statues and marks may be put, and that a player's moves can win three stars in every room.
 - The rest of what the page draws and says, its mouse, touch and keyboard input, links, saving, and two tabs at once.
 - A game that's set aside leaves the stars and the other rooms' games. If the save isn't JSON of the right outline, all of it is set aside.
@@ -91,6 +88,7 @@ The proofs cover rules/, and none says what the page draws. They take the shapes
 | rules/ | Sight, galleries, moves and scoring, with their claims. It has no vars or views. |
 | rules/lemmas/ | The longer proofs, which never run. |
 | play.stet | The game that's on the screen, and saving it. |
+| sound.stet, speaker.stet | The sounds, and the port that plays them. |
 | board/ | The SVG picture, and its input. |
 | panel/ | The controls beside it. |
 | ../tools/screenshots.mjs | Reads screenshots for the tests of colors. |
