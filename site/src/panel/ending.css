@@ -2,14 +2,14 @@
 h3 { margin: 0; font-size: 1.7rem; outline: none }
 
 ul { display: grid; gap: 0.4rem; margin: 0 0 0.3rem; padding: 0 }
-ul li { display: flex; align-items: center; gap: 0.6rem; margin: 0; color: var(--muted-foreground) }
+li { display: flex; align-items: center; gap: 0.6rem; margin: 0; color: var(--muted-foreground) }
 li :global(svg) { display: block; width: 1.6rem; height: 1.6rem; stroke-width: 1.2 }
 .won { color: var(--marble) }
 .won :global(svg) { fill: var(--candle); stroke: var(--candle) }
 
 h4 { margin: 0 0 0.3rem; color: var(--muted-foreground); font-size: 0.72rem; font-weight: 400; letter-spacing: 0.12em; text-transform: uppercase }
 ol { display: grid; gap: 0.2rem; margin: 0 0 0.3rem; padding: 0; list-style: none }
-ol li { margin: 0; color: var(--muted-foreground) }
+ol li { display: block }
 strong { color: var(--frost); font-weight: 500 }
 
 @media (prefers-reduced-motion: no-preference) {
