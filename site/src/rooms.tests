@@ -141,3 +141,9 @@ test "choosing a room keeps a game that couldn't be saved" {
   for title in ["The Vestibule", "The Cloister", "The Vestibule"] { choose(tab, title) }
   expect drawn(tab, ".statue") == "A1"
 }
+
+test "a newcomer who looks at another room first comes back to the statues that were set out" {
+  tab = open_tab("/")
+  for title in ["The Vestibule", "The Crypt", "The Vestibule"] { choose(tab, title) }
+  expect drawn(tab, ".statue") == "F2 D3 B4"
+}
