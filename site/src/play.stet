@@ -78,6 +78,8 @@ pub fn enter(room: Room) {
     @saved.read_again()
     follow_other_tab()
   } else {
+    // A newcomer's game isn't saved until its first move.
+    if saved_game(@game.room) is none { _ = save(@game, none) }
     show(@saved.change(it => it.visit(room, first_seed)))
   }
 }
