@@ -6,7 +6,9 @@ A stealth puzzle in HTML and SVG. Invisible ghosts stand in a pillared gallery, 
 2. **Ghosts.** Tap to mark a ghost, tap again to turn it, and drag to move it. The page draws what your marks would see, and flags the clues that they don't fit.
 3. **Escape.** Draw a path to the door, and send the gilded statue along it. You get one try, and then the ghosts show themselves. The ending lists them in words too, with what you made of each, and names any that saw the statue.
 
-Escaping earns a star, finding every ghost as well earns two, and doing both within the room's par of bells earns three. There are eight rooms, with one to five ghosts, and each deals new galleries on request. Games are saved in the browser, and Share copies a link to the gallery that's on the screen. Help lists the keys.
+The page says for free whether your marks are certain and your path is sure to be safe. If you're stuck, Hint points out a wrong mark, names a ghost or picks tiles to test.
+
+Escaping earns a star, finding every ghost as well earns two, and doing both within the room's par of bells, with no hint, earns three. There are eight rooms, with one to five ghosts, and each deals new galleries on request. Games are saved in the browser, and Share copies a link to the gallery that's on the screen. Help lists the keys.
 
 It's written in Stet, whose pages are experimental. It has only been tried in Chromium.
 
@@ -30,10 +32,33 @@ The brief leaves these open:
 - A reload opens the room that was last played in any tab.
 - A gallery whose ghosts have been shown may earn stars again.
 - Choosing a room from the list never replaces a game, and shows the ending of one that's over. Choosing the room that's on the screen only closes the list, and any walk goes on. Going to another room ends the walk. "On to …" deals a new gallery if the next room's game is over.
-- A link or New gallery asks before it replaces an unfinished game that has any statue, clue, mark or path.
+- A link or New gallery asks before it replaces an unfinished game that has any statue, clue, mark or path, or in which a hint was taken.
 - A tab that has missed another tab's save catches up at its next move in that room, and drops that move. Choosing that room from the list catches it up too.
 - If the page sets aside any of a save as it opens, it says that some saved progress couldn't be read. The message stays until it's dismissed, and doesn't come back once a later move has been saved.
-- Each gallery has one answer and needs a detour, and a link always opens the same gallery.
+- Each gallery has one answer once every tile is tested, and needs a detour. A link always opens the same gallery.
+
+**Answers, reports and hints**
+
+An *answer* is the room's exact number of ghosts, on different open tiles, looking ways that the room allows. Together they see every watched clue, but no safe clue, nor the entrance or door tile. Nothing else counts. An open tile is *in doubt* if one answer sees it and another doesn't. *Reading order* is row by row from the door's wall, left to right.
+
+- Once there are clues, and a mark for every ghost, marks that fit the clues are called certain if they're the only answer. Otherwise the page says that others would fit too, or that they see the entrance or the door. Fewer marks still only get "Every clue fits so far".
+- A path that the player's clues and marks don't put in sight is called sure to be safe if no answer sees any tile of it. Otherwise the page adds how many of its tiles some answer sees.
+- The ending says whether the clues had left one answer or several.
+- Hint and the H key work under every tool until the statue sets off. They give the first of these that applies, in words and on the board:
+  1. The first mark, in reading order, whose tile and gaze are in no answer.
+  2. The first ghost, in reading order, that's in every answer and isn't marked. If the marks are all in use, the hint also says which to move: the first that isn't in every answer.
+  3. If there are several answers, a tile in doubt for each of the room's statues, or all if there are fewer. Each in turn is the farthest, in rows plus columns, from its nearest clue, entrance, door or earlier pick. Ties, and the list, go by reading order.
+  4. That the marks are certain.
+- A hint changes no statue, clue, mark, path, count of bells or tool. It goes when the clues, marks or gallery change, in any tab, when the statue sets off, and at a reload. Choosing another mark as the current one isn't a change.
+- A hint of kinds 1 to 3 gives up that game's third star, and the page asks first unless a hint or the bells have already lost it. Declining shows and costs nothing. That a hint was taken is saved with the game, and shown beside par and at the ending. Old saves open as unhinted.
+- If another tab changes the game while that question is open, accepting gives the hint for the game as it is then. If the gallery has been replaced, or its statue has set off, accepting does nothing.
+
+These must always hold:
+
+- Whatever the page calls certain, sure, wrong or in doubt is so, and following hints always ends in the true ghosts.
+- Hints and reports tell nothing that the clues don't. Two games that differ only in their ghosts get the same ones.
+- A hinted game never earns three stars, and a star already won is never lost.
+- In the largest room, a hint or report takes under a second, and dragging stays smooth.
 
 **Proved**
 
