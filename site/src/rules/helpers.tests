@@ -48,3 +48,15 @@ pub fn vestibule() -> Game { Game(:vestibule, 1) }
 pub fn peek(visit: Game) -> Answer {
   Answer { ghosts: visit.gallery.ghosts, safe_route: visit.gallery.safe_route }
 }
+
+// Tests each group of tiles in turn, as in "A1 B1, C1 D1", with a bell for each group.
+pub fn tested(start: Game, groups: Str) -> Game {
+  var visit = copy start
+  for group in groups.split(',') {
+    visit.gather_statues()
+    for spot in tiles(group) { visit.set_out(spot) }
+    visit.ring()
+  }
+
+  visit
+}
