@@ -87,7 +87,7 @@ The proofs cover rules/, and none says what the page draws. They take the shapes
 
 - Every gallery has an unwatched route from its entrance to its door. The search for it isn't proved, so its answer is checked on every call, and it's proved that no gallery is made without a route that passes.
 - The player's path never skips a tile or enters a pillar. That too is checked on every call that extends it.
-- A saved game is set aside if it has a false clue, the wrong number of ghosts or no safe route. Having one answer isn't checked again, and nor is where its marks stand.
+- A saved game is set aside if it has a false clue, the wrong number of ghosts, a gaze that its room doesn't allow or no safe route. Having one answer isn't checked again, and nor is where its marks stand.
 
 **Only tested**
 

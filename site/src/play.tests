@@ -214,6 +214,14 @@ test "a saved game that breaks the rules is set aside" {
   expect drawn(tab, ".clue") == "" and tab.is_visible("0 / par 4")
 }
 
+test "a saved game is set aside if its ghost looks a way that the room doesn't allow" {
+  (gaze, is_allowed) = each(("west", true), ("southwest", false))
+  save = open_vestibule().stored(:local, "progress") else panic("gathering was saved")
+  forged = save.replace(`{"x":5,"y":3},"gaze":"west"`, `{"x":0,"y":3},"gaze":"` + gaze + `"`)
+  expect forged != save
+  expect open_with_save(forged, "/").is_visible(damage_report) == not is_allowed
+}
+
 test "a saved game that's set aside doesn't take the player's stars with it" {
   tab = open_vestibule()
   plan_escape(tab, "G6 G1 D1")

@@ -27,6 +27,8 @@ pub type Game {
 }
   // The room states how many ghosts there are, and that number is exact.
   claim @gallery.ghosts.size == @room.ghosts
+  // The ghosts only look the ways that the room allows, or they'd be no answer to their own clues.
+  claim builder.keeps_to_gazes(@gallery, @room)
   // No clue ever misleads the player.
   claim every clue in @clues { clue.is_watched == @gallery.is_watched(clue.tile) }
   // allow(slow-guard): a room has only a handful of statues.

@@ -27,7 +27,13 @@ fn TileSet.plus(self, at: Position) -> TileSet {
 }
 
 fn TileSet.has_bit(self, at: Position) -> Bool {
-  word = match at >> 5 { 0 => @a; 1 => @b; 2 => @c; else => @d }
+  word = match at >> 5 {
+    0 => @a
+    1 => @b
+    2 => @c
+    else => @d
+  }
+
   ((word >> (at & 31)) & 1) == 1
 }
 
@@ -36,7 +42,9 @@ pub fn TileSet.has(self, tile: Tile) -> Bool { @has_bit(position(tile)) }
 // Whether this set has every tile that both of the others have.
 pub fn TileSet.includes(self, other: TileSet, among: TileSet) -> Bool {
   claim if result {
-    every tile: Tile { if other.has(tile) and among.has(tile) { @has(tile) } }
+    every tile: Tile {
+      if other.has(tile) and among.has(tile) { @has(tile) }
+    }
   }
 
   (other.a & among.a & ~@a) == 0
