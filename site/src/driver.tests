@@ -46,6 +46,45 @@ pub fn drawn(tab: BrowserTab, selector: Str) -> Text {
 pub const frozen_figure = ".angel.frozen > circle + .robe"
 pub const free_figure = ".angel:not(.frozen) > circle + .folds:last-child"
 
+// Gathers the statues, sets them on just these tiles and rings, for each group as in "A1 B1, C1".
+pub fn test_tiles(tab: BrowserTab, groups: Str) {
+  tab.click("1. Statues")
+  for group in groups.split(',') {
+    if not tab.is_disabled("Gather") { tab.click("Gather") }
+    tap(tab, group)
+    tab.click("Ring the bell")
+  }
+}
+
+// Marks a tile that has no mark yet.
+pub fn mark(tab: BrowserTab, name: Str, gaze: Str) {
+  tab.click("2. Ghosts")
+  tap(tab, name)
+  tab.click("Look {gaze}")
+}
+
+// Draws a path through these corners, sets off and waits for the ending.
+pub fn leave_by(tab: BrowserTab, corners: Str) {
+  tab.click("3. Escape")
+  tap(tab, corners)
+  tab.click("Set off for the door")
+  wait(10s)
+}
+
+// The first visit's gallery, after its first bell. It's muted, which keeps a test out of Chromium.
+pub fn open_rung_vestibule() -> BrowserTab {
+  tab = open_tab("/")
+  tab.click("Mute")
+  tab.click("Ring the bell")
+  tab
+}
+
+pub fn open_muted(room: Str) -> BrowserTab {
+  tab = open_tab("/?room={room}&gallery=1")
+  tab.click("Mute")
+  tab
+}
+
 // Marks the first gallery's ghost correctly, and draws a path through these corners.
 pub fn plan_escape(tab: BrowserTab, corners: Str) {
   tab.click("2. Ghosts")

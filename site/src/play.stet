@@ -1,6 +1,7 @@
 // The game that's on the screen, and what the player's taps and drags do to it.
 import storage
 import widgets/toasts
+import ./rules/evidence { Evidence, Lineup }
 import ./rules/game { Game }
 import ./rules/progress { Progress }
 import ./rules/room { Room }
@@ -52,6 +53,13 @@ pub live is_caught = @stage == :revealed and not verdict.has_escaped(@game)
 
 // The led statue's position on its path.
 pub live step = @steps_walked else (if @game.has_set_off { verdict.last_step(@game) } else { 0 })
+
+// Working out the answers takes a search, which only runs again when the evidence changes. So
+// dragging a mark or a path never waits for one.
+live evidence = Evidence.of(@game)
+live lineup = Lineup(@evidence)
+pub live has_one_answer = @lineup.has_one_answer()
+pub live tiles_that_may_be_watched = @lineup.tiles_that_may_be(true)
 
 // A newcomer finds a few statues set out already, so that one ring shows what the game is about.
 fn first_game() -> Game {

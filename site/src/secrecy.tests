@@ -127,7 +127,7 @@ test "wrong marks that fit every clue look just like right ones" {
   worlds.gather_clues()
   worlds.mark_ghosts()
   worlds.expect_same_page()
-  expect status(worlds.wrong) == "2 of 2 marked. Every clue fits so far."
+  expect status(worlds.wrong) == "2 of 2 marked. Your marks fit, but so would others."
 }
 
 test "a watched path looks just like a safe one" {
@@ -135,7 +135,8 @@ test "a watched path looks just like a safe one" {
   worlds = open_worlds()
   worlds.plan_escape()
   worlds.expect_same_page()
-  expect status(worlds.wrong) == "If your marks are right, nobody will see a thing."
+  expect status(worlds.wrong)
+    == "If your marks are right, nobody will see a thing. If not, 12 tiles of this path may be watched."
 }
 
 test "the other controls tell nothing, and nor do marks that have no clues or don't fit them" {

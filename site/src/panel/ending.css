@@ -7,6 +7,8 @@ li :global(svg) { display: block; width: 1.6rem; height: 1.6rem; stroke-width: 1
 .won { color: var(--marble) }
 .won :global(svg) { fill: var(--candle); stroke: var(--candle) }
 
+.certainty { margin: 0 0 0.3rem }
+
 h4 { margin: 0 0 0.3rem; color: var(--muted-foreground); font-size: 0.72rem; font-weight: 400; letter-spacing: 0.12em; text-transform: uppercase }
 ol { display: grid; gap: 0.2rem; margin: 0 0 0.3rem; padding: 0; list-style: none }
 ol li { display: block }

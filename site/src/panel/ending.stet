@@ -29,6 +29,9 @@ pub view Ending() {
         text="…in {@room.par} bells or fewer (you rang {play.game.bells})"
       />
     </ul>
+    <p class="certainty">
+      "The clues had left {if play.has_one_answer { "one answer" } else { "several answers" }}."
+    </p>
     <RollCall/>
     if @stars > 0 and @room.next() is some(next) {
       <button class="primary large" on.click={play.go_on_to(next)}>"On to {next.title}"</button>

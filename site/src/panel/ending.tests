@@ -19,7 +19,7 @@ test "two ghosts are found, but one bell over par costs the third star" {
   // The second tap on E5 only chooses that mark again, and the third turns it.
   tab.click("2. Ghosts")
   tap(tab, "E5 F3 F3 E5 E5")
-  expect status(tab) == "2 of 2 marked. Every clue fits so far."
+  expect status(tab) == "2 of 2 marked. Your marks fit, but so would others."
   tab.click("3. Escape")
   tap(tab, "I7 I1 E1")
   tab.click("Set off for the door")

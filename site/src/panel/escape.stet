@@ -3,12 +3,13 @@ import icons { Icon }
 import ../play
 import ../rules/game { Game }
 import ../rules/theory
+import ../rules/tile { Tile }
 
 pub view EscapeControls() {
   <button class="primary large" disabled={not play.game.can_set_off()} on.click={play.set_off()}>
     <Icon name={icons.footprints}/>"Set off for the door"
   </button>
-  <p role="status">{report(play.game)}</p>
+  <p role="status">{report(play.game, play.tiles_that_may_be_watched)}</p>
   <button
     class="small"
     disabled={play.game.path.size == 1}
@@ -21,7 +22,7 @@ pub view EscapeControls() {
   </p>
 }
 
-fn report(game: Game) -> Text {
+fn report(game: Game, may_be_watched: [Tile]) -> Text {
   floor = game.gallery.floor
   if not floor.is_route(game.path) {
     return "Draw a path from the gilded statue to the door at {floor.door.name()}."
@@ -33,6 +34,11 @@ fn report(game: Game) -> Text {
   }
 
   risky = theory.risky_steps(game).size
-  if risky == 0 { return "If your marks are right, nobody will see a thing." }
-  "By your own clues and marks, {risky.with_noun("tile of this path is", "tiles of this path are")} watched."
+  if risky > 0 {
+    return "By your own clues and marks, {risky.with_noun("tile of this path is", "tiles of this path are")} watched."
+  }
+
+  unsure = may_be_watched.count(tile => game.path.has(tile))
+  if unsure == 0 { return "This path is sure to be safe." }
+  "If your marks are right, nobody will see a thing. If not, {unsure.with_noun("tile", "tiles")} of this path may be watched."
 }

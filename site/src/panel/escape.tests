@@ -11,7 +11,8 @@ test "an unwatched path leads out, shows the ghost and opens the next room" {
   set_time_limit(120s)
   tab = open_vestibule()
   plan_escape(tab, "G6 G1 D1")
-  expect status(tab) == "If your marks are right, nobody will see a thing."
+  expect status(tab)
+    == "If your marks are right, nobody will see a thing. If not, 9 tiles of this path may be watched."
   tab.click("Set off for the door")
   wait(1s)
   expect status(tab) == "Hold your breath…" and tab.count(css(".real")) == 0
@@ -79,4 +80,31 @@ test "a path is drawn, cut back and cleared" {
   expect tab.is_disabled("Set off for the door")
   tab.click("Clear the path")
   expect tab.attribute(css(".trail"), "points") == "400,500"
+}
+
+test "a path is only sure to be safe once no answer sees any of it" {
+  tab = driver.open_rung_vestibule()
+  plan_escape(tab, "G6 G1 D1")
+  expect status(tab)
+    == "If your marks are right, nobody will see a thing. If not, 2 tiles of this path may be watched."
+  driver.test_tiles(tab, "F4")
+  tab.click("3. Escape")
+  expect status(tab) == "This path is sure to be safe."
+  tab.click("Set off for the door")
+  wait(4s)
+  expect tab.count(css(".won")) == 3 and tab.is_visible("The clues had left one answer.")
+}
+
+test "a path can be sure to be safe while the ghost is still a guess" {
+  tab = driver.open_muted("cloister")
+  driver.test_tiles(tab, "F1 A3 G4 D5 F7, A1 C3 E3 B4 A5")
+  driver.mark(tab, "A6", "northwest")
+  expect status(tab) == "1 of 1 marked. Your marks fit, but so would others."
+  tab.click("3. Escape")
+  tap(tab, "D7 D1 C1")
+  expect status(tab) == "This path is sure to be safe."
+  tab.click("Set off for the door")
+  wait(6s)
+  expect tab.count(css(".won")) == 1 and drawn(tab, ".true-ghost") == "A5"
+  expect tab.is_visible("The clues had left several answers.")
 }

@@ -1,6 +1,7 @@
 // The controls for marking where each ghost stands and looks.
 import icons { Icon }
 import ../play
+import ../rules/evidence { Evidence }
 import ../rules/game { Game }
 import ../rules/theory
 
@@ -9,7 +10,7 @@ pub view MarkControls() {
     <Compass/>
     <div role="status">
       <strong>"{play.game.marks.size} of {play.game.room.ghosts} marked."</strong>
-      " {report(play.game)}"
+      " {report(play.game, play.has_one_answer)}"
     </div>
   </div>
   <p class="hint">
@@ -46,7 +47,7 @@ view Compass() {
   </div>
 }
 
-fn report(game: Game) -> Text {
+fn report(game: Game, has_one_answer: Bool) -> Text {
   if game.clues.is_empty() { return "Ring the bell for clues to test your marks against." }
 
   (unexplained, contradicted) =
@@ -60,5 +61,19 @@ fn report(game: Game) -> Text {
     faults.push("{contradicted.with_noun("safe tile is", "safe tiles are")} in a mark's sight.")
   }
 
-  if faults.is_empty() { "Every clue fits so far." } else { faults.join(" ") }
+  if not faults.is_empty() { return faults.join(" ") }
+  if Evidence.of(game).accepts(game.marks) {
+    return if has_one_answer {
+      "Your marks are certain."
+    } else {
+      "Your marks fit, but so would others."
+    }
+  }
+
+  floor = game.gallery.floor
+  var in_sight = List<Text>()
+  if theory.is_suspected(game, floor.entrance) { in_sight.push("the entrance") }
+  if theory.is_suspected(game, floor.door) { in_sight.push("the door") }
+  if game.marks.size < game.room.ghosts or in_sight.is_empty() { return "Every clue fits so far." }
+  "Your marks fit the clues, but see {in_sight.join(" and ")}, which no ghost does."
 }

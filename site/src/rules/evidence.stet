@@ -2,6 +2,7 @@
 // it, so nothing that's worked out from one can tell more than the clues do.
 import ./cover { Suspect }
 import ./floor { Floor }
+import ./gallery
 import ./game { Clue, Game }
 import ./room { Room }
 import ./sight { Ghost, is_seen }
@@ -24,6 +25,16 @@ pub spec fn Evidence.is_answer(self, guess: [Ghost]) -> Bool {
     and (every clue in @clues { is_seen(clue.tile, guess, @floor.pillars) == clue.is_watched })
     and not is_seen(@floor.entrance, guess, @floor.pillars)
     and not is_seen(@floor.door, guess, @floor.pillars)
+}
+
+pub fn Evidence.accepts(self, guess: [Ghost]) -> Bool {
+  claim result == @is_answer(guess)
+
+  guess.size == @room.ghosts
+    and gallery.stand_apart(guess, @floor)
+    and guess.all(ghost => @room.gazes().has(ghost.gaze))
+    and @clues.all(clue => is_seen(clue.tile, guess, @floor.pillars) == clue.is_watched)
+    and not [@floor.entrance, @floor.door].any(tile => is_seen(tile, guess, @floor.pillars))
 }
 
 // Something to ask of an answer.
