@@ -24,6 +24,8 @@ pub type Game {
   // The way that the player has drawn for the statue at the entrance.
   pub readonly path: List<Tile>,
   pub readonly has_set_off: Bool = false,
+  // Whether the player has taken a hint that costs the third star.
+  pub readonly is_hinted: Bool = false,
 }
   // The room states how many ghosts there are, and that number is exact.
   claim @gallery.ghosts.size == @room.ghosts
@@ -197,6 +199,15 @@ pub fn Game.lead_to(edit self, tile: Tile) {
   longer = behind + way
   if not @gallery.floor.is_path(longer) { panic("the search found a bad way") }
   @path = longer
+}
+
+pub fn Game.can_earn_third_star(self) -> Bool { not @is_hinted and @bells <= @room.par }
+
+pub fn Game.take_hint(edit self) {
+  claim @is_hinted == (old @is_hinted or not @has_set_off)
+  claim identical(self, Game { ..old self, is_hinted: @is_hinted })
+
+  if not @has_set_off { @is_hinted = true }
 }
 
 pub fn Game.can_set_off(self) -> Bool {

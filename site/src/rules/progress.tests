@@ -20,3 +20,14 @@ test "a real save is read whole, and text that's no save isn't read" {
   expect Progress.read(first_version_save) == json.decode<Progress>(first_version_save)
   expect Progress.read(each("", "[]", first_version_save[..100])) is none
 }
+
+test "a hint is saved with its game, and a save from before hints has none" {
+  var saved = Progress.read(first_version_save) else panic("that save is sound")
+  earlier = saved.game_in(:vestibule) else panic("that save has a game")
+  expect not earlier.is_hinted and earlier.can_earn_third_star()
+
+  var hinted = copy earlier
+  hinted.take_hint()
+  expect saved.record(hinted, earlier)
+  expect Progress.read(json.encode(saved))?.game_in(:vestibule) == hinted and hinted.is_hinted
+}

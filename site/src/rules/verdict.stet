@@ -88,11 +88,11 @@ pub fn stars(game: Game) -> Stars {
   claim (result >= 1) == has_escaped(game)
   claim (result >= 2)
     == (has_escaped(game) and every ghost in game.gallery.ghosts { game.marks.has(ghost) })
-  claim (result == 3) == (result >= 2 and game.bells <= game.room.par)
+  claim (result == 3) == (result >= 2 and game.bells <= game.room.par and not game.is_hinted)
 
   if not has_escaped(game) { return 0 }
   if not game.gallery.ghosts.all(ghost => game.marks.has(ghost)) { return 1 }
-  if game.bells > game.room.par { 2 } else { 3 }
+  if game.can_earn_third_star() { 3 } else { 2 }
 }
 
 // No game is hopeless, since a statue that takes the gallery's own route gets out.

@@ -2,8 +2,9 @@ import ./helpers { at, tiles, vestibule }
 import ./room { Room }
 import ./sight { Gaze }
 
-fn played(bells: Int, gaze: Gaze, corners: Str) -> Game {
+fn played(bells: Int, gaze: Gaze, corners: Str, is_hinted: Bool = false) -> Game {
   var visit = vestibule()
+  if is_hinted { visit.take_hint() }
   for spot in tiles("A1 B1 C1 D1 E1")[..bells] {
     visit.set_out(spot)
     visit.ring()
@@ -27,6 +28,11 @@ test "the stars are for escaping, for finding every ghost, and for keeping to pa
   expect stars(played(0, :north, "G6 G1 D1")) == 1
   expect stars(played(5, :west, "G6 G1 D1")) == 2
   expect stars(played(4, :west, "G6 G1 D1")) == 3
+}
+
+test "a hint costs the third star, and no other" {
+  expect stars(played(each(0, 4, 5), :west, "G6 G1 D1", is_hinted: true)) == 2
+  expect stars(played(0, :north, "G6 G1 D1", is_hinted: true)) == 1
 }
 
 test "in every room, a player's own moves can find each ghost and win all three stars" (

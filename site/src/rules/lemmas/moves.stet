@@ -19,6 +19,7 @@ pub type Move =
   | turn_mark
   | erase_mark
   | lead_to(Tile)
+  | take_hint
   | set_off
 
 fn make(move: Move, edit game: Game) {
@@ -35,6 +36,7 @@ fn make(move: Move, edit game: Game) {
     :turn_mark => game.turn_mark()
     :erase_mark => game.erase_mark()
     :lead_to(tile) => game.lead_to(tile)
+    :take_hint => game.take_hint()
     :set_off => game.set_off()
   }
 }
@@ -49,6 +51,9 @@ pub fn no_move_cheats(move: Move, edit game: Game) {
   claim every clue in old game.clues { game.clues.has(clue) }
   claim (game.bells == old game.bells and game.clues == old game.clues)
     or (move == :ring and game.bells == old game.bells + 1)
+
+  // A hint can't be given back, and no other move counts as one.
+  claim game.is_hinted == (old game.is_hinted or (move == :take_hint and not old game.has_set_off))
 
   // The player gets one try.
   claim if old game.has_set_off { identical(game, old game) }
@@ -86,6 +91,7 @@ pub spec fn look_alike(a: Game, b: Game) -> Bool {
     and a.marks == b.marks
     and a.path == b.path
     and a.has_set_off == b.has_set_off
+    and a.is_hinted == b.is_hinted
 }
 
 // A bell tells whether each statue's tile is watched, and no more.
