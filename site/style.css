@@ -11,6 +11,7 @@
   --candle: #f3c566; /* A tile that's safe, and the way out. */
   --guess: #c3a2ff; /* What the player suspects. */
   --alarm: #ff7480; /* Something that doesn't add up. */
+  --advice: #7df0a4; /* What a hint points out. */
 
   --night: #0d0f1f;
   --slate: #171a31;

@@ -26,6 +26,15 @@ pub fn choose(tab: BrowserTab, title: Str) {
 
 pub fn status(tab: BrowserTab) -> Text { tab.texts(css(".controls [role=status]")).join(" ") }
 
+pub fn hint_words(tab: BrowserTab) -> Text { tab.texts(css(".hinting p")).join(" ") }
+
+pub fn beside_par(tab: BrowserTab) -> Text { tab.texts(css(".placard dd"))[2] }
+
+pub fn take_hint(tab: BrowserTab) {
+  tab.click("Hint")
+  tab.click("Take the hint")
+}
+
 pub fn listed_ghosts(tab: BrowserTab) -> List<Text> { tab.texts(css(".ending ol li")) }
 
 // The names of the tiles on which such a thing is drawn, row by row.

@@ -2,7 +2,7 @@
 import widgets/shortcuts { Command }
 import ./play { Tool }
 
-pub type Shortcut = use(Tool) | ring | gather | turn | erase
+pub type Shortcut = use(Tool) | ring | gather | turn | erase | hint
 
 pub live commands: List<Command<Shortcut>> = [
   Command { id: Shortcut.use(:statues), label: "Set out statues", keys: "1" },
@@ -12,6 +12,7 @@ pub live commands: List<Command<Shortcut>> = [
   Command { id: Shortcut.gather, label: "Gather the statues", keys: "g" },
   Command { id: Shortcut.turn, label: "Turn the current mark", keys: "r" },
   Command { id: Shortcut.erase, label: "Erase the current mark", keys: "x" },
+  Command { id: Shortcut.hint, label: "Ask for a hint", keys: "h" },
 ]
 
 var listener = shortcuts.Listener()
@@ -29,6 +30,7 @@ pub fn press(event: KeyEvent) {
     :gather => play.make_move(it => it.gather_statues())
     :turn => play.make_move(it => it.turn_mark())
     :erase => play.make_move(it => it.erase_mark())
+    :hint => play.ask_for_hint()
   }
 }
 
@@ -38,5 +40,6 @@ fn tool_for(shortcut: Shortcut) -> Tool {
     :use(tool) => tool
     :ring | :gather => :statues
     :turn | :erase => :ghosts
+    :hint => play.tool
   }
 }

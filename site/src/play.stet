@@ -1,8 +1,10 @@
 // The game that's on the screen, and what the player's taps and drags do to it.
 import storage
+import widgets/dialog
 import widgets/toasts
 import ./rules/evidence { Evidence, Lineup }
 import ./rules/game { Game }
+import ./rules/hint { Hint }
 import ./rules/progress { Progress }
 import ./rules/room { Room }
 import ./rules/tile { Tile }
@@ -61,6 +63,9 @@ live lineup = Lineup(@evidence)
 pub live has_one_answer = @lineup.has_one_answer()
 pub live tiles_that_may_be_watched = @lineup.tiles_that_may_be(true)
 
+live next_hint = hint.choose(@lineup, @game.marks)
+pub var shown_hint: Hint? = none
+
 // A newcomer finds a few statues set out already, so that one ring shows what the game is about.
 fn first_game() -> Game {
   var first = Game(:vestibule, first_seed)
@@ -80,11 +85,15 @@ fn follow_other_tab() {
   if @progress.game_in(@game.room) is some(theirs) and theirs != @game { show(theirs) }
 }
 
+fn catch_up() {
+  @saved.read_again()
+  follow_other_tab()
+}
+
 pub fn enter(room: Room) {
   if room == @game.room {
     // There's nothing to do, unless this tab has missed another's save.
-    @saved.read_again()
-    follow_other_tab()
+    catch_up()
   } else {
     // A newcomer's game isn't saved until its first move.
     if saved_game(@game.room) is none { _ = save(@game, none) }
@@ -125,6 +134,11 @@ fn show(next: Game) {
   set_off.stop()
   @steps_walked = none
   if (next.room, next.seed) != (@game.room, @game.seed) { @tool = :statues }
+  set_game(next)
+}
+
+fn set_game(next: Game) {
+  if not hint.outlasts(@game, next) { @shown_hint = none }
   @game = next
 }
 
@@ -135,7 +149,7 @@ pub fn make_move(move: fn(edit Game)) -> ignorable Bool {
   var next = copy @game
   move(edit next)
   if next == @game or not save(next, @game) { return false }
-  @game = next
+  set_game(next)
   true
 }
 
@@ -176,6 +190,30 @@ pub action ring() {
   if not make_move(it => it.ring()) { return }
   sound.bell()
   await sleep(swing_time)
+}
+
+pub action ask_for_hint() {
+  skip if running
+
+  // A hint may have nothing to save, and then wouldn't find out that this tab has fallen behind.
+  catch_up()
+  if @game.has_set_off { return }
+  if @next_hint != :certain and @game.can_earn_third_star() {
+    asked_about = (@game.room, @game.seed)
+    is_accepted = await dialog.confirm(
+      "Take a hint?",
+      detail: "It gives up the third star in this gallery.",
+      accept: "Take the hint",
+      decline: "Not now",
+    )
+
+    // Another tab may have played on while the question was open.
+    catch_up()
+    if not is_accepted or @game.has_set_off or (@game.room, @game.seed) != asked_about { return }
+  }
+
+  if @next_hint != :certain { make_move(it => it.take_hint()) }
+  if @next_hint == :certain or @game.is_hinted { @shown_hint = @next_hint }
 }
 
 // The outcome is settled as the statue sets off, and the walk only acts it out.

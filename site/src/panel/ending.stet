@@ -8,6 +8,7 @@ import ../sharing
 pub view Ending() {
   live room = play.game.room
   live stars = verdict.stars(play.game)
+  live unaided = if play.game.is_hinted { ", with no hint (a hint was taken)" } else { "" }
 
   <div class="ending">
     <div role="status">
@@ -26,7 +27,7 @@ pub view Ending() {
       />
       <Award
         is_won={@stars == 3}
-        text="…in {@room.par} bells or fewer (you rang {play.game.bells})"
+        text="…in {@room.par} bells or fewer (you rang {play.game.bells}){@unaided}"
       />
     </ul>
     <p class="certainty">

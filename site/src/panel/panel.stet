@@ -6,6 +6,7 @@ import ../sharing
 import ./bell { BellControls }
 import ./ending { Ending }
 import ./escape { EscapeControls }
+import ./hinting { HintControls }
 import ./legend { Legend }
 import ./marks { MarkControls }
 
@@ -40,7 +41,13 @@ view Placard() {
     <dl>
       <div><dt>"Ghosts"</dt><dd>"Exactly {@room.ghosts}"</dd></div>
       <div><dt>"Gazes"</dt><dd>"{@room.gazes().size} ways"</dd></div>
-      <div><dt>"Bells"</dt><dd>"{play.game.bells} " <small>"/ par {@room.par}"</small></dd></div>
+      <div>
+        <dt>"Bells"</dt>
+        <dd>
+          "{play.game.bells} "
+          <small>"/ par {@room.par}{if play.game.is_hinted { ", hint taken" } else { "" }}"</small>
+        </dd>
+      </div>
     </dl>
   </section>
 }
@@ -62,4 +69,5 @@ view Tools() {
       :escape => <EscapeControls/>
     }
   </tabs.Panel>
+  <HintControls/>
 }

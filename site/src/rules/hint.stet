@@ -1,5 +1,6 @@
 // Chooses what to tell a player who's stuck. It's given only their evidence and their marks.
 import ./evidence { Evidence, Lineup }
+import ./game { Game }
 import ./sight { Ghost }
 import ./tile { Tile }
 
@@ -22,6 +23,15 @@ pub fn choose(lineup: Lineup, marks: [Ghost]) -> Hint {
 
   if lineup.has_one_answer() { return :certain }
   :tiles_to_test(spread_out(lineup.tiles_in_doubt(), lineup.evidence))
+}
+
+// Whether a hint that was given in one game still stands in the next. The marks' order only says
+// which is the current one. A game that's begun afresh hasn't paid for the hint.
+pub fn outlasts(before: Game, after: Game) -> Bool {
+  (after.seed, Evidence.of(after)) == (before.seed, Evidence.of(before))
+    and Set.of(after.marks) == Set.of(before.marks)
+    and (after.is_hinted or not before.is_hinted)
+    and not after.has_set_off
 }
 
 fn first_of(ghosts: [Ghost]) -> Ghost? { ghosts.min_by(ghost => ghost.tile.reading_order()) }

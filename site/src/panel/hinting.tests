@@ -1,0 +1,170 @@
+import test_tabs { BrowserTab, css, open_blank_tab, open_tab, wait }
+import ../driver {
+  beside_par, drawn, hint_words, leave_by, mark, open_muted, open_rung_vestibule, status, take_hint,
+  tap, test_tiles,
+}
+
+with test_tabs
+
+fn to_test(names: Str) -> Text { "Test what's still in doubt: {names.replace(" ", ", ")}." }
+
+// Presses Hint where it shouldn't ask anything.
+fn free_hint(tab: BrowserTab) -> Text {
+  tab.click("Hint")
+  expect tab.count(css("dialog")) == 0
+  hint_words(tab)
+}
+
+test "a hint that's declined shows and costs nothing" {
+  tab = open_rung_vestibule()
+  (before, shown) = (driver.saved_game(tab), tab.screen())
+  tab.press("h")
+  expect tab.is_visible("Take a hint?") and hint_words(tab) == ""
+  if each(false, true) { tab.press("escape") } else { tab.click("Not now") }
+  expect driver.saved_game(tab) == before and tab.screen() == shown
+  tab.press("h")
+  expect tab.is_visible("Take a hint?")
+}
+
+test "hints lead through the Vestibule, and cost its third star but not one that was won" {
+  set_time_limit(240s)
+  has_won_before = each(false, true)
+  tab = open_rung_vestibule()
+  if has_won_before {
+    mark(tab, "F4", "west")
+    leave_by(tab, "G6 G1 D1")
+    tab.visit("/?room=vestibule&gallery=2")
+    tab.visit("/?room=vestibule&gallery=1")
+    test_tiles(tab, "B4 D3 F2")
+  }
+
+  tab.press("h")
+  tab.click("Take the hint")
+  expect hint_words(tab) == to_test("A1 G1 B2 A3 A6")
+  expect beside_par(tab) == "1 / par 4, hint taken" and tab.count(css(".clue")) == 3
+  tab.click("Gather")
+  tap(tab, "A1 G1 B2 A3 A6")
+  expect hint_words(tab) == to_test("A1 G1 B2 A3 A6")
+  tab.click("Ring the bell")
+  expect hint_words(tab) == ""
+
+  mark(tab, "E4", "west")
+  expect free_hint(tab) == "Your mark on E4, looking west, is wrong."
+  tab.click("Erase the mark")
+  expect hint_words(tab) == "" and free_hint(tab) == to_test("B1 A2 C2 F4 D5")
+
+  test_tiles(tab, "B1 A2 C2 F4 D5")
+  expect free_hint(tab) == "There's sure to be a ghost on F4, looking west."
+  expect drawn(tab, ".mark") == ""
+  mark(tab, "F4", "south")
+  expect free_hint(tab) == "Your mark on F4, looking south, is wrong."
+  tab.click("Look west")
+  for title in ["The Crypt", "The Vestibule"] { driver.choose(tab, title) }
+  tab.reload()
+  leave_by(tab, "G6 G1 D1")
+  expect tab.count(css(".won")) == 2 and beside_par(tab) == "3 / par 4, hint taken"
+  expect tab.texts(css(".ending ul li:not(.won)"))
+    == ["…in 4 bells or fewer (you rang 3), with no hint (a hint was taken)"]
+
+  tab.click("Try a new gallery in this room")
+  expect beside_par(tab) == "0 / par 4"
+  tab.click("Rooms")
+  expect tab.is_visible("The Vestibule, 1 ghost, {if has_won_before { 3 } else { 2 }} of 3 stars")
+}
+
+test "being told that the marks are certain is free" {
+  tab = open_rung_vestibule()
+  mark(tab, "F4", "west")
+  test_tiles(tab, "F4")
+  expect free_hint(tab) == "Your marks are certain." and beside_par(tab) == "2 / par 4"
+  leave_by(tab, "G6 G1 D1")
+  expect status(tab) == "A flawless escape" and not tab.screen().contains("hint was taken")
+}
+
+test "once the bells have lost the third star a hint asks nothing, and is still counted" {
+  tab = open_muted("vestibule")
+  test_tiles(tab, "A1, B1, C1, E1")
+  tab.click("Hint")
+  tab.click("Not now")
+  test_tiles(tab, "F1")
+  expect free_hint(tab).starts_with("Test") and beside_par(tab) == "5 / par 4, hint taken"
+}
+
+test "the button and the key work under every tool, and change nothing else" {
+  (tool, is_by_key) = (each("1. Statues", "2. Ghosts", "3. Escape"), each(false, true))
+  tab = open_rung_vestibule()
+  driver.plan_escape(tab, "G6")
+  tab.click(tool)
+  var expected = driver.saved_game(tab) else panic("moves were made")
+  expected.take_hint()
+  if is_by_key { tab.press("h") } else { tab.click("Hint") }
+  tab.click("Take the hint")
+  expect hint_words(tab) == to_test("A1 G1 B2 A3 A6") and driver.saved_game(tab) == expected
+  expect tab.texts(css("[role=tab][aria-selected=true]")) == [tool]
+}
+
+test "there are no hints once the statue has set off" {
+  tab = open_rung_vestibule()
+  driver.plan_escape(tab, "G6 G1 D1")
+  tab.click("Set off for the door")
+  for _ in 0..2 {
+    tab.press("h")
+    expect tab.count(css("dialog")) == 0 and not tab.is_visible("Hint")
+    wait(4s)
+  }
+
+  expect status(tab) == "A flawless escape"
+}
+
+test "a hint is about the first wrong mark, and stays while that's chosen or a path is drawn" {
+  set_time_limit(120s)
+  tab = open_muted("orangery")
+  test_tiles(tab, "B1 H1 A3 I4 G6, D3 F4 C5 A6 I7, C2 I2 H3 B4 E5")
+  (first, second) = each(("G7", "A1"), ("A1", "G7"))
+  for name in [first, second] { mark(tab, name, "south") }
+  take_hint(tab)
+  tap(tab, first)
+  tab.click("3. Escape")
+  tap(tab, "I7")
+  expect hint_words(tab) == "Your mark on A1, looking south, is wrong."
+
+  // It doesn't come back with the marks that it was about.
+  for _ in 0..4 {
+    tab.press("r")
+    expect hint_words(tab) == ""
+  }
+
+  for key in ["x", "x"] { tab.press(key) }
+  mark(tab, "D3", "south")
+  mark(tab, "E5", "west")
+  expect free_hint(tab) == to_test("D1 D2 E2 E3 F7")
+}
+
+test "a hint goes with its gallery" {
+  tab = open_muted("cloister")
+  test_tiles(tab, "F1 A3 G4 D5 F7, A1 C3 E3 B4 A5")
+  mark(tab, "A6", "northwest")
+  take_hint(tab)
+  expect hint_words(tab) == to_test("A6 A7")
+  if each(false, true) {
+    for title in ["The Crypt", "The Cloister"] { driver.choose(tab, title) }
+  } else {
+    for control in ["New gallery", "Leave it"] { tab.click(control) }
+  }
+
+  expect hint_words(tab) == ""
+}
+
+const first_version_save: Str = embed "../first_version_save.json"
+
+test "a game from before hints opens unhinted, and can earn three stars" {
+  tab = open_blank_tab()
+  marked = `"marks":[{"tile":{"x":5,"y":3},"gaze":"west"}]`
+  tab.store(:local, "progress", first_version_save.replace(`"marks":[]`, marked))
+  tab.visit("/")
+  tab.click("Mute")
+  expect drawn(tab, ".clue") == "F2 D3 B4" and drawn(tab, ".mark") == "F4"
+  expect tab.count(css(".toast")) == 0 and beside_par(tab) == "1 / par 4"
+  leave_by(tab, "G6 G1 D1")
+  expect status(tab) == "A flawless escape"
+}
