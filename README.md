@@ -51,7 +51,7 @@ An *answer* is the room's exact number of ghosts, on different open tiles, looki
   4. That the marks are certain.
 - A hint changes no statue, clue, mark, path, count of bells or tool. It goes when the clues, marks or gallery change, in any tab, when the statue sets off, and at a reload. Choosing another mark as the current one isn't a change.
 - A hint of kinds 1 to 3 gives up that game's third star, and the page asks first unless a hint or the bells have already lost it. Declining shows and costs nothing. That a hint was taken is saved with the game, and shown beside par and at the ending. Old saves open as unhinted.
-- If another tab changes the game while that question is open, accepting gives the hint for the game as it is then. If the gallery has been replaced, or its statue has set off, accepting does nothing.
+- A tab that has fallen behind catches up before it gives a hint. If another tab changes the game while that question is open, accepting gives the hint for the game as it is then. If the gallery has been replaced, or its statue has set off, accepting does nothing.
 
 These must always hold:
 

@@ -140,6 +140,18 @@ test "a hint is about the first wrong mark, and stays while that's chosen or a p
   expect free_hint(tab) == to_test("D1 D2 E2 E3 F7")
 }
 
+test "if the marks are all in use, a hint that names a ghost says which to move" {
+  tab = open_tab("/?room=orangery&gallery=2")
+  tab.click("Mute")
+  test_tiles(tab, "G1 A3 I4 E5 G7, A1 I1 B2 E2 C4, H2 G3 F4 A5 G5")
+  mark(tab, "B6", "east")
+  take_hint(tab)
+  expect hint_words(tab) == "There's sure to be a ghost on B3, looking east."
+  mark(tab, "E5", "south")
+  expect free_hint(tab)
+    == "There's sure to be a ghost on B3, looking east. Move your mark from E5 to there."
+}
+
 test "a hint goes with its gallery" {
   tab = open_muted("cloister")
   test_tiles(tab, "F1 A3 G4 D5 F7, A1 C3 E3 B4 A5")
