@@ -40,6 +40,10 @@ pub view HelpDialog(on.close) {
     <p>
       "Escaping earns a star. Find every ghost as well for a second, and keep your bells within par for a third."
     </p>
+    <p>
+      <strong>"Stuck? Press Hint, or H."</strong>
+      " It points out a mark that's wrong, or else a ghost that the clues prove, or else some tiles to test. It knows only what your clues tell. Taking one gives up the third star in that gallery, but hearing that your marks are certain is free."
+    </p>
     <details>
       <summary>"Keyboard"</summary>
       <p>"On the floor, the arrow keys move from tile to tile, and Enter or Space taps one."</p>

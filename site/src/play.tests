@@ -294,7 +294,7 @@ test "a hint can be taken when nothing can be saved" {
   tab.set_storage_full(true)
   driver.tap(tab, "A1 B1")
   driver.take_hint(tab)
-  expect drawn(tab, ".statue") == "A1 B1" and hint_words(tab).starts_with("Test")
+  expect drawn(tab, ".statue") == "A1 B1" and hint_words(tab).starts_with("In doubt")
   expect beside_par(tab) == "0 / par 4, hint taken"
 }
 
@@ -308,7 +308,7 @@ test "another tab hears that a hint was taken, and its bell takes the hint away"
   second.click("Keep it")
 
   driver.tap(second, "A1")
-  expect hint_words(first).starts_with("Test")
+  expect hint_words(first).starts_with("In doubt")
   second.click("Ring the bell")
   expect hint_words(first) == ""
 }
@@ -318,7 +318,7 @@ test "a hint goes when another tab changes the marks or the gallery, or sets off
   plan_escape(first, "G6 G1 D1")
   driver.take_hint(first)
   second = open_tab("/")
-  expect hint_words(first).starts_with("Test")
+  expect hint_words(first).starts_with("In doubt")
   click_through(
     second,
     each(
@@ -335,7 +335,7 @@ test "accepting a hint gives the one for the game as it is by then, and costs no
   (meanwhile, words, bells) = each(
     (
       "Hint, then Take the hint",
-      "Test what's still in doubt: A1, G1, B2, A3, A6.",
+      "In doubt, so worth a test: A1, G1, B2, A3, A6.",
       "1 / par 4, hint taken",
     ),
     (

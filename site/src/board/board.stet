@@ -4,6 +4,7 @@ import ../rules/sight { Ghost }
 import ../rules/theory
 import ./figures { Angel, ClueSign, FitBadge, SightDot }
 import ./ghosts { Beam, Specter }
+import ./hint_signs { HintSigns }
 import ./layout { place }
 import ./pointer
 import ./scenery { Hall, Pillar }
@@ -42,6 +43,7 @@ view Layers() {
   if play.stage == :planning { <Statues/> }
   for pillar in @floor.pillars key pillar.name() { <Pillar tile={pillar}/> }
   <Marks/>
+  <HintSigns/>
   if play.answer is some(answer) { <TrueGhosts ghosts={answer.ghosts}/> }
   if play.tool == :escape or play.stage != :planning { <LedStatue/> }
   if play.stage == :planning {

@@ -234,12 +234,60 @@ test "marks, warnings, the path and the answer can all be seen, each in its own 
   expect ending.shows_dots(:gold, (6.0, 1.0), (6.0, 1.4))
 }
 
+const corners = Sign {
+  tint: :green,
+  spots: [(-43.0, -35.0), (43.0, -35.0), (-43.0, 35.0), (43.0, 35.0)],
+  ground: (43.0, 0.0),
+}
+
+const cross = Sign {
+  tint: :green,
+  spots: [(-30.0, -30.0), (30.0, -30.0), (-30.0, 30.0), (30.0, 30.0)],
+  ground: (40.0, 0.0),
+}
+
+fn tick(tint: Tint) -> Sign { Sign { tint, spots: [(26.0, -42.0), (40.0, -24.0)] } }
+
+test "each kind of hint can be seen, in green" {
+  set_time_limit(240s)
+  screen = each(Screen.desktop, Screen.phone)
+  tab = open_on(screen, "/")
+  tab.click("Ring the bell")
+  driver.take_hint(tab)
+  tap(tab, "A1 B2")
+  expect look(tab, "hint-test-{screen.name}").tiles_with(corners) == "A1 G1 B2 A3 A6"
+
+  driver.test_tiles(tab, "E4 G4 A5 B1")
+  driver.mark(tab, "D3", "west")
+  tab.click("Hint")
+  expect look(tab, "hint-wrong-{screen.name}").tiles_with(cross) == "D3"
+
+  driver.test_tiles(tab, "E5")
+  for key in ["x", "h"] { tab.press(key) }
+  expect look(tab, "hint-sure-{screen.name}").tiles_with(specter(:green)) == "F4"
+
+  driver.mark(tab, "F4", "west")
+  tab.click("Hint")
+  expect look(tab, "hint-certain-{screen.name}").tiles_with(tick(:green)) == "F4"
+}
+
 test "the legend's signs look like those on the floor" {
   set_time_limit(120s)
   tab = open_on(:desktop, "/")
+  tab.resize(1280, 1200, pixel_ratio: pixel_ratio)
   tab.click("Gather")
   picture = look(tab, "legend")
-  for (words, sign) in [("Watched:", eye), ("Safe:", footprints), ("Risky:", ring_of(:red, 30.0))] {
+  signs = [
+    ("Watched:", eye),
+    ("Safe:", footprints),
+    ("Risky:", ring_of(:red, 30.0)),
+    ("Hint: this mark is wrong", cross),
+    ("Hint: this ghost", specter(:green)),
+    ("Hint: this tile", corners),
+    ("Hint: this mark is certain", Sign { tint: :green, spots: [(-11.0, -19.0), (15.0, 15.0)] }),
+  ]
+
+  for (words, sign) in signs {
     row = tab.texts(css(".legend li")).find_where(text => text.starts_with(words))
       else panic("the legend has that row")
 

@@ -21,3 +21,5 @@
 text { fill: var(--night); font: bold 23px var(--font-sans); text-anchor: middle }
 .sight-dot { fill: var(--guess) }
 .risk-ring { fill: none; stroke: var(--alarm); stroke-width: 7 }
+.tick-badge { fill: currentColor }
+.tick { fill: none; stroke: var(--night); stroke-width: 5; stroke-linecap: round; stroke-linejoin: round }

@@ -62,6 +62,12 @@ pub view SightDot() { <circle class="sight-dot" r="7"/> }
 // A warning on a tile of the path that the player has reason to fear.
 pub view RiskRing() { <circle class="risk-ring" r="30"/> }
 
+// It takes its color from what's around it.
+pub view Tick() {
+  <circle class="tick-badge" r="18"/>
+  <path class="tick" d="M -9 0 l 6 7 l 12 -14"/>
+}
+
 // Shows a figure outside the board, as large as a line of text is high.
 pub view Miniature(children: view(), ...svg) {
   <svg class="miniature" viewBox="-50 -52 100 100" aria-hidden="true" ...>children()</svg>

@@ -1,6 +1,7 @@
 // An invisible button over each tile, which takes the player's input and describes what's there.
 import ../play
 import ../rules/game { Game }
+import ../rules/hint { Hint }
 import ../rules/theory
 import ../rules/tile { Tile }
 import ./layout { place }
@@ -23,7 +24,7 @@ pub view TileButtons() {
       id="tile-{tile.x}-{tile.y}"
       role="button"
       tabindex={if tile == @tab_stop { 0 } else { -1 }}
-      aria-label={describe(play.game, tile)}
+      aria-label={describe(play.game, play.shown_hint, tile)}
       class.open={@floor.is_open(tile)}
       transform={place(tile)}
       x="-50"
@@ -58,7 +59,7 @@ fn focus(x: Int, y: Int) {
   if play.game.gallery.floor.contains(tile) { Window.focus("tile-{x}-{y}") }
 }
 
-fn describe(game: Game, tile: Tile) -> Text {
+fn describe(game: Game, shown_hint: Hint?, tile: Tile) -> Text {
   floor = game.gallery.floor
   var parts: List<Text> = [tile.name()]
   if floor.pillars.has(tile) { parts.push("pillar") }
@@ -72,5 +73,13 @@ fn describe(game: Game, tile: Tile) -> Text {
   if game.mark_at(tile) is some(mark) { parts.push("marked ghost looking {mark.gaze.name}") }
   if floor.is_open(tile) and theory.is_suspected(game, tile) { parts.push("in a mark's sight") }
   if game.path[1..].has(tile) { parts.push("on the path") }
+  match shown_hint {
+    some(:wrong_mark(mark)) if mark.tile == tile => parts.push("hint: this mark is wrong")
+    some(:sure_ghost(ghost, _)) if ghost.tile == tile =>
+      parts.push("hint: a ghost looking {ghost.gaze.name}")
+    some(:tiles_to_test(tiles)) if tiles.has(tile) => parts.push("hint: test this tile")
+    else => {}
+  }
+
   parts.join(", ")
 }

@@ -22,7 +22,7 @@ fn in_words(shown: Hint) -> Text {
     // Only a save that has been tampered with can have such a gallery.
     :tiles_to_test([]) => "Several answers fit, and no bell can tell them apart."
     :tiles_to_test(tiles) =>
-      "Test what's still in doubt: {tiles.map(tile => tile.name()).join(", ")}."
+      "In doubt, so worth a test: {tiles.map(tile => tile.name()).join(", ")}."
     :certain => "Your marks are certain."
   }
 }

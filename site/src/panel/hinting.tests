@@ -6,7 +6,7 @@ import ../driver {
 
 with test_tabs
 
-fn to_test(names: Str) -> Text { "Test what's still in doubt: {names.replace(" ", ", ")}." }
+fn to_test(names: Str) -> Text { "In doubt, so worth a test: {names.replace(" ", ", ")}." }
 
 // Presses Hint where it shouldn't ask anything.
 fn free_hint(tab: BrowserTab) -> Text {
@@ -45,17 +45,22 @@ test "hints lead through the Vestibule, and cost its third star but not one that
   tab.click("Gather")
   tap(tab, "A1 G1 B2 A3 A6")
   expect hint_words(tab) == to_test("A1 G1 B2 A3 A6")
+  expect drawn(tab, ".hinted:has(.to-test)") == "A1 G1 B2 A3 A6"
+  expect tab.is_visible("B2, statue, hint: test this tile")
   tab.click("Ring the bell")
-  expect hint_words(tab) == ""
+  expect hint_words(tab) == "" and drawn(tab, ".hinted") == ""
 
   mark(tab, "E4", "west")
   expect free_hint(tab) == "Your mark on E4, looking west, is wrong."
+  expect drawn(tab, ".hinted:has(.wrong)") == "E4"
+  expect tab.count(css("{driver.tile_selector("E4")}[aria-label$='hint: this mark is wrong']")) == 1
   tab.click("Erase the mark")
   expect hint_words(tab) == "" and free_hint(tab) == to_test("B1 A2 C2 F4 D5")
 
   test_tiles(tab, "B1 A2 C2 F4 D5")
   expect free_hint(tab) == "There's sure to be a ghost on F4, looking west."
-  expect drawn(tab, ".mark") == ""
+  expect drawn(tab, ".mark") == "" and drawn(tab, ".hinted:has(.sure .looks-west)") == "F4"
+  expect tab.is_visible("F4, watched, statue, hint: a ghost looking west")
   mark(tab, "F4", "south")
   expect free_hint(tab) == "Your mark on F4, looking south, is wrong."
   tab.click("Look west")
@@ -77,6 +82,7 @@ test "being told that the marks are certain is free" {
   mark(tab, "F4", "west")
   test_tiles(tab, "F4")
   expect free_hint(tab) == "Your marks are certain." and beside_par(tab) == "2 / par 4"
+  expect drawn(tab, ".hinted:has(.certain)") == "F4"
   leave_by(tab, "G6 G1 D1")
   expect status(tab) == "A flawless escape" and not tab.screen().contains("hint was taken")
 }
@@ -87,7 +93,7 @@ test "once the bells have lost the third star a hint asks nothing, and is still 
   tab.click("Hint")
   tab.click("Not now")
   test_tiles(tab, "F1")
-  expect free_hint(tab).starts_with("Test") and beside_par(tab) == "5 / par 4, hint taken"
+  expect free_hint(tab).starts_with("In doubt") and beside_par(tab) == "5 / par 4, hint taken"
 }
 
 test "the button and the key work under every tool, and change nothing else" {
@@ -109,7 +115,7 @@ test "there are no hints once the statue has set off" {
   tab.click("Set off for the door")
   for _ in 0..2 {
     tab.press("h")
-    expect tab.count(css("dialog")) == 0 and not tab.is_visible("Hint")
+    expect tab.count(css("dialog")) == 0 and tab.count(css(".hinting")) == 0
     wait(4s)
   }
 

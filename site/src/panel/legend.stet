@@ -1,5 +1,6 @@
 // A key to the signs on the floor.
 import ../board/figures { ClueSign, FitBadge, Miniature, RiskRing, SightDot }
+import ../board/hint_signs { CertainSign, SureSign, TestSign, WrongSign }
 
 pub view Legend() {
   <ul class="legend">
@@ -18,6 +19,10 @@ pub view Legend() {
       <circle class="entrance" r="36"/>
     </Entry>
     <Entry text="Risky: a clue or mark says this step is watched."><RiskRing/></Entry>
+    <Entry text="Hint: this mark is wrong."><WrongSign/></Entry>
+    <Entry text="Hint: this ghost is sure to be here."><SureSign gaze={:east}/></Entry>
+    <Entry text="Hint: this tile is in doubt, so test it."><TestSign/></Entry>
+    <Entry text="Hint: this mark is certain."><g transform="scale(1.9)"><CertainSign/></g></Entry>
   </ul>
 }
 
