@@ -32,11 +32,15 @@ svg { display: block; width: 100%; user-select: none; touch-action: pinch-zoom }
 /* Statues and marks stand back while the player is working on something else. */
 .using-statues.stage-planning .mark { opacity: 0.55 }
 .statue, .mark { transition: opacity 0.3s }
-.board:not(.using-statues) .statue { opacity: 0.18 }
+.board:not(.using-statues) .statue { opacity: 0.4 }
+
+/* A faded statue keeps to its tile's corner, clear of the clue. */
+.board:not(.using-statues) .statue .motion { translate: none; transform: translate(-31px, -27px) scale(0.42) }
 
 .pose-bumped .motion { translate: 0 -22px }
 
 @media (prefers-reduced-motion: no-preference) {
+  .motion { transition: transform 0.3s }
   .blackout { animation: dip 0.9s }
   .clue, .apparition { animation: appear 0.9s }
   .pose-waiting .motion { animation: set-down 0.18s ease-in }

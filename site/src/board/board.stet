@@ -2,7 +2,7 @@
 import ../play
 import ../rules/sight { Ghost }
 import ../rules/theory
-import ./figures { Angel, ClueSign, FitBadge, SightDot }
+import ./figures { Angel, ClueSign, ClueTag, FitBadge, SightDot }
 import ./ghosts { Beam, Specter }
 import ./hint_signs { HintSigns }
 import ./layout { place }
@@ -45,6 +45,7 @@ view Layers() {
   <Marks/>
   <HintSigns/>
   if play.answer is some(answer) { <TrueGhosts ghosts={answer.ghosts}/> }
+  <CoveredClues/>
   if play.tool == :escape or play.stage != :planning { <LedStatue/> }
   if play.stage == :planning {
     <RiskySteps/>
@@ -57,6 +58,19 @@ view Clues() {
     <g class="clue" class.watched={clue.is_watched} transform={place(clue.tile)}>
       <ClueSign is_watched={clue.is_watched}/>
     </g>
+  }
+}
+
+view CoveredClues() {
+  live ghosts = play.game.marks + match (play.answer, play.shown_hint) {
+    (some(answer), _) => answer.ghosts
+    (_, some(:sure_ghost(ghost, _))) => [ghost]
+    else => []
+  }
+
+  for clue in play.game.clues.filter(clue => @ghosts.any(it => it.tile == clue.tile))
+      key clue.tile.name() {
+    <g class="covered" transform={place(clue.tile)}><ClueTag is_watched={clue.is_watched}/></g>
   }
 }
 

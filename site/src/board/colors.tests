@@ -234,6 +234,42 @@ test "marks, warnings, the path and the answer can all be seen, each in its own 
   expect ending.shows_dots(:gold, (6.0, 1.0), (6.0, 1.4))
 }
 
+// A clue's sign as a ghost holds it, smaller and lower down.
+fn held(sign: Sign) -> Sign {
+  Sign { ..sign, spots: sign.spots.map(on_tag), ground: on_tag(sign.ground) }
+}
+
+fn on_tag(spot: Spot) -> Spot { (0.8 * spot.0, 23.0 + 0.8 * spot.1) }
+
+test "a clue can be read under a faded statue, a mark, a hinted ghost and a real one" {
+  set_time_limit(240s)
+  screen = each(Screen.desktop, Screen.phone)
+  tab = open_on(screen, "/")
+  tab.click("Ring the bell")
+  driver.test_tiles(tab, "F4 A1 D3")
+  tap(tab, "F2")
+  tab.click("2. Ghosts")
+  faded = look(tab, "under-statues-{screen.name}")
+  expect faded.tiles_with(eye) == "D3 B4 F4" and faded.tiles_with(footprints) == "A1 F2"
+
+  // Nothing at all is drawn over them.
+  expect eye.spots.all(spot => faded.color(at("D3"), spot) == faded.color(at("B4"), spot))
+
+  driver.take_hint(tab)
+  expect look(tab, "under-hint-{screen.name}").tiles_with(held(eye)) == "F4"
+  tap(tab, "D3")
+  expect look(tab, "under-mark-{screen.name}").tiles_with(held(eye)) == "D3"
+  tap(tab, "F2")
+  for i, control in ["1. Statues", "3. Escape"] {
+    tab.click(control)
+    expect look(tab, "under-mark-{i}-{screen.name}").shows(held(footprints), at("F2"))
+  }
+
+  driver.leave_by(tab, "G6 G1 D1")
+  ending = look(tab, "under-ghost-{screen.name}")
+  expect ending.tiles_with(held(eye)) == "F4" and ending.tiles_with(held(footprints)) == "F2"
+}
+
 const corners = Sign {
   tint: :green,
   spots: [(-43.0, -35.0), (43.0, -35.0), (-43.0, 35.0), (43.0, 35.0)],

@@ -12,6 +12,7 @@
 .eye { fill: none; stroke: var(--frost); stroke-width: 3.5; stroke-linejoin: round }
 .iris { fill: var(--frost) }
 .dust { fill: #0a0a14; fill-opacity: 0.45; stroke: var(--candle); stroke-opacity: 0.25; stroke-width: 2 }
+.tag { fill: var(--night) }
 .footprints { fill: var(--candle); fill-opacity: 0.8 }
 
 .miniature { flex: none; width: 1.5em; height: 1.5em; overflow: visible }

@@ -32,12 +32,30 @@ pub view Angel(pose: Pose = :waiting, is_gilded: Bool = false) {
 
 // An eye for a tile where a statue froze, and footprints for one where it crept.
 pub view ClueSign(is_watched: Bool) {
+  <rect
+    class={if is_watched { "frost" } else { "dust" }}
+    x="-46"
+    y="-46"
+    width="92"
+    height="92"
+    rx="10"
+  />
+  <Emblem is_watched={is_watched}/>
+}
+
+// A ghost that stands on a clue holds this up, below its eyes and above its arrow.
+pub view ClueTag(is_watched: Bool) {
+  <g transform="translate(0 23) scale(0.8)">
+    <rect class="tag" x="-28" y="-22" width="56" height="44" rx="14"/>
+    <Emblem is_watched={is_watched}/>
+  </g>
+}
+
+view Emblem(is_watched: Bool) {
   if is_watched {
-    <rect class="frost" x="-46" y="-46" width="92" height="92" rx="10"/>
     <path class="eye" d="M -22 0 Q 0 -23 22 0 Q 0 23 -22 0 Z"/>
     <circle class="iris" r="6.5"/>
   } else {
-    <rect class="dust" x="-46" y="-46" width="92" height="92" rx="10"/>
     <g class="footprints">
       <path d="M -15 10 c -6 -26 15 -26 10 0 Z m 0 4 a 5 7 0 0 0 10 0 Z"/>
       <path d="M 5 -2 c -5 -26 16 -26 10 0 Z m 0 4 a 5 7 0 0 0 10 0 Z"/>
