@@ -38,3 +38,12 @@ test "the page survives random use" {
   set_time_limit(120s)
   open_tab("/").run_random_steps(150)
 }
+
+test "on a phone, the largest room's coordinates are large enough to read, and are on the board" {
+  tab = open_tab("/?room=hall_of_eyes&gallery=1")
+  (width, height) = each((320, 640), (390, 800), (844, 390))
+  tab.resize(width, height)
+  (board, labels) = (tab.bounding_box(css(".board")), tab.bounding_boxes(css(".coordinate")))
+  expect labels.size == 20 and labels.all(label => label.height >= 12.0 and label.x >= board.x)
+  expect labels.all(label => label.y + 0.85 * label.height <= board.y + board.height)
+}

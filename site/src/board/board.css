@@ -2,6 +2,7 @@
 .board {
   width: min(100%, max(20rem, (100dvh - 6.5rem) * var(--aspect)));
   position: relative;
+  container-type: inline-size;
   margin-inline: auto;
   overflow: hidden;
   border-radius: 14px;
@@ -28,6 +29,9 @@ svg { display: block; width: 100%; user-select: none; touch-action: pinch-zoom }
 .found { fill: none; stroke: var(--candle); stroke-width: 4 }
 .stage-revealed .mark { opacity: 0.3 }
 .stage-revealed .clue { opacity: 0.45 }
+
+/* The other beams give way to the current mark's. */
+.using-ghosts.stage-planning :global(.beam:not(.chosen)) { opacity: 0.45 }
 
 /* Statues and marks stand back while the player is working on something else. */
 .using-statues.stage-planning .mark { opacity: 0.55 }

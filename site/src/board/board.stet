@@ -87,16 +87,20 @@ view SuspectedSight() {
   live floor = play.game.gallery.floor
   live untested = @floor.open_tiles().filter(tile => play.game.clue_at(tile) is none)
 
-  for mark in play.game.marks key mark.tile.name() { <Beam ghost={mark} floor={@floor}/> }
+  for mark in play.game.marks key mark.tile.name() {
+    <Beam ghost={mark} floor={@floor} is_current={is_current(mark)}/>
+  }
   for tile in @untested.filter(tile => theory.is_suspected(play.game, tile)) key tile.name() {
     <g class="suspected" transform={place(tile)}><SightDot/></g>
   }
 }
 
+fn is_current(mark: Ghost) -> Bool { play.tool == :ghosts and mark == play.game.marks.last() }
+
 view Marks() {
   for mark in play.game.marks key mark.tile.name() {
     <g class="mark" transform={place(mark.tile)}>
-      if play.tool == :ghosts and mark == play.game.marks.last() {
+      if is_current(mark) {
         <circle class="current" r="46"/>
       }
       <Specter gaze={mark.gaze}/>

@@ -234,6 +234,26 @@ test "marks, warnings, the path and the answer can all be seen, each in its own 
   expect ending.shows_dots(:gold, (6.0, 1.0), (6.0, 1.4))
 }
 
+test "the current mark's beam stands out from the others" {
+  set_time_limit(120s)
+  tab = open_on(:desktop, "/?room=orangery&gallery=1")
+  driver.mark(tab, "B2", "north")
+  driver.mark(tab, "H2", "north")
+
+  // The middle of a beam's left edge, where it passes from one tile to the next.
+  edge = Sign { tint: :violet, spots: [(-50.0, -50.0)], ground: (-38.0, -62.0) }
+  for (current, other, beyond, beyond_other) in [
+    ("H2", "B2", "H1", "B1"), ("B2", "H2", "B1", "H1"),
+  ] {
+    picture = look(tab, "beam-{current}")
+    expect picture.shows(edge, at(current)) and not picture.shows(edge, at(other))
+    (light, dim) =
+      (picture.color(at(beyond), (20.0, 20.0)), picture.color(at(beyond_other), (20.0, 20.0)))
+    expect brightness(light) >= brightness(dim) + 20
+    tap(tab, other)
+  }
+}
+
 // A clue's sign as a ghost holds it, smaller and lower down.
 fn held(sign: Sign) -> Sign {
   Sign { ..sign, spots: sign.spots.map(on_tag), ground: on_tag(sign.ground) }

@@ -4,12 +4,13 @@ import ../rules/sight { Gaze, Ghost }
 import ./beam
 import ./layout { place, tile_size }
 
-pub view Beam(ghost: Ghost, floor: Floor, is_real: Bool = false) {
+pub view Beam(ghost: Ghost, floor: Floor, is_real: Bool = false, is_current: Bool = false) {
   live points = beam.outline(ghost, floor).map(point => "{pixels(point.x)},{pixels(point.y)}")
 
   <polygon
     class="beam"
     class.real={is_real}
+    class.chosen={is_current}
     transform={place(ghost.tile)}
     points={@points.join(" ")}
   />

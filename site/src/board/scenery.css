@@ -6,7 +6,12 @@
 .vein { fill: none; stroke: #fff; stroke-opacity: 0.035; stroke-width: 2 }
 .grout { fill: none; stroke: hsl(var(--hue) 30% 11%); stroke-width: 2 }
 
-text { fill: hsl(var(--hue) 22% 66%); font: 23px var(--font-heading); text-anchor: middle }
+text { fill: hsl(var(--hue) 22% 66%); font: 23px var(--font-heading); text-anchor: middle; dominant-baseline: central }
+
+/* The picture shrinks to fit a phone, and hints name tiles by these. */
+@container (max-width: 36rem) {
+  text { fill: hsl(var(--hue) 22% 80%); font-size: 46px }
+}
 
 .door-frame { stroke: #8a7a66; stroke-width: 8; filter: drop-shadow(0 0 16px #f3c56699) }
 .door-leaf { fill: #6e4423 }

@@ -15,10 +15,12 @@ pub view Hall(floor: Floor) {
   for x in 0..floor.columns {
     <g transform={place(Tile { x, y: 0 })}>
       if x == floor.door.x { <Door/> } else if x % 2 == 1 { <ArchedWindow/> } else { <Portrait/> }
-      <text y={@depth - 19}>{column_letter(x)}</text>
+      <text class="coordinate" y={@depth - 27}>{column_letter(x)}</text>
     </g>
   }
-  for y in 0..floor.rows { <text x="-73" y={y * tile_size + 8}>"{y + 1}"</text> }
+  for y in 0..floor.rows {
+    <text class="coordinate" x="-73" y={y * tile_size}>"{y + 1}"</text>
+  }
 }
 
 view Paints() {
