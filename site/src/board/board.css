@@ -26,7 +26,8 @@ svg { display: block; width: 100%; user-select: none; touch-action: pinch-zoom }
 .blackout { position: absolute; inset: 0; background: #04050e; opacity: 0; pointer-events: none }
 
 .current { fill: none; stroke: var(--guess); stroke-width: 3; stroke-dasharray: 7 7 }
-.found { fill: none; stroke: var(--candle); stroke-width: 4 }
+.misjudged { stroke: var(--night); stroke-width: 4; paint-order: stroke }
+.misjudged :global(.sheet) { fill-opacity: 1 }
 .stage-revealed .mark { opacity: 0.3 }
 .stage-revealed .clue { opacity: 0.45 }
 

@@ -1,8 +1,8 @@
 // The picture of the gallery, in layers from the floor up.
 import ../play
-import ../rules/sight { Ghost }
+import ../rules/sight { Gaze, Ghost }
 import ../rules/theory
-import ./figures { Angel, ClueSign, ClueTag, FitBadge, SightDot }
+import ./figures { Angel, ClueSign, ClueTag, FitBadge, FoundRing, SightDot }
 import ./ghosts { Beam, Specter }
 import ./hint_signs { HintSigns }
 import ./layout { place }
@@ -129,9 +129,21 @@ view TrueGhosts(ghosts: [Ghost]) {
     <Stares ghosts={ghosts}/>
     for ghost in ghosts key ghost.tile.name() {
       <g class="true-ghost" transform={place(ghost.tile)}>
-        if play.game.marks.has(ghost) { <circle class="found" r="46"/> }
+        if play.game.marks.has(ghost) { <g class="found"><FoundRing/></g> }
         <Specter gaze={ghost.gaze} is_real={true}/>
+        if play.game.mark_at(ghost.tile) is some(mark) and mark != ghost {
+          <g class="misjudged" transform="{aside(mark.gaze, ghost.gaze)} scale(0.62)">
+            <Specter gaze={mark.gaze}/>
+          </g>
+        }
       </g>
     }
   </g>
+}
+
+// A mark steps out from behind its ghost to a corner that it faces, and that the ghost doesn't.
+fn aside(mark: Gaze, ghost: Gaze) -> Text {
+  x = if mark.dx != 0 { mark.dx } else if ghost.dx > 0 { -1 } else { 1 }
+  y = if mark.dy != 0 { mark.dy } else if ghost.dy < 0 { 1 } else { -1 }
+  "translate({38 * x} {30 * y})"
 }

@@ -184,6 +184,10 @@ fn ring_of(tint: Tint, radius: F64) -> Sign {
 
 fn badge(tint: Tint) -> Sign { Sign { tint, spots: [(19.0, -30.0), (41.0, -30.0)] } }
 
+fn tick(tint: Tint) -> Sign {
+  Sign { tint, spots: [(44.0, -28.0), (56.0, -13.0)], ground: (62.0, 10.0) }
+}
+
 const sight_dot = Sign { tint: :violet, spots: [(-4.0, 0.0), (4.0, 0.0)], ground: (14.0, 0.0) }
 
 // The path, where it leaves a tile for the one to its north.
@@ -229,9 +233,27 @@ test "marks, warnings, the path and the answer can all be seen, each in its own 
   tab.click("Set off for the door")
   ending = look(tab, "answer-{screen.name}", after: 2s)
   expect ending.shows(specter(:blue), at("F4")) and ending.is_lit(:blue, "C4", "C2")
-  expect ending.shows(ring_of(:gold, 46.0), at("F4")) and ending.shows(trail(:red), at("E6"))
+  expect ending.shows(ring_of(:marble, 46.0), at("F4")) and ending.shows(trail(:red), at("E6"))
+  expect ending.tiles_with(tick(:marble)) == "F4"
   expect ending.shows_dots(:red, (4.4, 3.6), (4.6, 3.4))
   expect ending.shows_dots(:gold, (6.0, 1.0), (6.0, 1.4))
+}
+
+test "at the ending, a mark with the wrong gaze can be seen beside its ghost" {
+  set_time_limit(120s)
+  (gaze, x, y) = each(("north", 38.0, -30.0), ("east", 38.0, -30.0), ("south", 38.0, 30.0))
+  tab = open_on(:phone, "/")
+  driver.mark(tab, "F4", gaze)
+  driver.leave_by(tab, "G6 G1 D1")
+  ending = look(tab, "misjudged-{gaze}")
+  sheet = Sign {
+    tint: :violet,
+    spots: [(x - 9.0, y + 8.0), (x + 9.0, y + 8.0)],
+    ground: (40.0, -y),
+  }
+
+  expect ending.tiles_with(sheet) == "F4" and ending.shows(specter(:blue), at("F4"))
+  expect tab.count(css(".misjudged .looks-{gaze}")) == 1
 }
 
 test "the current mark's beam stands out from the others" {
@@ -302,8 +324,6 @@ const cross = Sign {
   ground: (40.0, 0.0),
 }
 
-fn tick(tint: Tint) -> Sign { Sign { tint, spots: [(26.0, -42.0), (40.0, -24.0)] } }
-
 test "each kind of hint can be seen, in green" {
   set_time_limit(240s)
   screen = each(Screen.desktop, Screen.phone)
@@ -337,6 +357,7 @@ test "the legend's signs look like those on the floor" {
     ("Watched:", eye),
     ("Safe:", footprints),
     ("Risky:", ring_of(:red, 30.0)),
+    ("Found:", ring_of(:marble, 46.0)),
     ("Hint: this mark is wrong", cross),
     ("Hint: this ghost", specter(:green)),
     ("Hint: this tile", corners),

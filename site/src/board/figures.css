@@ -24,3 +24,5 @@ text { fill: var(--night); font: bold 23px var(--font-sans); text-anchor: middle
 .risk-ring { fill: none; stroke: var(--alarm); stroke-width: 7 }
 .tick-badge { fill: currentColor }
 .tick { fill: none; stroke: var(--night); stroke-width: 5; stroke-linecap: round; stroke-linejoin: round }
+.found-ring { color: var(--marble) }
+.rim { fill: none; stroke: currentColor; stroke-width: 6 }

@@ -80,10 +80,20 @@ pub view SightDot() { <circle class="sight-dot" r="7"/> }
 // A warning on a tile of the path that the player has reason to fear.
 pub view RiskRing() { <circle class="risk-ring" r="30"/> }
 
+// Puts a badge on a ghost's rim, between two of the places where its arrow can be.
+pub const beside_arrows = "translate(49 -20) scale(0.85)"
+
 // It takes its color from what's around it.
 pub view Tick() {
   <circle class="tick-badge" r="18"/>
   <path class="tick" d="M -9 0 l 6 7 l 12 -14"/>
+}
+
+pub view FoundRing() {
+  <g class="found-ring">
+    <circle class="rim" r="46"/>
+    <g transform={beside_arrows}><Tick/></g>
+  </g>
 }
 
 // Shows a figure outside the board, as large as a line of text is high.

@@ -1,7 +1,7 @@
 // The signs that put a hint on the floor.
 import ../play
 import ../rules/sight { Gaze }
-import ./figures { Tick }
+import ./figures { Tick, beside_arrows }
 import ./ghosts { Specter }
 import ./layout { place }
 
@@ -17,7 +17,7 @@ pub view HintSigns() {
     }
     some(:certain) => for mark in play.game.marks key mark.tile.name() {
       <g class="hinted" transform={place(mark.tile)}>
-        <g transform="translate(32 -32)"><CertainSign/></g>
+        <g transform={beside_arrows}><CertainSign/></g>
       </g>
     }
   }

@@ -67,6 +67,8 @@ test "the ending says where each ghost was, what the player made of it, and whic
     == "Seen! Your statue froze on D6. It was seen by the ghost on E5. The dashed gold line was a safe way out."
   expect listed_ghosts(tab)
     == ["F3, looking west: you marked it looking south", "E5, looking west: found"]
+  expect drawn(tab, ".true-ghost:has(.misjudged .looks-south)") == "F3"
+  expect drawn(tab, ".true-ghost:has(.found-ring)") == "E5" and tab.count(css(".misjudged")) == 1
 }
 
 test "every ghost that saw the statue is named" {

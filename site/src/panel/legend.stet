@@ -1,5 +1,5 @@
 // A key to the signs on the floor.
-import ../board/figures { ClueSign, FitBadge, Miniature, RiskRing, SightDot }
+import ../board/figures { ClueSign, FitBadge, FoundRing, Miniature, RiskRing, SightDot }
 import ../board/hint_signs { CertainSign, SureSign, TestSign, WrongSign }
 
 pub view Legend() {
@@ -19,6 +19,7 @@ pub view Legend() {
       <circle class="entrance" r="36"/>
     </Entry>
     <Entry text="Risky: a clue or mark says this step is watched."><RiskRing/></Entry>
+    <Entry text="Found: you marked this ghost's tile and gaze."><FoundRing/></Entry>
     <Entry text="Hint: this mark is wrong."><WrongSign/></Entry>
     <Entry text="Hint: this ghost is sure to be here."><SureSign gaze={:east}/></Entry>
     <Entry text="Hint: this tile is in doubt, so test it."><TestSign/></Entry>
