@@ -139,6 +139,18 @@ test "a watched path looks just like a safe one" {
     == "If your marks are right, nobody will see a thing. If not, 12 tiles of this path may be watched."
 }
 
+test "hints tell nothing, whether they're about tiles or marks" {
+  set_time_limit(240s)
+  worlds = open_worlds()
+  worlds.gather_clues()
+  worlds.mark_ghosts()
+  for control in ["Hint", "Take the hint"] { worlds.click(control) }
+  worlds.expect_same_page()
+  expect driver.hint_words(worlds.wrong).starts_with("In doubt")
+  for control in ["Look north", "Hint"] { worlds.click(control) }
+  expect driver.hint_words(worlds.wrong) == "Your mark on F3, looking north, is wrong."
+}
+
 test "the other controls tell nothing, and nor do marks that have no clues or don't fit them" {
   set_time_limit(240s)
   worlds = open_worlds()

@@ -186,3 +186,29 @@ test "a game from before hints opens unhinted, and can earn three stars" {
   leave_by(tab, "G6 G1 D1")
   expect status(tab) == "A flawless escape"
 }
+
+test "following the page's hints finds every ghost in the Hall of Eyes" {
+  set_time_limit(240s)
+  tab = open_muted("hall_of_eyes")
+  take_hint(tab)
+  expect hint_words(tab) == to_test("B1 E1 E4 K4 A6 G7 D9")
+  var named = List<Text>()
+  while hint_words(tab) != "Your marks are certain." {
+    spots = drawn(tab, ".hinted")
+    if hint_words(tab).strip_prefix("There's sure to be a ghost on {spots}, looking ")
+        is some(rest) {
+      named.push("{spots} {rest}")
+      mark(tab, spots, rest.replace(".", ""))
+    } else {
+      expect hint_words(tab) == to_test(spots)
+      test_tiles(tab, spots)
+    }
+
+    _ = free_hint(tab)
+  }
+
+  expect named.join(" ") == "G4 northeast. C5 north. E6 southwest. C4 southwest. H8 south."
+  expect drawn(tab, ".hinted:has(.certain)") == "C4 G4 C5 E6 H8"
+  expect status(tab) == "5 of 5 marked. Your marks are certain."
+  expect beside_par(tab) == "6 / par 10, hint taken"
+}
