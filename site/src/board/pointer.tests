@@ -1,5 +1,10 @@
+import json
 import test_tabs { BrowserTab, css, open_blank_tab, open_tab, wait }
 import ../driver { drawn, open_vestibule, tap, tile_selector }
+import ../rules/game { Game }
+import ../rules/helpers
+import ../rules/progress { Progress }
+import ../rules/sight
 
 with test_tabs
 
@@ -117,4 +122,31 @@ test "a click with no pointer is a tap, even after a finger's drag" {
   wait(1s)
   tab.fire_event(css(tile_selector("D2")), "click")
   expect drawn(tab, ".statue") == "B1 D2"
+}
+
+// The search is slowest when every watched tile has been tested and no safe one has.
+test "a mark and the path follow a drag in a gallery where the search is at its slowest" {
+  set_time_limit(240s)
+  start = Game(:hall_of_eyes, 284)
+  (plan, answer) = (start.gallery.floor, helpers.peek(start))
+  watched = plan.open_tiles().filter(tile => sight.is_seen(tile, answer.ghosts, plan.pillars))
+  var visit = helpers.tested(start, watched.map(tile => tile.name()).join(",")), saved = Progress()
+  for ghost in answer.ghosts {
+    visit.mark(ghost.tile)
+    visit.aim_mark(ghost.gaze)
+  }
+
+  expect saved.record(visit, none)
+  tab = open_blank_tab()
+  tab.store(:local, "progress", json.encode(saved))
+  tab.visit("/")
+  tab.click("Hint")
+  expect driver.hint_words(tab).starts_with("In doubt")
+
+  tab.click("2. Ghosts")
+  drag(tab, answer.ghosts[0].tile.name(), "A1 B1 C1 D1 {answer.ghosts[0].tile.name()}")
+  expect driver.status(tab) == "5 of 5 marked. Your marks fit, but so would others."
+  tab.click("3. Escape")
+  drag(tab, plan.entrance.name(), answer.safe_route.map(tile => tile.name()).join(" "))
+  expect driver.status(tab).starts_with("If your marks are right")
 }
