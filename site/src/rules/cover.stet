@@ -4,6 +4,8 @@ import ./sight { Ghost }
 import ./tile { Tile }
 import ./tile_set { TileSet }
 
+part lemmas/cover
+
 pub data Suspect { ghost: Ghost, seen: TileSet }
 
 // Whether these are some of the suspects, and see all of the tiles.
@@ -18,35 +20,56 @@ pub spec fn is_team(team: [Suspect], suspects: [Suspect], tiles: [Tile], size: I
   team.size == size and team.all_distinct(it => it.ghost.tile) and is_cover(team, suspects, tiles)
 }
 
+pub spec fn has_no_team(suspects: [Suspect], tiles: [Tile], size: Int) -> Bool {
+  every team: List<Suspect> { not is_team(team, suspects, tiles, size) }
+}
+
 spec fn has_no_cover(suspects: [Suspect], tiles: [Tile], limit: Int) -> Bool {
   every team: List<Suspect> { not (team.size <= limit and is_cover(team, suspects, tiles)) }
 }
 
 pub fn find_team(suspects: [Suspect], tiles: [Tile], size: Size) -> List<Suspect>? {
   claim if result is some(team) { is_team(team, suspects, tiles, size) }
-  claim if result is none {
-    every team: List<Suspect> { not is_team(team, suspects, tiles, size) }
+  claim if result is none { has_no_team(suspects, tiles, size) }
+
+  members = try find_cover(suspects, tiles, size)
+  crowded = find_crowded(members) else return fill_up(members, suspects, tiles, size)
+
+  // A team has to do without this suspect, or else without the others on its tile.
+  alone = suspects.filter(it => it == crowded or it.ghost.tile != crowded.ghost.tile)
+  if find_team(alone, tiles, size) is some(team) { return team }
+  absent = suspects.filter(it => it != crowded)
+  proof is_alone_or_absent(crowded, suspects, alone, absent, tiles, size)
+  find_team(absent, tiles, size)
+}
+
+// A member that shares its tile with another.
+fn find_crowded(members: [Suspect]) -> Suspect? {
+  claim if result is none { members.all_distinct(it => it.ghost.tile) }
+
+  for i, member in members {
+    if members[..i].any(other => other.ghost.tile == member.ghost.tile) { return member }
   }
 
-  var team = List<Suspect>()
-  for member in try find_cover(suspects, tiles, size) {
-    spot = member.ghost.tile
-    rival = team.first_where(it => it.ghost.tile == spot) else {
-      team.push(member)
-      continue
+  none
+}
+
+// Once every tile is seen, any suspects will do to make up the number.
+fn fill_up(members: [Suspect], suspects: [Suspect], tiles: [Tile], size: Size) -> List<Suspect>? {
+  proved require members.size <= size and is_team(members, suspects, tiles, members.size)
+  claim if result is some(team) { is_team(team, suspects, tiles, size) }
+  claim if result is none { has_no_team(suspects, tiles, size) }
+
+  var team: List<Suspect> = copy members
+  while team.size < size {
+    invariant team.size <= size and is_team(team, suspects, tiles, team.size)
+
+    extra = suspects.first_where(it => team.all(other => other.ghost.tile != it.ghost.tile)) else {
+      proof too_few_tiles(team, suspects, tiles, size)
+      return none
     }
 
-    if rival == member { continue }
-
-    // A team has to do without this suspect, or else without the others on its tile.
-    alone = suspects.filter(it => it == member or it.ghost.tile != spot)
-    if find_team(alone, tiles, size) is some(found) { return found }
-    return find_team(suspects.filter(it => it != member), tiles, size)
-  }
-
-  // Every tile is seen, so any suspects will do to make up the number.
-  while team.size < size {
-    team.push(try suspects.first_where(it => team.all(other => other.ghost.tile != it.ghost.tile)))
+    team.push(extra)
   }
 
   team
@@ -67,8 +90,17 @@ pub fn find_team_with(
   }
 
   others = suspects.filter(it => it.ghost.tile != member.ghost.tile)
-  rest = tiles.filter(tile => not member.seen.has(tile))
-  (try find_team(others, rest, size - 1)) + [member]
+  rest = unseen_by(member, tiles)
+  team = find_team(others, rest, size - 1) else {
+    proof the_rest_are_a_team(member, suspects, others, tiles, rest, size)
+    return none
+  }
+
+  team + [member]
+}
+
+fn unseen_by(suspect: Suspect, tiles: [Tile]) -> List<Tile> {
+  tiles.filter(tile => not suspect.seen.has(tile))
 }
 
 // A few hard tiles usually decide the matter, and are far quicker to search than all of them. So
@@ -77,11 +109,17 @@ fn find_cover(suspects: [Suspect], tiles: [Tile], limit: Size) -> List<Suspect>?
   claim if result is some(team) { team.size <= limit and is_cover(team, suspects, tiles) }
   claim if result is none { has_no_cover(suspects, tiles, limit) }
 
-  widest = keep_widest(suspects, TileSet.of(tiles))
+  widest = keep_widest(suspects, tiles)
   hardest_first = tiles.sorted_by(tile => widest.count(it => it.seen.has(tile)))
   var hard = List<Tile>()
   loop {
-    team = try search(widest, hard, limit)
+    invariant every tile in hard { tiles.has(tile) }
+
+    team = search(widest, hard, limit) else {
+      proof the_widest_are_enough(widest, suspects, tiles, limit)
+      return none
+    }
+
     missed =
       hardest_first.first_where(tile => not team.any(it => it.seen.has(tile))) else return team
     hard.push(missed)
@@ -94,26 +132,40 @@ fn search(suspects: [Suspect], tiles: [Tile], limit: Size) -> List<Suspect>? {
 
   if tiles.is_empty() { return [] }
   if limit == 0 { return none }
-  wanted = TileSet.of(tiles)
-  if suspects.first_where(it => it.seen.includes(wanted, wanted)) is some(one) { return [one] }
-  if limit == 1 { return none }
-
-  // Someone has to see the tile that fewest can, and those that leave least to do are tried first.
-  widest = keep_widest(suspects, wanted)
-  next = try tiles.min_by(tile => widest.count(it => it.seen.has(tile)))
-  seers = widest.filter(it => it.seen.has(next))
-  for seer in seers.sorted_by(it => tiles.count(tile => not it.seen.has(tile))) {
-    rest = tiles.filter(tile => not seer.seen.has(tile))
-    if search(widest, rest, limit - 1) is some(others) { return others + [seer] }
+  if suspects.first_where(it => tiles.all(tile => it.seen.has(tile))) is some(one) { return [one] }
+  if limit == 1 {
+    proof one_is_too_few(suspects, tiles)
+    return none
   }
 
+  // Someone has to see the tile that fewest can, and those that leave least to do are tried first.
+  widest = keep_widest(suspects, tiles)
+  next = try tiles.min_by(tile => widest.count(it => it.seen.has(tile)))
+  seers = widest.filter(it => it.seen.has(next)).sorted_by(it => unseen_by(it, tiles).size)
+  for i, seer in seers {
+    invariant every tried in seers[..i] { is_dead_end(tried, widest, tiles, limit) }
+
+    rest = unseen_by(seer, tiles)
+    if search(widest, rest, limit - 1) is some(others) { return others + [seer] }
+    proof the_rest_are_a_cover(seer, widest, tiles, rest, limit)
+  }
+
+  proof someone_sees_each_tile(next, widest, tiles, limit)
+  proof the_widest_are_enough(widest, suspects, tiles, limit)
   none
 }
 
-// Leaves out each suspect whose share of the wanted tiles is all seen by one that's kept.
-fn keep_widest(suspects: [Suspect], wanted: TileSet) -> List<Suspect> {
+// Leaves out each suspect for which one that's kept could stand in.
+fn keep_widest(suspects: [Suspect], tiles: [Tile]) -> List<Suspect> {
+  claim every kept in result { suspects.has(kept) }
+  claim can_stand_in(result, suspects, tiles)
+
+  wanted = TileSet.of(tiles)
   var widest = List<Suspect>()
-  for suspect in suspects {
+  for i, suspect in suspects {
+    invariant every kept in widest { suspects.has(kept) }
+    invariant can_stand_in(widest, suspects[..i], tiles)
+
     if widest.any(it => it.seen.includes(suspect.seen, wanted)) { continue }
     widest.retain(it => not suspect.seen.includes(it.seen, wanted))
     widest.push(suspect)

@@ -1,16 +1,16 @@
 // What the player knows of a gallery, and the answers that it allows. An Evidence has no ghosts in
 // it, so nothing that's worked out from one can tell more than the clues do.
 import ./cover { Suspect }
+import ./deduction
 import ./floor { Floor }
 import ./gallery
 import ./game { Clue, Game }
 import ./room { Room }
-import ./sight { Ghost, is_seen }
+import ./sight { Gaze, Ghost, is_seen }
 import ./tile { Tile, max_side }
 import ./tile_set { TileSet }
 
-const every_tile: List<Tile> =
-  List.filled_by(max_side * max_side, i => Tile { x: i % max_side, y: i / max_side })
+part lemmas/evidence
 
 pub data Evidence { room: Room, floor: Floor, clues: List<Clue> }
 
@@ -54,26 +54,76 @@ pub spec fn Evidence.allows(self, wish: Wish) -> Bool {
   any guess: List<Ghost> { @grants(guess, wish) }
 }
 
+// Whether any two answers have the same ghosts.
+pub spec fn Evidence.is_settled(self) -> Bool {
+  every a: List<Ghost> {
+    every b: List<Ghost> {
+      if @is_answer(a) and @is_answer(b) { deduction.includes(a, b) }
+    }
+  }
+}
+
+pub spec fn Evidence.is_in_doubt(self, tile: Tile) -> Bool {
+  @floor.is_open(tile) and @allows(:seeing(tile)) and @allows(:missing(tile))
+}
+
 // The ghosts that see nothing that's known to be safe. Listing them takes a while, so many
 // questions share one Lineup.
 pub type Lineup { pub readonly evidence: Evidence, suspects: List<Suspect> }
+  claim lists_all(@suspects, @evidence)
 
 pub fn Lineup.new(evidence: Evidence) -> Lineup {
   claim result.evidence == evidence
 
-  floor = evidence.floor
-  safe = evidence.tiles_found(false) + [floor.entrance, floor.door]
-  gazes = evidence.room.gazes()
-  everyone = floor.open_tiles().flat_map(tile => gazes.map(gaze => Ghost { tile, gaze }))
-  possible = everyone.filter(ghost => not safe.any(tile => ghost.sees(tile, floor.pillars)))
-  Lineup { evidence: copy evidence, suspects: possible.map(ghost => suspect(ghost, floor)) }
+  possible = possible_ghosts(evidence)
+  suspects = possible.map(ghost => Suspect { ghost, seen: sight_of(ghost, evidence.floor.pillars) })
+  Lineup { evidence: copy evidence, suspects }
 }
 
-fn suspect(ghost: Ghost, floor: Floor) -> Suspect {
-  Suspect { ghost, seen: TileSet.of(every_tile.filter(tile => ghost.sees(tile, floor.pillars))) }
+fn possible_ghosts(evidence: Evidence) -> List<Ghost> {
+  claim every ghost: Ghost { result.has(ghost) == is_possible(ghost, evidence) }
+
+  floor = evidence.floor
+  safe = evidence.tiles_found(false) + [floor.entrance, floor.door]
+  everyone = combine(floor.open_tiles(), evidence.room.gazes())
+  everyone.filter(ghost => not safe.any(tile => ghost.sees(tile, floor.pillars)))
+}
+
+fn combine(tiles: [Tile], gazes: [Gaze]) -> List<Ghost> {
+  claim every ghost: Ghost {
+    result.has(ghost) == (tiles.has(ghost.tile) and gazes.has(ghost.gaze))
+  }
+
+  var ghosts = List<Ghost>()
+  for i, tile in tiles {
+    invariant every ghost: Ghost {
+      ghosts.has(ghost) == (tiles[..i].has(ghost.tile) and gazes.has(ghost.gaze))
+    }
+
+    ghosts.extend(gazes.map(gaze => Ghost { tile, gaze }))
+  }
+
+  ghosts
+}
+
+fn sight_of(ghost: Ghost, pillars: [Tile]) -> TileSet {
+  claim every tile: Tile { result.has(tile) == ghost.sees(tile, pillars) }
+
+  TileSet.of(all_tiles().filter(tile => ghost.sees(tile, pillars)))
+}
+
+fn all_tiles() -> List<Tile> {
+  claim every tile: Tile { result.has(tile) }
+
+  tiles = List.filled_by(max_side * max_side, i => Tile { x: i % max_side, y: i / max_side })
+  prove every tile: Tile { tiles.has(tile) } by { prove tiles[tile.y * max_side + tile.x] == tile }
+
+  tiles
 }
 
 fn Evidence.tiles_found(self, is_watched: Bool) -> List<Tile> {
+  claim every tile: Tile { result.has(tile) == @clues.has(Clue { tile, is_watched }) }
+
   @clues.filter(clue => clue.is_watched == is_watched).map(clue => clue.tile)
 }
 
@@ -81,38 +131,76 @@ pub fn Lineup.find(self, wish: Wish) -> List<Ghost>? {
   claim if result is some(answer) { @evidence.grants(answer, wish) }
   claim (result is not none) == @evidence.allows(wish)
 
-  (watched, size) = (@evidence.tiles_found(true), @evidence.room.ghosts)
-  team = try match wish {
-    :anything => cover.find_team(@suspects, watched, size)
-    :seeing(tile) => cover.find_team(@suspects, watched + [tile], size)
-    :missing(tile) => cover.find_team(@suspects.filter(it => not it.seen.has(tile)), watched, size)
-    :lacking(ghost) => cover.find_team(@suspects.filter(it => it.ghost != ghost), watched, size)
-    :having(ghost) => {
-      member = try @suspects.first_where(it => it.ghost == ghost)
-      cover.find_team_with(member, @suspects, watched, size)
+  suspects = @suspects.filter(it => suits(it, wish))
+  var tiles = @evidence.tiles_found(true)
+  if wish is :seeing(tile) { tiles.push(tile) }
+
+  found = if wish is :having(ghost) {
+    match suspects.first_where(it => it.ghost == ghost) {
+      some(member) => cover.find_team_with(member, suspects, tiles, @evidence.room.ghosts)
+      none => none
     }
+  } else {
+    cover.find_team(suspects, tiles, @evidence.room.ghosts)
   }
 
-  team.map(member => member.ghost)
+  team = found else {
+    proof no_team_means_no_answer(self, wish, suspects, tiles)
+    return none
+  }
+
+  answer = team.map(member => member.ghost)
+  proof a_team_is_an_answer(self, wish, suspects, tiles, team, answer)
+  answer
+}
+
+fn suits(suspect: Suspect, wish: Wish) -> Bool {
+  match wish {
+    :lacking(ghost) => suspect.ghost != ghost
+    :missing(tile) => not suspect.seen.has(tile)
+    else => true
+  }
 }
 
 // The ghosts that are in every answer.
 pub fn Lineup.sure_ghosts(self) -> List<Ghost> {
+  claim every ghost: Ghost {
+    result.has(ghost) == (@evidence.allows(:anything) and not @evidence.allows(:lacking(ghost)))
+  }
+
   answer = @find(:anything) else return []
   answer.filter(ghost => @find(:lacking(ghost)) is none)
 }
 
-pub fn Lineup.has_one_answer(self) -> Bool { @sure_ghosts().size == @evidence.room.ghosts }
+pub fn Lineup.has_one_answer(self) -> Bool {
+  claim result == (@evidence.allows(:anything) and @evidence.is_settled())
+
+  answer = @find(:anything) else return false
+  proof settled_by(answer, @evidence)
+  answer.all(ghost => @find(:lacking(ghost)) is none)
+}
 
 // The open tiles that some answer sees, or else those that some answer doesn't, in reading order.
 pub fn Lineup.tiles_that_may_be(self, is_watched: Bool) -> List<Tile> {
-  pillars = @evidence.floor.pillars
+  claim every tile: Tile {
+    result.has(tile)
+      == (@evidence.floor.is_open(tile) and @evidence.allows(wish_for(tile, is_watched)))
+  }
+
+  (open, pillars) = (@evidence.floor.open_tiles(), @evidence.floor.pillars)
 
   // One answer settles many tiles, which then need no search.
   var examples = List<List<Ghost>>(), tiles = List<Tile>()
-  for tile in @evidence.floor.open_tiles() {
-    if not examples.any(answer => is_seen(tile, answer, pillars) == is_watched) {
-      examples.push(@find(if is_watched { :seeing(tile) } else { :missing(tile) }) else continue)
+  for i, tile in open {
+    invariant every answer in examples { @evidence.is_answer(answer) }
+    invariant every other: Tile {
+      tiles.has(other) == (open[..i].has(other) and @evidence.allows(wish_for(other, is_watched)))
+    }
+
+    if examples.first_where(it => is_seen(tile, it, pillars) == is_watched) is some(example) {
+      prove @evidence.grants(example, wish_for(tile, is_watched))
+    } else {
+      examples.push(@find(wish_for(tile, is_watched)) else continue)
     }
 
     tiles.push(tile)
@@ -121,7 +209,13 @@ pub fn Lineup.tiles_that_may_be(self, is_watched: Bool) -> List<Tile> {
   tiles
 }
 
+fn wish_for(tile: Tile, is_watched: Bool) -> Wish {
+  if is_watched { :seeing(tile) } else { :missing(tile) }
+}
+
 pub fn Lineup.tiles_in_doubt(self) -> List<Tile> {
+  claim every tile: Tile { result.has(tile) == @evidence.is_in_doubt(tile) }
+
   may_be_safe = @tiles_that_may_be(false)
   @tiles_that_may_be(true).filter(tile => may_be_safe.has(tile))
 }
