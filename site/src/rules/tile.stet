@@ -25,6 +25,3 @@ pub fn Tile.steps_to(self, other: Tile) -> Int {
 pub fn Tile.neighbors(self) -> List<Tile> {
   [(0, -1), (-1, 0), (1, 0), (0, 1)].filter_map(((dx, dy)) => Tile.at(@x + dx, @y + dy))
 }
-
-// Reading order is row by row from the door's wall, and left to right.
-pub fn Tile.reading_order(self) -> (Int, Int) { (@y, @x) }

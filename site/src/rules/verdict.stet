@@ -95,6 +95,15 @@ pub fn stars(game: Game) -> Stars {
   if game.can_earn_third_star() { 3 } else { 2 }
 }
 
+// A hint costs the third star, and nothing else.
+pub proof fn a_hint_costs_only_the_third_star(before: Game, after: Game) {
+  require before.gallery == after.gallery
+    and before.marks == after.marks
+    and before.path == after.path
+  require before.has_set_off == after.has_set_off and after.is_hinted
+  claim stars(after) == min(stars(before), 2)
+}
+
 // No game is hopeless, since a statue that takes the gallery's own route gets out.
 pub proof fn every_game_can_be_won(game: Game) {
   claim if game.has_set_off and game.path == game.gallery.safe_route { has_escaped(game) }
