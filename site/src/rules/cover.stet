@@ -31,6 +31,8 @@ spec fn has_no_cover(suspects: [Suspect], tiles: [Tile], limit: Int) -> Bool {
 pub fn find_team(suspects: [Suspect], tiles: [Tile], size: Size) -> List<Suspect>? {
   claim if result is some(team) { is_team(team, suspects, tiles, size) }
   claim if result is none { has_no_team(suspects, tiles, size) }
+  claim terminates
+  decreases suspects.size
 
   members = try find_cover(suspects, tiles, size)
   crowded = find_crowded(members) else return fill_up(members, suspects, tiles, size)
@@ -45,7 +47,12 @@ pub fn find_team(suspects: [Suspect], tiles: [Tile], size: Size) -> List<Suspect
 
 // A member that shares its tile with another.
 fn find_crowded(members: [Suspect]) -> Suspect? {
+  proved require members.all_distinct(it => it)
   claim if result is none { members.all_distinct(it => it.ghost.tile) }
+  claim if result is some(crowded) {
+    members.has(crowded)
+      and any other in members { other != crowded and other.ghost.tile == crowded.ghost.tile }
+  }
 
   for i, member in members {
     if members[..i].any(other => other.ghost.tile == member.ghost.tile) { return member }
@@ -108,12 +115,15 @@ fn unseen_by(suspect: Suspect, tiles: [Tile]) -> List<Tile> {
 fn find_cover(suspects: [Suspect], tiles: [Tile], limit: Size) -> List<Suspect>? {
   claim if result is some(team) { team.size <= limit and is_cover(team, suspects, tiles) }
   claim if result is none { has_no_cover(suspects, tiles, limit) }
+  claim if result is some(team) { team.all_distinct(it => it) }
+  claim terminates
 
   widest = keep_widest(suspects, tiles)
   hardest_first = tiles.sorted_by(tile => widest.count(it => it.seen.has(tile)))
   var hard = List<Tile>()
   loop {
-    invariant every tile in hard { tiles.has(tile) }
+    invariant hard.all_distinct(tile => tile) and every tile in hard { tiles.has(tile) }
+    decreases tiles.size - hard.size
 
     team = search(widest, hard, limit) else {
       proof the_widest_are_enough(widest, suspects, tiles, limit)
@@ -123,12 +133,21 @@ fn find_cover(suspects: [Suspect], tiles: [Tile], limit: Size) -> List<Suspect>?
     missed =
       hardest_first.first_where(tile => not team.any(it => it.seen.has(tile))) else return team
     hard.push(missed)
+    proof pigeonhole(hard, tile => tile, tiles)
   }
 }
 
 fn search(suspects: [Suspect], tiles: [Tile], limit: Size) -> List<Suspect>? {
   claim if result is some(team) { team.size <= limit and is_cover(team, suspects, tiles) }
   claim if result is none { has_no_cover(suspects, tiles, limit) }
+  claim terminates
+
+  // Each member has work to do, so none is picked twice.
+  claim if result is some(team) {
+    team.all_distinct(it => it) and every member in team {
+      any tile in tiles { member.seen.has(tile) }
+    }
+  }
 
   if tiles.is_empty() { return [] }
   if limit == 0 { return none }

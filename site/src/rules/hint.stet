@@ -51,6 +51,7 @@ pub spec fn is_due(hint: Hint, evidence: Evidence, marks: [Ghost]) -> Bool {
 
 pub fn choose(lineup: Lineup, marks: [Ghost]) -> Hint {
   claim is_due(result, lineup.evidence, marks)
+  claim terminates
 
   wrong = marks.filter(mark => lineup.find(:having(mark)) is none)
   if first_of(wrong) is some(mark) { return :wrong_mark(mark) }
