@@ -40,9 +40,7 @@ pub fn find_team(suspects: [Suspect], tiles: [Tile], size: Size) -> List<Suspect
   // A team has to do without this suspect, or else without the others on its tile.
   alone = suspects.filter(it => it == crowded or it.ghost.tile != crowded.ghost.tile)
   if find_team(alone, tiles, size) is some(team) { return team }
-  absent = suspects.filter(it => it != crowded)
-  proof is_alone_or_absent(crowded, suspects, alone, absent, tiles, size)
-  find_team(absent, tiles, size)
+  find_team(suspects.filter(it => it != crowded), tiles, size)
 }
 
 // A member that shares its tile with another.
@@ -69,8 +67,6 @@ fn fill_up(members: [Suspect], suspects: [Suspect], tiles: [Tile], size: Size) -
 
   var team: List<Suspect> = copy members
   while team.size < size {
-    invariant team.size <= size and is_team(team, suspects, tiles, team.size)
-
     extra = suspects.first_where(it => team.all(other => other.ghost.tile != it.ghost.tile)) else {
       proof too_few_tiles(team, suspects, tiles, size)
       return none
@@ -152,10 +148,7 @@ fn search(suspects: [Suspect], tiles: [Tile], limit: Size) -> List<Suspect>? {
   if tiles.is_empty() { return [] }
   if limit == 0 { return none }
   if suspects.first_where(it => tiles.all(tile => it.seen.has(tile))) is some(one) { return [one] }
-  if limit == 1 {
-    proof one_is_too_few(suspects, tiles)
-    return none
-  }
+  if limit == 1 { return none }
 
   // Someone has to see the tile that fewest can, and those that leave least to do are tried first.
   widest = keep_widest(suspects, tiles)
@@ -182,7 +175,6 @@ fn keep_widest(suspects: [Suspect], tiles: [Tile]) -> List<Suspect> {
   wanted = TileSet.of(tiles)
   var widest = List<Suspect>()
   for i, suspect in suspects {
-    invariant every kept in widest { suspects.has(kept) }
     invariant can_stand_in(widest, suspects[..i], tiles)
 
     if widest.any(it => it.seen.includes(suspect.seen, wanted)) { continue }

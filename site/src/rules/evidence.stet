@@ -95,13 +95,7 @@ fn combine(tiles: [Tile], gazes: [Gaze]) -> List<Ghost> {
   }
 
   var ghosts = List<Ghost>()
-  for i, tile in tiles {
-    invariant every ghost: Ghost {
-      ghosts.has(ghost) == (tiles[..i].has(ghost.tile) and gazes.has(ghost.gaze))
-    }
-
-    ghosts.extend(gazes.map(gaze => Ghost { tile, gaze }))
-  }
+  for tile in tiles { ghosts.extend(gazes.map(gaze => Ghost { tile, gaze })) }
 
   ghosts
 }

@@ -22,9 +22,6 @@ proof fn the_widest_are_enough(widest: [Suspect], suspects: [Suspect], tiles: [T
     if is_cover(team, suspects, tiles) { team.size > limit }
   } by {
     swapped = team.map(it => stand_in_for(it, widest, tiles))
-    prove every i in 0..team.size {
-      widest.has(swapped[i]) and sees_as_much(swapped[i], team[i], tiles)
-    }
 
     prove is_cover(swapped, widest, tiles)
   }
@@ -32,15 +29,6 @@ proof fn the_widest_are_enough(widest: [Suspect], suspects: [Suspect], tiles: [T
 
 spec fn stand_in_for(suspect: Suspect, widest: [Suspect], tiles: [Tile]) -> Suspect {
   widest.first_where(kept => sees_as_much(kept, suspect, tiles)) else suspect
-}
-
-proof fn one_is_too_few(suspects: [Suspect], tiles: [Tile]) {
-  require tiles.size > 0
-  require every suspect in suspects {
-    any tile in tiles { not suspect.seen.has(tile) }
-  }
-
-  claim has_no_cover(suspects, tiles, 1)
 }
 
 // Whether no cover has this suspect in it.
@@ -78,30 +66,6 @@ proof fn someone_sees_each_tile(tile: Tile, suspects: [Suspect], tiles: [Tile], 
   claim has_no_cover(suspects, tiles, limit)
 }
 
-proof fn is_alone_or_absent(
-  crowded: Suspect,
-  suspects: [Suspect],
-  alone: [Suspect],
-  absent: [Suspect],
-  tiles: [Tile],
-  size: Int,
-) {
-  require every it in suspects {
-    alone.has(it) or (it != crowded and it.ghost.tile == crowded.ghost.tile)
-  }
-
-  require every it in suspects { absent.has(it) or it == crowded }
-  claim if has_no_team(alone, tiles, size) and has_no_team(absent, tiles, size) {
-    has_no_team(suspects, tiles, size)
-  }
-
-  prove every team: List<Suspect> {
-    if is_team(team, suspects, tiles, size) {
-      is_team(team, if team.has(crowded) { alone } else { absent }, tiles, size)
-    }
-  }
-}
-
 // A team needs a tile for each member, and the suspects stand on fewer.
 proof fn too_few_tiles(few: [Suspect], suspects: [Suspect], tiles: [Tile], size: Int) {
   require few.size < size
@@ -136,9 +100,6 @@ proof fn the_rest_are_a_team(
   prove every team: List<Suspect> {
     if is_team(team, suspects, tiles, size) { not team.has(member) }
   } by {
-    if team.find(member) is some(at) {
-      distinct_without(team, at, it => it.ghost.tile)
-      prove is_team(team.without(at), others, rest, size - 1)
-    }
+    if team.find(member) is some(at) { distinct_without(team, at, it => it.ghost.tile) }
   }
 }

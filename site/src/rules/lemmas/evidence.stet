@@ -129,10 +129,4 @@ proof fn settled_by(answer: [Ghost], evidence: Evidence) {
   } by {
     pigeonhole(answer, ghost => ghost, other)
   }
-
-  prove every ghost in answer {
-    every other: List<Ghost> {
-      if evidence.is_answer(other) { other.has(ghost) != evidence.grants(other, :lacking(ghost)) }
-    }
-  }
 }

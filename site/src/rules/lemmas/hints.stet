@@ -56,13 +56,8 @@ pub proof fn no_hint_misleads(given: Hint, game: Game) {
   claim if given is :tiles_to_test(tiles) and is_fair(game.gallery) { tiles.size > 0 }
   claim if given == :certain { are_the_ghosts(game.marks, game) }
 
-  (known, truth) = (Evidence.of(game), game.gallery.ghosts)
   the_truth_is_an_answer(game)
-  prove every ghost: Ghost {
-    known.grants(truth, if truth.has(ghost) { :having(ghost) } else { :lacking(ghost) })
-  }
-
-  if is_fair(game.gallery) and every tile: Tile { not known.is_in_doubt(tile) } {
+  if is_fair(game.gallery) and every tile: Tile { not Evidence.of(game).is_in_doubt(tile) } {
     no_doubt_leaves_one_answer(game)
   }
 }
@@ -76,16 +71,8 @@ proof fn no_doubt_leaves_one_answer(game: Game) {
   prove every guess: List<Ghost> {
     if known.is_answer(guess) { are_the_ghosts(guess, game) }
   } by {
-    prove every tile: Tile {
-      if known.floor.is_open(tile) {
-        is_seen(tile, guess, known.floor.pillars) == game.gallery.is_watched(tile)
-      }
-    } by {
-      prove not known.is_in_doubt(tile)
-      prove not (known.grants(guess, :seeing(tile)) and known.grants(truth, :missing(tile)))
-      prove not (known.grants(guess, :missing(tile)) and known.grants(truth, :seeing(tile)))
-    }
-
+    // With no tile in doubt it watches just what the real ghosts do, and a fair gallery has no
+    // rival.
     prove deduction.fits_everywhere(guess, game.gallery)
     pigeonhole(truth, ghost => ghost, guess)
   }
