@@ -115,13 +115,14 @@ fn find_cover(suspects: [Suspect], tiles: [Tile], limit: Size) -> List<Suspect>?
   claim terminates
 
   widest = keep_widest(suspects, tiles)
-  hardest_first = tiles.sorted_by(tile => widest.count(it => it.seen.has(tile)))
-  var hard = List<Tile>()
+  hardest_first = by_hardness(tiles, widest)
+  var hard = List<Tile>(), team = List<Suspect>()
   loop {
     invariant hard.all_distinct(tile => tile) and every tile in hard { tiles.has(tile) }
+    invariant team.size <= limit and team.all_distinct(it => it) and is_cover(team, widest, [])
     decreases tiles.size - hard.size
 
-    team = search(widest, hard, limit) else {
+    team = patch(team, widest, hard, limit) else search(widest, hard, limit) else {
       proof the_widest_are_enough(widest, suspects, tiles, limit)
       return none
     }
@@ -131,6 +132,23 @@ fn find_cover(suspects: [Suspect], tiles: [Tile], limit: Size) -> List<Suspect>?
     hard.push(missed)
     proof pigeonhole(hard, tile => tile, tiles)
   }
+}
+
+// A cover that has just missed can often keep two of its members, which leaves little to search.
+fn patch(near: [Suspect], suspects: [Suspect], tiles: [Tile], limit: Size) -> List<Suspect>? {
+  proved require near.size <= limit and near.all_distinct(it => it) and is_cover(near, suspects, [])
+  claim if result is some(team) {
+    team.size <= limit and team.all_distinct(it => it) and is_cover(team, suspects, tiles)
+  }
+
+  for i, one in near {
+    for other in near[..i] {
+      rest = unseen_by(one, unseen_by(other, tiles))
+      if search(suspects, rest, limit - 2) is some(others) { return others + [one, other] }
+    }
+  }
+
+  none
 }
 
 fn search(suspects: [Suspect], tiles: [Tile], limit: Size) -> List<Suspect>? {
@@ -149,15 +167,17 @@ fn search(suspects: [Suspect], tiles: [Tile], limit: Size) -> List<Suspect>? {
   if limit == 0 { return none }
   if suspects.first_where(it => tiles.all(tile => it.seen.has(tile))) is some(one) { return [one] }
   if limit == 1 { return none }
+  if limit == 2 { return find_pair(suspects, tiles) }
 
-  // Someone has to see the tile that fewest can, and those that leave least to do are tried first.
+  // Someone has to see the hardest tile, and those that leave least to do are tried first.
   widest = keep_widest(suspects, tiles)
-  next = try tiles.min_by(tile => widest.count(it => it.seen.has(tile)))
+  hardest_first = by_hardness(tiles, widest)
+  next = hardest_first[0]
   seers = widest.filter(it => it.seen.has(next)).sorted_by(it => unseen_by(it, tiles).size)
   for i, seer in seers {
     invariant every tried in seers[..i] { is_dead_end(tried, widest, tiles, limit) }
 
-    rest = unseen_by(seer, tiles)
+    rest = unseen_by(seer, hardest_first)
     if search(widest, rest, limit - 1) is some(others) { return others + [seer] }
     proof the_rest_are_a_cover(seer, widest, tiles, rest, limit)
   }
@@ -165,6 +185,37 @@ fn search(suspects: [Suspect], tiles: [Tile], limit: Size) -> List<Suspect>? {
   proof someone_sees_each_tile(next, widest, tiles, limit)
   proof the_widest_are_enough(widest, suspects, tiles, limit)
   none
+}
+
+// Most of the search's steps are these, so they skip its sorting and compare whole sets at once.
+fn find_pair(suspects: [Suspect], tiles: [Tile]) -> List<Suspect>? {
+  proved require tiles.size > 0
+  claim if result is some(team) { team.size == 2 and is_cover(team, suspects, tiles) }
+  claim if result is none { has_no_cover(suspects, tiles, 2) }
+
+  wanted = TileSet.of(tiles)
+  for i, one in suspects {
+    invariant every tried in suspects[..i] {
+      if tried.seen.has(tiles[0]) {
+        every other in suspects { not sees_all(tried, other, tiles) }
+      }
+    }
+
+    if not one.seen.has(tiles[0]) { continue }
+    if suspects.first_where(it => wanted.is_within(one.seen, it.seen)) is some(other) {
+      return [one, other]
+    }
+  }
+
+  proof two_are_too_few(suspects, tiles)
+  none
+}
+
+// The tiles that fewest suspects see come first.
+fn by_hardness(tiles: [Tile], suspects: [Suspect]) -> List<Tile> {
+  claim is_permutation(result, tiles)
+
+  tiles.sorted_by(tile => suspects.count(it => it.seen.has(tile)))
 }
 
 // Leaves out each suspect for which one that's kept could stand in.

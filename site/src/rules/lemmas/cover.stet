@@ -31,6 +31,30 @@ spec fn stand_in_for(suspect: Suspect, widest: [Suspect], tiles: [Tile]) -> Susp
   widest.first_where(kept => sees_as_much(kept, suspect, tiles)) else suspect
 }
 
+spec fn sees_all(one: Suspect, other: Suspect, tiles: [Tile]) -> Bool {
+  every tile in tiles { one.seen.has(tile) or other.seen.has(tile) }
+}
+
+proof fn two_are_too_few(suspects: [Suspect], tiles: [Tile]) {
+  require tiles.size > 0
+  require every one in suspects {
+    if one.seen.has(tiles[0]) {
+      every other in suspects { not sees_all(one, other, tiles) }
+    }
+  }
+
+  claim has_no_cover(suspects, tiles, 2)
+
+  prove every team: List<Suspect> {
+    if is_cover(team, suspects, tiles) { team.size > 2 }
+  } by {
+    if 0 < team.size <= 2 {
+      (first, last) = (team[0], team[team.size - 1])
+      prove sees_all(first, last, tiles) and sees_all(last, first, tiles)
+    }
+  }
+}
+
 // Whether no cover has this suspect in it.
 spec fn is_dead_end(seer: Suspect, suspects: [Suspect], tiles: [Tile], limit: Int) -> Bool {
   every team: List<Suspect> {
