@@ -35,6 +35,7 @@ The brief leaves these open:
 - A link or New gallery asks before it replaces an unfinished game that has any statue, clue, mark or path, or in which a hint was taken.
 - A tab that has missed another tab's save catches up at its next move in that room, and drops that move. Choosing that room from the list catches it up too.
 - If the page sets aside any of a save as it opens, it says that some saved progress couldn't be read. The message stays until it's dismissed, and doesn't come back once a later move has been saved.
+- A ghost that stands on a clue, whether it's a mark, a hint or real, holds the clue's sign. A faded statue shrinks to its tile's corner.
 - Each gallery has one answer once every tile is tested, and needs a detour. A link always opens the same gallery.
 
 **Answers, reports and hints**
@@ -70,10 +71,14 @@ The proofs cover rules/, and none says what the page draws. They take the shapes
 - Every clue is true, and marks that match the ghosts fit every clue.
 - A game has exactly the number of ghosts that its room states, each on an open tile of its own.
 - Every gallery that's built has one answer: no other ghosts of that number, or fewer, would watch the same tiles. Its ghosts only look the ways that the room allows.
-- Two games that differ only in their ghosts still look alike after the same move, unless it's a bell and a statue's tile is watched in just one of them. They get the same hints about marks and paths too.
+- Two games that differ only in their ghosts still look alike after the same move, unless it's a bell and a statue's tile is watched in just one of them. They get the same warnings about marks and paths too, the same hints, and the same findings about their answers.
 - No move shifts a ghost, and none changes a game whose statue has set off. A move with one tool never changes the statues, marks or path that belong to another. The proofs about all moves cover those listed in rules/lemmas/moves.stet, so add any new one there.
 - The statue can set off exactly when there are as many marks as ghosts and the path reaches the door. It escapes exactly when no tile of its path is watched, and otherwise is caught on the first that is.
 - The list for the ending has each ghost once, row by row and left to right. A ghost is found exactly when a mark has its tile and gaze, and not marked exactly when none has its tile. Otherwise the gaze that's given is that of a mark there. The ghosts that are blamed for a catch are just those that see the tile where the statue froze. Putting all that into words is only tested.
+- The search finds an answer exactly when there is one, whether it's asked for one that has or lacks some ghost, or that sees or misses some tile. So it's right about whether there's one answer or several, and about which tiles some answer sees. The real ghosts are always an answer.
+- Marks that are the only answer are the real ghosts, and no ghost sees a path that no answer sees. That the page says "certain" and "sure to be safe" in just those cases, and its count of the path's tiles, are only tested.
+- Working out a hint comes to an end, and gives the first kind that applies, with the first such mark or ghost in reading order. A mark that's called wrong isn't a real ghost, a ghost that's named is one, and marks that are called certain are all of them. The tiles to test are in doubt and untested, and in a gallery that the page built there's at least one. Which of the tiles in doubt are picked, and when a hint names a mark to move, are only tested.
+- Recording that a hint was taken changes nothing else in a game, and no move undoes it. A hinted game never earns three stars, and earns the first two as any other does. That the page records each hint of kinds 1 to 3 is only tested.
 - Stars are given as described above. Recording a game never lowers a room's best, or touches another room. It's refused exactly when the room has a saved game other than the one that the caller says it has seen. That the page names the right one is only tested.
 - Visiting a room gives the game that's saved there, and never replaces any room's game or changes its stars. That the list of rooms does no more than visit is only tested.
 
@@ -96,13 +101,17 @@ The proofs cover rules/, and none says what the page draws. They take the shapes
 - Heading straight for the door never works, in any room. It's proved that a built gallery's safe route is longer than a straight one, but that no safe route is shorter is only tested.
 - 264 links, 33 for each room, still open the galleries in rules/shared_galleries.txt.
 - The page keeps the ghosts secret. secrecy.tests makes the same moves in two Orangeries that have different ghosts, and compares their words, spoken labels, sounds, elements and a long list of attributes. It doesn't compare drags.
+- Answers and hints agree with a slow model that lists every answer, in every room. Following hints from random clues and marks reaches the real ghosts.
+- When a hint asks, stays and goes, in one tab and in two, and its words and signs.
 - Only footsteps play during a walk, and its outcome plays once, at its end. A walk that's left plays no more.
 - Only a watched statue has the frozen figure, and a blocked one ends up ahead of where it stood.
-- board/colors.tests reads the pixels of screenshots. A frozen statue is blue, and any other is marble or gold. The clues can be seen with every tool, during the walk, at the ending, in every room and on a phone, where no figure stands on them. Marks, beams, warnings, the path and the answer can be seen too, each in its own color.
+- board/colors.tests reads the pixels of screenshots. A frozen statue is blue, and any other is marble or gold. The clues can be seen with every tool, during the walk, at the ending, in every room and on a phone, and also under a mark, a ghost or a faded statue. Marks, beams, warnings, hints, the path and the answer can be seen too, each in its own color. The current mark's beam stands out, and a mark with the wrong gaze shows beside its ghost.
 - The bell's half second, with a mouse, a finger and each key, and the message about a save that can't be read.
 - Where statues and marks may be put, and that a player's moves can win three stars in every room.
 - The rest of what the page draws and says, its mouse, touch and keyboard input, links, saving, and two tabs at once.
 - A game that's set aside leaves the stars and the other rooms' games. If the save isn't JSON of the right outline, all of it is set aside.
+
+**Measured by hand.** In the Hall of Eyes, a hint took under 50 ms on random clues. It's slowest when nearly every clue is a watched one, and the worst that a hunt for such clues found took 0.7 s. That was the page's JavaScript on a desktop processor, and no phone was tried. A drag runs no search. No test fails if any of this gets slower.
 
 **Not checked.** Par is a judgment, and nothing shows that every gallery can be deduced within it. The sounds run in the tests, but nobody has listened to them. Pixels are only sampled, in scenes that have come to rest, so the tests don't judge animations, scenery or the color of text. The ghosts are in the browser's storage, for anyone who wants to cheat.
 
@@ -111,8 +120,9 @@ The proofs cover rules/, and none says what the page draws. They take the shapes
 | In site/src | |
 |-|-|
 | rules/ | Sight, galleries, moves and scoring, with their claims. It has no vars or views. |
+| rules/evidence.stet, cover.stet, hint.stet | The answers that the clues allow, the search for them, and the hints. |
 | rules/lemmas/ | The longer proofs, which never run. |
-| play.stet | The game that's on the screen, and saving it. |
+| play.stet | The game and the hint that are on the screen, and saving the game. |
 | sound.stet, speaker.stet | The sounds, and the port that plays them. |
 | board/ | The SVG picture, and its input. |
 | panel/ | The controls beside it. |

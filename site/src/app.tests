@@ -28,7 +28,7 @@ test "the help shows an example, and keeps its keys from the game behind it" {
   tab.click("Help")
   expect drawn(tab, "dialog g:has(.frozen)") == "D1 F3"
   expect drawn(tab, "dialog g:has({driver.free_figure})") == "G2 A3"
-  expect tab.has_text(css("dialog"), "Taking one gives up the third star in that gallery")
+  expect tab.has_text(css("dialog"), "Taking one gives up that game's third star")
   for key in ["b", "h"] { tab.press(key) }
   tab.click("Back to the gallery")
   expect tab.count(css("dialog")) == 0 and tab.is_visible("0 / par 4")

@@ -42,7 +42,7 @@ pub view HelpDialog(on.close) {
     </p>
     <p>
       <strong>"Stuck? Press Hint, or H."</strong>
-      " It points out a mark that's wrong, or else a ghost that the clues prove, or else some tiles to test. It knows only what your clues tell. Taking one gives up the third star in that gallery, but hearing that your marks are certain is free."
+      " It points out a mark that's wrong, or else a ghost that the clues prove, or else some tiles to test. It knows only what your clues tell. Taking one gives up that game's third star, but hearing that your marks are certain is free."
     </p>
     <details>
       <summary>"Keyboard"</summary>

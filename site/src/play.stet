@@ -202,7 +202,7 @@ pub action ask_for_hint() {
     asked_about = (@game.room, @game.seed)
     is_accepted = await dialog.confirm(
       "Take a hint?",
-      detail: "It gives up the third star in this gallery.",
+      detail: "It gives up this game's third star. Stars that you've already won are kept.",
       accept: "Take the hint",
       decline: "Not now",
     )

@@ -124,7 +124,7 @@ test "a click with no pointer is a tap, even after a finger's drag" {
   expect drawn(tab, ".statue") == "B1 D2"
 }
 
-// The search is slowest when every watched tile has been tested and no safe one has.
+// The search is slowest when the watched tiles have been tested, and hardly any safe ones.
 test "a mark and the path follow a drag in a gallery where the search is at its slowest" {
   set_time_limit(240s)
   start = Game(:hall_of_eyes, 284)
