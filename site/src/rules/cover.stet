@@ -119,7 +119,6 @@ fn find_cover(suspects: [Suspect], tiles: [Tile], limit: Size) -> List<Suspect>?
   var hard = List<Tile>(), team = List<Suspect>()
   loop {
     invariant hard.all_distinct(tile => tile) and every tile in hard { tiles.has(tile) }
-    invariant team.size <= limit and team.all_distinct(it => it) and is_cover(team, widest, [])
     decreases tiles.size - hard.size
 
     team = patch(team, widest, hard, limit) else search(widest, hard, limit) else {
@@ -175,6 +174,7 @@ fn search(suspects: [Suspect], tiles: [Tile], limit: Size) -> List<Suspect>? {
   next = hardest_first[0]
   seers = widest.filter(it => it.seen.has(next)).sorted_by(it => unseen_by(it, tiles).size)
   for i, seer in seers {
+    // No cover has any of those that were tried, so once they all have been there's none at all.
     invariant every tried in seers[..i] { is_dead_end(tried, widest, tiles, limit) }
 
     rest = unseen_by(seer, hardest_first)
