@@ -6,7 +6,7 @@ A stealth puzzle in HTML and SVG. Invisible ghosts stand in a pillared gallery, 
 2. **Ghosts.** Tap to mark a ghost, tap again to turn it, and drag to move it. The page draws what your marks would see, and flags the clues that they don't fit.
 3. **Escape.** Draw a path to the door, and send the gilded statue along it. You get one try, and then the ghosts show themselves. The ending lists them in words too, with what you made of each, and names any that saw the statue.
 
-The page says for free whether your marks are certain and your path is sure to be safe. If you're stuck, Hint points out a wrong mark, names a ghost or picks tiles to test.
+The page says for free whether your marks are certain and your path is sure to be safe. If you're stuck, Hint points out a wrong mark, names a ghost or picks tiles to test. If your finger slips, Undo puts the pieces back.
 
 Escaping earns a star, finding every ghost as well earns two, and doing both within the room's par of bells, with no hint, earns three. There are eight rooms, with one to five ghosts, and each deals new galleries on request. Games are saved in the browser, and Share copies a link to the gallery that's on the screen. Help lists the keys.
 
@@ -17,6 +17,10 @@ It's written in Stet, whose pages are experimental. It has only been tried in Ch
     stet prove
     stet release        # writes site/dist, to be served at the top of a site
 
+## An open question
+
+Should Undo go back past a bell? The ticket for Undo doesn't mention bells. A bell moves statues, and isn't among the things that make a tab forget its history, so it counts as one change. Undoing it puts the statues back where they stood, but its clues stay and it's still counted. Otherwise a player could test every tile for free.
+
 ## The rules that it keeps
 
 The brief leaves these open:
@@ -25,7 +29,7 @@ The brief leaves these open:
 - Sight runs between the centers of tiles. A pillar is a circle three quarters of a tile wide, and nothing else blocks sight. Statues can walk onto a ghost's tile.
 - "Forward" is one tile toward the door's wall. An unseen statue with something in its way shuffles to the edge of its tile, so that it isn't taken for a frozen one.
 - The bell can be rung any number of times, but only while some statue is on an untested tile.
-- One press of the bell, single or double, costs one bell at most. For half a second after it rings, a press in that tab does nothing, even if it's let go later, unless a statue has been set out or moved in between. Picking one up doesn't count.
+- One press of the bell, single or double, costs one bell at most. For half a second after it rings, a press in that tab does nothing, even if it's let go later, unless a statue has been set out or moved in between. Picking one up doesn't count, and nor does Undo.
 - The gilded statue only comes on for the escape, and ignores the bell. It walks along rows and columns, and won't set off until there's a mark for every ghost.
 - Nothing that the page shows, says or plays tells of the ghosts or the outcome before the walk is over, beyond what the clues tell. So the list of rooms doesn't show a game's stars while its statue is walking.
 - A reload or a second tab skips the walk, and goes straight to the ending.
@@ -54,11 +58,23 @@ An *answer* is the room's exact number of ghosts, on different open tiles, looki
 - A hint of kinds 1 to 3 gives up that game's third star, and the page asks first unless a hint or the bells have already lost it. Declining shows and costs nothing. That a hint was taken is saved with the game, and shown beside par and at the ending. Old saves open as unhinted.
 - A tab that has fallen behind catches up before it gives a hint. If another tab changes the game while that question is open, accepting gives the hint for the game as it is then. If the gallery has been replaced, or its statue has set off, accepting does nothing.
 
+**Undo**
+
+The *pieces* are the statues, marks and path. A *change* is a tap, a whole drag, a key or a button that leaves them standing or looking otherwise. Choosing a tool or the current mark isn't one, and nor is a hint.
+
+- Undo and the U key work under every tool until the statue sets off. They put the pieces back as they were before the last change, and then the one before, for up to 1,000 changes. There's no Redo. With nothing to undo, the button is disabled and the key does nothing.
+- Undo brings up the tool for what it put back, and the mark that was current just before the change is current again. What it leaves is saved, like any move.
+- A drag that ends where it began is no change, unless it took away a statue's pose. If a key changes the pieces during a drag, the drag so far, the key and the rest of the drag are a change each. Undo during a drag takes back the drag so far.
+- Each tab has its own history. It's forgotten at a reload, when the tab shows another room or gallery, and when it takes up another tab's move.
+- On a 390 by 800 phone, the first screen has Undo, Hint, the whole board and the tool's bell, compass or Set off button, in every room.
+
 These must always hold:
 
 - Whatever the page calls certain, sure, wrong or in doubt is so, and following hints always ends in the true ghosts.
 - Hints and reports tell nothing that the clues don't. Two games that differ only in their ghosts get the same ones.
 - A hinted game never earns three stars, and a star already won is never lost.
+- One Undo takes back exactly one change, and the pieces stand and look just as they did before it.
+- Undo never brings in anything from another room or gallery. It never takes back a clue, the count of bells, a hint or the one try.
 - In the largest room, a hint or report takes under a second, and dragging stays smooth.
 
 **Proved**
