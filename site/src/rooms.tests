@@ -127,7 +127,7 @@ test "going on from an ending deals a new gallery if the next room's game is ove
   tab.click("3. Escape")
   tap(tab, "G6 G1 D1")
   driver.finish(tab, "A1")
-  expect status(tab) == "Out, with a little luck"
+  expect status(tab) == "Out, but not every ghost was found"
   expect driver.listed_ghosts(tab) == ["F4, looking west: not marked"]
   tab.click("On to The Cloister")
   next = driver.saved_game(tab) else panic("the game was saved")

@@ -47,7 +47,7 @@ pub view Ending() {
 
 table headline(stars: verdict.Stars) -> Str {
   0 => "Seen!"
-  1 => "Out, with a little luck"
+  1 => "Out, but not every ghost was found"
   2 => "Out, and never seen"
   3 => "A flawless escape"
 }
