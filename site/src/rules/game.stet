@@ -201,6 +201,24 @@ pub fn Game.lead_to(edit self, tile: Tile) {
   @path = longer
 }
 
+// The pieces are the statues, marks and path. The marks' order only says which is the current one.
+pub fn Game.has_same_pieces(self, other: Game) -> Bool {
+  @statues == other.statues
+    and @path == other.path
+    and @marks.all(mark => other.marks.has(mark))
+    and other.marks.all(mark => @marks.has(mark))
+}
+
+// Only the pieces go back. The clues, the count of bells and any hint stay, so nothing comes free.
+pub fn Game.put_back(edit self, earlier: Game) {
+  is_same_gallery =
+    earlier.room == @room and earlier.seed == @seed and earlier.gallery.floor == @gallery.floor
+  if @has_set_off or not is_same_gallery { return }
+  @statues = earlier.statues
+  @marks = earlier.marks
+  @path = earlier.path
+}
+
 pub fn Game.can_earn_third_star(self) -> Bool { not @is_hinted and @bells <= @room.par }
 
 pub fn Game.take_hint(edit self) {

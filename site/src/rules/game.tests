@@ -103,6 +103,7 @@ test "nothing changes once the statue has set off" (spot: Tile) {
   game.erase_mark()
   game.lead_to(spot)
   game.take_hint()
+  game.put_back(vestibule())
   expect game == before
 }
 
@@ -120,4 +121,22 @@ test "a mark can't be carried into a pillar, onto another mark or off the floor"
   expect game.marks == [ghost_at("A1", :south), ghost_at("B1", :south)]
   game.carry_mark(at("A1"), at("A2"))
   expect game.marks == [ghost_at("B1", :south), ghost_at("A2", :south)]
+}
+
+test "putting the pieces back keeps the clues, the bell and the hint" {
+  earlier = with_statues("D4 F3")
+  var game = copy earlier
+  game.ring()
+  game.mark(at("A1"))
+  game.lead_to(at("G6"))
+  game.take_hint()
+  game.put_back(earlier)
+  expect (game.statues, game.marks, game.path) == (earlier.statues, earlier.marks, earlier.path)
+  expect game.clues.size == 2 and game.bells == 1 and game.is_hinted
+}
+
+test "no pieces are put back from another room or gallery" {
+  var game = with_statues("A1")
+  game.put_back(each(Game(:vestibule, 2), Game(:cloister, 1)))
+  expect game == with_statues("A1")
 }
