@@ -26,6 +26,10 @@ pub fn choose(tab: BrowserTab, title: Str) {
 
 pub fn status(tab: BrowserTab) -> Text { tab.texts(css(".controls [role=status]")).join(" ") }
 
+pub fn tool_in_use(tab: BrowserTab) -> Text {
+  tab.texts(css("[role=tab][aria-selected=true]")).join(" ")
+}
+
 pub fn hint_words(tab: BrowserTab) -> Text { tab.texts(css(".hinting p")).join(" ") }
 
 pub fn beside_par(tab: BrowserTab) -> Text { tab.texts(css(".placard dd"))[2] }

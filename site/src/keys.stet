@@ -2,7 +2,7 @@
 import widgets/shortcuts { Command }
 import ./play { Tool }
 
-pub type Shortcut = use(Tool) | ring | gather | turn | erase | hint
+pub type Shortcut = use(Tool) | ring | gather | turn | erase | undo | hint
 
 pub live commands: List<Command<Shortcut>> = [
   Command { id: Shortcut.use(:statues), label: "Set out statues", keys: "1" },
@@ -12,6 +12,7 @@ pub live commands: List<Command<Shortcut>> = [
   Command { id: Shortcut.gather, label: "Gather the statues", keys: "g" },
   Command { id: Shortcut.turn, label: "Turn the current mark", keys: "r" },
   Command { id: Shortcut.erase, label: "Erase the current mark", keys: "x" },
+  Command { id: Shortcut.undo, label: "Undo the last change", keys: "u" },
   Command { id: Shortcut.hint, label: "Ask for a hint", keys: "h" },
 ]
 
@@ -30,16 +31,17 @@ pub fn press(event: KeyEvent) {
     :gather => play.make_move(it => it.gather_statues())
     :turn => play.make_move(it => it.turn_mark())
     :erase => play.make_move(it => it.erase_mark())
+    :undo => play.undo()
     :hint => play.ask_for_hint()
   }
 }
 
-// Each shortcut brings up its tool, so that the player sees what it did.
+// Each shortcut brings up its tool, so that the player sees what it did. Undo finds its own.
 fn tool_for(shortcut: Shortcut) -> Tool {
   match shortcut {
     :use(tool) => tool
     :ring | :gather => :statues
     :turn | :erase => :ghosts
-    :hint => play.tool
+    :undo | :hint => play.tool
   }
 }

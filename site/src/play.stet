@@ -5,6 +5,7 @@ import widgets/toasts
 import ./rules/evidence { Evidence, Lineup }
 import ./rules/game { Game }
 import ./rules/hint { Hint }
+import ./rules/history { History }
 import ./rules/progress { Progress }
 import ./rules/room { Room }
 import ./rules/tile { Tile }
@@ -36,6 +37,9 @@ live progress = @saved.value
 
 pub var game = @progress.game_in(@progress.latest_room) else first_game()
 pub var tool = Tool.statues
+
+var history = History()
+pub live can_undo = @stage == :planning and @history.can_undo()
 
 // How far the led statue has got, while it's on its way.
 var steps_walked: Int? = none
@@ -130,9 +134,11 @@ fn save(next: Game, seen: Game?) -> Bool {
   false
 }
 
+// `next` is from another room, gallery or tab, so this tab's changes didn't lead to it.
 fn show(next: Game) {
   set_off.stop()
   @steps_walked = none
+  @history = History()
   if (next.room, next.seed) != (@game.room, @game.seed) { @tool = :statues }
   set_game(next)
 }
@@ -145,12 +151,33 @@ fn set_game(next: Game) {
 pub fn choose_tool(choice: Tool) { @tool = choice }
 
 // Every move goes through here. Returns whether it was made.
-pub fn make_move(move: fn(edit Game)) -> ignorable Bool {
+fn apply(move: fn(edit Game)) -> Bool {
   var next = copy @game
   move(edit next)
   if next == @game or not save(next, @game) { return false }
   set_game(next)
   true
+}
+
+// Applies a move, and remembers it for Undo if it changed the pieces.
+pub fn make_move(move: fn(edit Game)) -> ignorable Bool {
+  before = copy @game
+  if not apply(move) { return false }
+  @history.record(before, @game)
+  true
+}
+
+pub fn undo() {
+  if not @can_undo { return }
+  now = copy @game
+  earlier = @history.take_last(now) else panic("there's a change to undo")
+  if apply(it => it.put_back(earlier)) { @tool = tool_for_change(earlier, now) }
+}
+
+// The marks come last, since their order can differ after any change.
+fn tool_for_change(before: Game, after: Game) -> Tool {
+  if before.statues != after.statues { return :statues }
+  if before.path != after.path { :escape } else { :ghosts }
 }
 
 // A player who has set out or moved a statue means their next press of the bell, however soon.

@@ -13,6 +13,7 @@ dd { margin: 0; color: var(--marble); font: 1.25rem var(--font-heading) }
 .controls :global([role="tab"]) { flex: 1; justify-content: center; min-height: 2.75rem; font-size: 1rem }
 .controls :global([role="tabpanel"]) { display: grid; gap: 0.6rem; align-content: start; min-height: 14.5rem; padding: 0.9rem 0 0; margin: 0 }
 .controls :global(p[role="status"]) { min-height: 2lh }
+.aids { display: flex; flex-wrap: wrap; align-content: start; gap: 0.5rem; margin-top: 0.6rem; padding-top: 0.9rem; border-top: 1px solid var(--edge) }
 .hush { margin: 7.5rem 0 6rem; color: var(--candle); font: italic 1.5rem var(--font-heading); text-align: center }
 
 /* On a phone, the placard goes above the board, and the controls come straight after that. */

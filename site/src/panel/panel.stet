@@ -69,5 +69,10 @@ view Tools() {
       :escape => <EscapeControls/>
     }
   </tabs.Panel>
-  <HintControls/>
+  <div class="aids">
+    <button disabled={not play.can_undo} on.click={play.undo()}>
+      <Icon name={icons.undo_2}/>"Undo"
+    </button>
+    <HintControls/>
+  </div>
 }

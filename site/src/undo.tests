@@ -1,0 +1,136 @@
+import test_tabs { BrowserTab, css, open_tab, role, wait }
+import ./driver {
+  beside_par, drawn, hint_words, mark, open_muted, open_rung_vestibule, saved_game, status, tap,
+  test_tiles, tool_in_use,
+}
+
+with test_tabs
+
+test "Undo takes back one statue at a time, and returns one that was fetched" {
+  tab = open_tab("/")
+  expect tab.is_disabled("Undo")
+  tap(tab, "A1 C1 G6")
+  expect drawn(tab, ".statue") == "A1 C1 F2 D3 G6"
+  for expected in ["A1 C1 F2 D3 B4", "A1 F2 D3 B4", "F2 D3 B4"] {
+    tab.click("Undo")
+    expect drawn(tab, ".statue") == expected
+  }
+
+  expect tab.is_visible(role(:img, "2 statues in hand")) and tab.is_disabled("Undo")
+}
+
+test "gathered statues come back in their poses" {
+  tab = open_rung_vestibule()
+  for control in ["Gather", "Undo"] { tab.click(control) }
+  expect drawn(tab, ".statue:has({driver.frozen_figure})") == "D3 B4"
+  expect drawn(tab, ".pose-crept") == "F1"
+  expect status(tab) == "Of the statues on the floor, 2 froze and 1 shuffled forward."
+}
+
+test "choosing a mark isn't a change, and the one that was current is current again" {
+  tab = open_muted("orangery")
+  tab.click("2. Ghosts")
+  tap(tab, "E5 F3 E5")
+  tab.press("x")
+  for (marks, current) in [("F3 E5", "E5"), ("E5", "E5"), ("", "")] {
+    tab.click("Undo")
+    expect (drawn(tab, ".mark:has(.looks-south)"), drawn(tab, ".mark:has(.current)"))
+      == (marks, current)
+  }
+
+  expect tab.is_disabled("Undo")
+}
+
+test "a mark is turned back and then moved back, and the report follows it" {
+  tab = open_rung_vestibule()
+  test_tiles(tab, "D6")
+  tab.click("2. Ghosts")
+  tap(tab, "C1")
+  report = "1 of 1 marked. Your marks fit the clues, but see the entrance, which no ghost does."
+  expect status(tab) == report
+  tap(tab, "F4 F4")
+  expect status(tab) == "1 of 1 marked. Your marks are certain."
+  tab.click("Undo")
+  expect drawn(tab, ".mark:has(.looks-south)") == "F4"
+  tab.click("Undo")
+  expect drawn(tab, ".mark:has(.looks-south)") == "C1" and status(tab) == report
+}
+
+test "U brings up the tool for what it put back, which is saved, though the history isn't" {
+  tab = open_tab("/")
+  tap(tab, "A1")
+  tab.click("2. Ghosts")
+  tap(tab, "F4")
+  tab.click("3. Escape")
+  tap(tab, "G6")
+  tab.click(each("1. Statues", "2. Ghosts", "3. Escape"))
+  tab.press("u")
+  expect (tool_in_use(tab), drawn(tab, ".trail-end"), drawn(tab, ".mark"))
+    == ("3. Escape", "E6", "F4")
+  tab.press("u")
+  expect (tool_in_use(tab), drawn(tab, ".mark")) == ("2. Ghosts", "")
+
+  tab.reload()
+  expect (drawn(tab, ".statue"), drawn(tab, ".mark"), drawn(tab, ".trail-end"))
+    == ("A1 F2 D3 B4", "", "E6")
+  expect tab.is_disabled("Undo")
+  tap(tab, "C1")
+  for title in ["The Crypt", "The Vestibule"] {
+    driver.choose(tab, title)
+    expect tab.is_disabled("Undo")
+  }
+}
+
+test "with nothing to undo, U does nothing" {
+  tab = open_tab("/")
+  tab.click("2. Ghosts")
+  shown = tab.screen()
+  tab.press("u")
+  expect tab.screen() == shown and saved_game(tab) is none
+}
+
+test "Help lists the key" {
+  tab = open_tab("/")
+  tab.click("Help")
+  tab.click(css("summary"))
+  row = tab.texts(css("dialog dt")).find("Undo the last change") else panic("Undo isn't listed")
+  expect tab.texts(css("dialog dd"))[row] == "U"
+}
+
+test "undoing a bell puts its statues back, but its clues stay and it's still counted" {
+  tab = open_rung_vestibule()
+  mark(tab, "F4", "south")
+  for _ in 0..2 { tab.click("Undo") }
+  expect drawn(tab, ".pose-waiting") == "F2 D3 B4" and tool_in_use(tab) == "1. Statues"
+  expect drawn(tab, ".clue") == "F2 D3 B4" and beside_par(tab) == "1 / par 4"
+  expect tab.is_disabled("Ring the bell") and tab.is_disabled("Undo")
+}
+
+test "a hint isn't taken back, and shows until Undo changes the marks" {
+  tab = open_rung_vestibule()
+  mark(tab, "A1", "south")
+  tab.click("1. Statues")
+  tap(tab, "G6")
+  driver.take_hint(tab)
+  tab.click("Undo")
+  expect drawn(tab, ".statue") == "F1 D3 B4"
+  expect hint_words(tab) == "Your mark on A1, looking south, is wrong."
+  tab.click("Undo")
+  expect hint_words(tab) == "" and beside_par(tab) == "1 / par 4, hint taken"
+}
+
+test "there's no Undo once the statue has set off" {
+  tab = open_muted("vestibule")
+  driver.plan_escape(tab, "E4 D4 D1")
+  tab.click("Set off for the door")
+  spent = saved_game(tab)
+  for _ in 0..2 {
+    tab.press("u")
+    expect saved_game(tab) == spent and not tab.is_visible("Undo")
+    wait(4s)
+  }
+
+  expect tab.is_visible("Your statue froze on E5.")
+  tab.click("Try a new gallery in this room")
+  expect tab.is_disabled("Undo")
+}
