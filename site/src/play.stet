@@ -39,7 +39,7 @@ pub var game = @progress.game_in(@progress.latest_room) else first_game()
 pub var tool = Tool.statues
 
 var history = History()
-pub live can_undo = @stage == :planning and @history.can_undo()
+pub live can_undo = @stage == :planning and @history.can_undo(@game)
 
 // How far the led statue has got, while it's on its way.
 var steps_walked: Int? = none
@@ -160,10 +160,10 @@ fn apply(move: fn(edit Game)) -> Bool {
 }
 
 // Applies a move, and remembers it for Undo if it changed the pieces.
-pub fn make_move(move: fn(edit Game)) -> ignorable Bool {
+pub fn make_move(move: fn(edit Game), is_dragged: Bool = false) -> ignorable Bool {
   before = copy @game
   if not apply(move) { return false }
-  @history.record(before, @game)
+  @history.record(before, @game, is_dragged: is_dragged)
   true
 }
 
@@ -181,8 +181,8 @@ fn tool_for_change(before: Game, after: Game) -> Tool {
 }
 
 // A player who has set out or moved a statue means their next press of the bell, however soon.
-fn place_statue(move: fn(edit Game)) -> ignorable Bool {
-  if not make_move(move) { return false }
+fn place_statue(move: fn(edit Game), is_dragged: Bool = false) -> ignorable Bool {
+  if not make_move(move, is_dragged: is_dragged) { return false }
   ring.stop()
   true
 }
@@ -201,14 +201,16 @@ pub fn tap(tile: Tile) {
 // Returns whether anything followed the pointer.
 pub fn drag(from: Tile, to: Tile) -> Bool {
   match @tool {
-    :statues => place_statue(it => it.carry_statue(from, to))
-    :ghosts => make_move(it => it.carry_mark(from, to))
+    :statues => place_statue(it => it.carry_statue(from, to), is_dragged: true)
+    :ghosts => make_move(it => it.carry_mark(from, to), is_dragged: true)
     :escape => make_move(it => {
       it.lead_to(from)
       it.lead_to(to)
-    })
+    }, is_dragged: true)
   }
 }
+
+pub fn end_drag() { @history.end_drag(@game) }
 
 // The bell takes no presses while it swings, so that a double click spends only one.
 pub action ring() {

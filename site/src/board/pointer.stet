@@ -19,6 +19,9 @@ var released_at = 0.0
 
 pub fn press(event: PointerEvent, tile: Tile) {
   if event.button != 0 { return }
+
+  // Drags are parted here, and not at a release, since a second finger can take over without one.
+  play.end_drag()
   @grip = Grip { pointer: event.id, tool: play.tool, tile, x: event.client_x, y: event.client_y }
   @has_dragged = false
 }

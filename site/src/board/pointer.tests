@@ -150,3 +150,110 @@ test "a mark and the path follow a drag in a gallery where the search is at its 
   drag(tab, plan.entrance.name(), answer.safe_route.map(tile => tile.name()).join(" "))
   expect driver.status(tab).starts_with("If your marks are right")
 }
+
+test "Undo restores a path that a tap cut back, and takes back a whole drag at once" {
+  set_time_limit(120s)
+  tab = driver.open_rung_vestibule()
+  driver.test_tiles(tab, "B1")
+  driver.plan_escape(tab, "G6 G1 D1")
+  report =
+    "If your marks are right, nobody will see a thing. If not, 1 tile of this path may be watched."
+  expect driver.status(tab) == report
+  safe_way = "400,500 500,500 600,500 600,400 600,300 600,200 600,100 600,0 500,0 400,0 300,0"
+  tap(tab, "G5")
+  expect drawn(tab, ".trail-end") == "G5"
+  tab.click("Undo")
+  expect tab.attribute(css(".trail"), "points") == safe_way and driver.status(tab) == report
+
+  tab.click("Clear the path")
+  drag(tab, "E6", "F6 G6 G5 G4 G3")
+  expect drawn(tab, ".trail-end") == "G3"
+  for expected in ["400,500", safe_way] {
+    tab.click("Undo")
+    expect tab.attribute(css(".trail"), "points") == expected
+  }
+}
+
+test "each drag of a statue or a mark is one change, unless it comes back to where it began" {
+  set_time_limit(120s)
+  (tool, piece) = each(("1. Statues", ".statue"), ("2. Ghosts", ".mark"))
+  tab = driver.open_muted("orangery")
+  tab.click(tool)
+  tap(tab, "A1 A2")
+  tab.reload()
+  tab.click(tool)
+  drag(tab, "A1", "B1 C1 B1 A1")
+  expect tab.is_disabled("Undo")
+
+  drag(tab, "A1", "B1 C1")
+  drag(tab, "C1", "D1 E1")
+  drag(tab, "A2", "A3 A2")
+  for expected in ["C1 A2", "A1 A2"] {
+    tab.click("Undo")
+    expect drawn(tab, piece) == expected
+  }
+
+  expect tab.is_disabled("Undo")
+}
+
+test "undoing the drag of another mark makes the one that was current so again" {
+  set_time_limit(120s)
+  tab = driver.open_muted("orangery")
+  tab.click("2. Ghosts")
+  tap(tab, "A1 A2")
+  drag(tab, "A1", "B1 C1")
+  tab.click("Undo")
+  expect drawn(tab, ".mark") == "A1 A2" and drawn(tab, ".mark:has(.current)") == "A2"
+}
+
+test "a frozen statue that's dragged away and back has thawed, and Undo freezes it again" {
+  set_time_limit(120s)
+  tab = driver.open_rung_vestibule()
+  drag(tab, "B4", "A4 B4")
+  expect drawn(tab, ".pose-frozen") == "D3"
+  tab.click("Undo")
+  expect drawn(tab, ".pose-frozen") == "D3 B4"
+}
+
+test "a key parts a drag only if it changes the pieces, and U takes back the drag so far" {
+  set_time_limit(120s)
+  (key, undone) =
+    each(("2", ["A1 south"]), ("r", ["C1 west", "C1 south", "A1 south"]), ("u", List<Text>()))
+
+  tab = driver.open_muted("orangery")
+  tab.click("2. Ghosts")
+  tap(tab, "A1")
+  point(tab, "A1")
+  tab.pointer_down()
+  point(tab, "B1 C1")
+  tab.press(key)
+  point(tab, "D1 E1")
+  tab.pointer_up()
+  for expected in undone {
+    tab.click("Undo")
+    marks = driver.saved_game(tab)?.marks else []
+    expect marks.map(mark => "{mark.tile.name()} {mark.gaze.name}") == [expected]
+  }
+
+  expect drawn(tab, ".mark") == "A1"
+  tab.click("Undo")
+  expect drawn(tab, ".mark") == "" and tab.is_disabled("Undo")
+}
+
+test "a finger's drag is one change" {
+  set_time_limit(120s)
+  tab = open_blank_tab()
+  tab.add_touch_screen()
+  tab.resize(390, 800)
+  tab.visit("/")
+  for names in ["B4 A4 A3", "A3 A2 A1"] {
+    tab.finger_down(css(tile_selector(names[..2])), 20.0, 20.0)
+    for name in names.words() { tab.finger_move(css(tile_selector(name)), 20.0, 20.0) }
+    tab.finger_up()
+  }
+
+  for expected in ["F2 A3 D3", "F2 D3 B4"] {
+    tab.tap("Undo")
+    expect drawn(tab, ".statue") == expected
+  }
+}

@@ -8,7 +8,7 @@ test "choosing a mark, taking a hint and a move that's refused aren't changes" {
   after.take_hint()
   after.set_out(at("C3"))
   history.record(before, after)
-  expect after != before and not history.can_undo() and history.take_last(after) is none
+  expect after != before and not history.can_undo(after) and history.take_last(after) is none
 }
 
 test "a thousand changes are taken back one at a time, from the last" {
@@ -21,10 +21,10 @@ test "a thousand changes are taken back one at a time, from the last" {
   }
 
   for earlier in reverse passed {
-    expect history.can_undo()
+    expect history.can_undo(visit)
     visit.put_back(history.take_last(visit) else panic("there's a change left"))
     expect visit == earlier
   }
 
-  expect not history.can_undo()
+  expect not history.can_undo(visit)
 }
