@@ -172,6 +172,15 @@ test "the other controls tell nothing, and nor do marks that have no clues or do
   }
 }
 
+test "Undo tells nothing, even as it goes back past a bell" {
+  set_time_limit(240s)
+  worlds = open_worlds()
+  worlds.plan_escape()
+  for _ in 0..8 { worlds.click("Undo") }
+  worlds.expect_same_page()
+  expect driver.drawn(worlds.wrong, ".pose-waiting") == "A1 F1 I6"
+}
+
 test "a walk tells nothing until it's over, even on the tile where the statue is caught" {
   set_time_limit(240s)
   worlds = open_worlds()

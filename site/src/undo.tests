@@ -134,3 +134,57 @@ test "there's no Undo once the statue has set off" {
   tab.click("Try a new gallery in this room")
   expect tab.is_disabled("Undo")
 }
+
+test "each tab undoes only its own changes, and forgets them when it takes up another's move" {
+  first = open_muted("cloister")
+  second = open_tab("/?room=cloister&gallery=1")
+  tap(first, "A1")
+  expect drawn(second, ".statue") == "A1" and second.is_disabled("Undo")
+  first.click("Undo")
+  expect drawn(first, ".statue") == "" and drawn(second, ".statue") == ""
+
+  tap(first, "A1")
+  tap(second, "B1")
+  expect first.is_disabled("Undo")
+  second.click("Undo")
+  for tab in [first, second] {
+    expect drawn(tab, ".statue") == "A1" and tab.is_disabled("Undo")
+  }
+}
+
+test "Undo in a tab that has fallen behind only catches it up" {
+  sleeper = open_muted("cloister")
+  tap(sleeper, "A1 B1")
+  other = open_tab("/?room=cloister&gallery={each(1, 2)}", browser: "other")
+  tap(other, "C1")
+  sleeper.store(:local, "progress", other.stored(:local, "progress"), is_heard: false)
+  sleeper.click("Undo")
+  expect saved_game(sleeper) == saved_game(other)
+  expect drawn(sleeper, ".statue") == "C1" and sleeper.is_disabled("Undo")
+}
+
+test "a new gallery has nothing to undo, whichever tab dealt it" {
+  first = open_muted("cloister")
+  second = open_tab("/")
+  tap(first, "A1")
+  dealer = if each(true, false) { first } else { second }
+  for control in ["New gallery", "Leave it"] { dealer.click(control) }
+  first.press("u")
+  expect drawn(first, ".statue") == "" and first.is_disabled("Undo")
+}
+
+test "the history outlasts a move in another room, staying in this one, and full storage" {
+  tab = open_muted("cloister")
+  tap(tab, "A1 B1")
+  other = open_tab("/?room=vestibule&gallery=1")
+  tap(other, "C1")
+  driver.choose(tab, "The Cloister")
+  for control in ["New gallery", "Keep it"] { tab.click(control) }
+  tab.set_storage_full(each(false, true))
+  for expected in ["A1", ""] {
+    tab.click("Undo")
+    expect drawn(tab, ".statue") == expected
+  }
+
+  expect drawn(other, ".statue") == "C1" and not other.is_disabled("Undo")
+}

@@ -1,4 +1,7 @@
 import ./helpers { at, vestibule }
+import ./sight { Ghost }
+import ./statues { Statue }
+import ./tile { Tile }
 
 test "choosing a mark, taking a hint and a move that's refused aren't changes" {
   var before = Game(:orangery, 1), history = History()
@@ -27,4 +30,88 @@ test "a thousand changes are taken back one at a time, from the last" {
   }
 
   expect not history.can_undo(visit)
+}
+
+// With so few tiles, steps often meet. C3 is a pillar, and D7 is the entrance.
+table Spot | tile: Str {
+  corner   | "A1"
+  beside   | "B1"
+  pillar   | "C3"
+  watched  | "E5"
+  entrance | "D7"
+}
+
+type Kind = statue | mark | path
+type Step = tap(Kind, Spot) | drag(Kind, Spot, List<Spot>) | ring | turn | erase | hint | undo
+
+data Pieces { statues: List<Statue>, marks: List<Ghost>, path: List<Tile> }
+
+fn pieces_of(visit: Game) -> Pieces {
+  Pieces { statues: visit.statues, marks: visit.marks, path: visit.path }
+}
+
+fn Pieces.as_seen(self) -> Pieces {
+  Pieces { ..self, marks: @marks.sorted_by(mark => mark.tile.name()) }
+}
+
+fn make(edit visit: Game, step: Step) {
+  match step {
+    :tap(:statue, spot) if visit.statue_at(at(spot.tile)) is none => visit.set_out(at(spot.tile))
+    :tap(:statue, spot) => visit.pick_up(at(spot.tile))
+    :tap(:mark, spot) if visit.mark_at(at(spot.tile)) is none => visit.mark(at(spot.tile))
+    :tap(:mark, spot) => visit.choose_mark(at(spot.tile))
+    :tap(:path, spot) => visit.lead_to(at(spot.tile))
+    :ring => visit.ring()
+    :turn => visit.turn_mark()
+    :erase => visit.erase_mark()
+    :hint => visit.take_hint()
+    :drag(_, _, _) | :undo => panic("that isn't a single move")
+  }
+}
+
+fn drag(edit visit: Game, edit history: History, kind: Kind, from: Spot, through: [Spot]) {
+  history.end_drag(visit)
+  var held = at(from.tile)
+  for spot in through {
+    before = copy visit
+    match kind {
+      :statue => visit.carry_statue(held, at(spot.tile))
+      :mark => visit.carry_mark(held, at(spot.tile))
+      :path => visit.lead_to(at(spot.tile))
+    }
+
+    if visit == before { continue }
+    history.record(before, visit, is_dragged: true)
+    held = at(spot.tile)
+  }
+}
+
+const orangery = Game(:orangery, 1)
+
+test "Undo agrees with a plain list of how the pieces stood before each change" (
+  steps: List<Step>,
+) {
+  var visit = copy orangery, history = History(), model = List<Pieces>()
+  for step in steps + List.filled(steps.size, Step.undo) {
+    before = copy visit
+    match step {
+      :undo => {
+        if history.take_last(visit) is some(earlier) { visit.put_back(earlier) }
+        expect pieces_of(visit) == (model.pop() else pieces_of(before))
+        expect (visit.clues, visit.bells, visit.is_hinted)
+          == (before.clues, before.bells, before.is_hinted)
+      }
+      :drag(kind, from, through) => drag(edit visit, edit history, kind, from, through)
+      else => {
+        make(edit visit, step)
+        history.record(before, visit)
+      }
+    }
+
+    if step != :undo and pieces_of(visit).as_seen() != pieces_of(before).as_seen() {
+      model.push(pieces_of(before))
+    }
+
+    expect history.can_undo(visit) == not model.is_empty()
+  }
 }
