@@ -10,5 +10,5 @@ main { display: grid; grid-template-columns: minmax(0, 1fr) 23rem; gap: 1.5rem; 
 @media (max-width: 52rem) {
   .app { padding-inline: 0.5rem }
   header { min-height: 3.25rem }
-  main { grid-template-columns: minmax(0, 1fr); gap: 0.75rem }
+  main { grid-template-columns: minmax(0, 1fr); gap: 0.5rem }
 }

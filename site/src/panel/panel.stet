@@ -15,7 +15,7 @@ pub view Panel() {
     <Placard/>
     <section class="controls">
       match play.stage {
-        :planning => <Tools/>
+        :planning => <div class="tools"><Tools/></div>
         :walking => <p class="hush" role="status">"Hold your breath…"</p>
         :revealed => <Ending key={play.game.room}/>
       }
