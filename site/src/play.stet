@@ -40,6 +40,7 @@ pub var tool = Tool.statues
 
 var history = History()
 pub live can_undo = @stage == :planning and @history.can_undo(@game)
+pub var has_just_undone = false
 
 // How far the led statue has got, while it's on its way.
 var steps_walked: Int? = none
@@ -146,6 +147,7 @@ fn show(next: Game) {
 fn set_game(next: Game) {
   if not hint.outlasts(@game, next) { @shown_hint = none }
   @game = next
+  @has_just_undone = false
 }
 
 pub fn choose_tool(choice: Tool) { @tool = choice }
@@ -171,7 +173,9 @@ pub fn undo() {
   if not @can_undo { return }
   now = copy @game
   earlier = @history.take_last(now) else panic("there's a change to undo")
-  if apply(it => it.put_back(earlier)) { @tool = tool_for_change(earlier, now) }
+  if not apply(it => it.put_back(earlier)) { return }
+  @tool = tool_for_change(earlier, now)
+  @has_just_undone = true
 }
 
 // The marks come last, since their order can differ after any change.

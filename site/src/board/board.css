@@ -52,6 +52,7 @@ svg { display: block; width: 100%; user-select: none; touch-action: pinch-zoom }
   .pose-crept .motion { animation: creep 0.9s ease-in-out, waddle 0.3s 3 }
   .pose-bumped .motion { animation: bump 0.9s ease-in-out, waddle 0.3s 3 }
   .pose-frozen .motion { animation: glint 1.2s }
+  .put-back .motion { animation: none }
 }
 
 @keyframes dip { 15% { opacity: 0.45 } }

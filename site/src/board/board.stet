@@ -1,6 +1,7 @@
 // The picture of the gallery, in layers from the floor up.
 import ../play
 import ../rules/sight { Gaze, Ghost }
+import ../rules/statues { Statue }
 import ../rules/theory
 import ./figures { Angel, ClueSign, ClueTag, FitBadge, FoundRing, SightDot }
 import ./ghosts { Beam, Specter }
@@ -76,11 +77,18 @@ view CoveredClues() {
 
 // The count of bells is in each key, so that every bell starts the animations afresh.
 view Statues() {
-  for statue in play.game.statues key "{statue.tile.name()} {play.game.bells}" {
-    <g class="statue pose-{statue.pose.name}" transform={place(statue.tile)}>
-      <g class="motion"><Angel pose={statue.pose}/></g>
-    </g>
+  for statue in play.game.statues key "{statue.tile.name()} {statue.pose.name} {play.game.bells}" {
+    <StandingStatue statue={statue}/>
   }
+}
+
+// One that Undo brought back doesn't act out its bell again.
+view StandingStatue(statue: Statue) {
+  var is_put_back = play.has_just_undone
+
+  <g class="statue pose-{statue.pose.name}" class.put-back={@is_put_back} transform={place(statue.tile)}>
+    <g class="motion"><Angel pose={statue.pose}/></g>
+  </g>
 }
 
 view SuspectedSight() {

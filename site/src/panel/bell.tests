@@ -204,3 +204,17 @@ test "only setting out or moving a statue readies the bell early" {
   expect bells(tab) == (if is_ready { 2 } else { 1 })
   expect tab.texts(css("[role=tab][aria-selected=true]"))[0].starts_with(tool)
 }
+
+// A test's step finishes any animation, so this reads the class that turns them off.
+test "statues that Undo brings back stand as they did, and don't move again until the next bell" {
+  set_time_limit(120s)
+  tab = open_vestibule()
+  tap(tab, "A1 E5 G3")
+  for control in ["Ring the bell", "Gather", "Undo"] { tab.click(control) }
+  expect ["A1", "E5", "G2"].map(name => footing(tab, name)) == [58.0, 80.0, 80.0]
+  expect drawn(tab, ".put-back") == "A1 G2 E5"
+  tap(tab, "B1")
+  expect drawn(tab, ".put-back") == "A1 G2 E5"
+  tab.click("Ring the bell")
+  expect drawn(tab, ".put-back") == ""
+}
