@@ -86,7 +86,11 @@ view Statues() {
 view StandingStatue(statue: Statue) {
   var is_put_back = play.has_just_undone
 
-  <g class="statue pose-{statue.pose.name}" class.put-back={@is_put_back} transform={place(statue.tile)}>
+  <g
+    class="statue pose-{statue.pose.name}"
+    class.put-back={@is_put_back}
+    transform={place(statue.tile)}
+  >
     <g class="motion"><Angel pose={statue.pose}/></g>
   </g>
 }

@@ -203,6 +203,11 @@ pub fn Game.lead_to(edit self, tile: Tile) {
 
 // The pieces are the statues, marks and path. The marks' order only says which is the current one.
 pub fn Game.has_same_pieces(self, other: Game) -> Bool {
+  claim result
+    == (@statues == other.statues
+      and @path == other.path
+      and every ghost: Ghost { @marks.has(ghost) == other.marks.has(ghost) })
+
   @statues == other.statues
     and @path == other.path
     and @marks.all(mark => other.marks.has(mark))
@@ -211,6 +216,15 @@ pub fn Game.has_same_pieces(self, other: Game) -> Bool {
 
 // Only the pieces go back. The clues, the count of bells and any hint stay, so nothing comes free.
 pub fn Game.put_back(edit self, earlier: Game) {
+  claim identical(self, Game { ..old self, statues: @statues, marks: @marks, path: @path })
+  claim if not @has_set_off
+      and (earlier.room, earlier.seed, earlier.gallery) == (@room, @seed, @gallery) {
+    @statues == earlier.statues and @marks == earlier.marks and @path == earlier.path
+  }
+
+  // Nothing comes in from another room or gallery.
+  claim if earlier.room != @room or earlier.seed != @seed { identical(self, old self) }
+
   is_same_gallery =
     earlier.room == @room and earlier.seed == @seed and earlier.gallery.floor == @gallery.floor
   if @has_set_off or not is_same_gallery { return }

@@ -19,6 +19,7 @@ pub type Move =
   | turn_mark
   | erase_mark
   | lead_to(Tile)
+  | put_back(Game)
   | take_hint
   | set_off
 
@@ -36,6 +37,7 @@ fn make(move: Move, edit game: Game) {
     :turn_mark => game.turn_mark()
     :erase_mark => game.erase_mark()
     :lead_to(tile) => game.lead_to(tile)
+    :put_back(earlier) => game.put_back(earlier)
     :take_hint => game.take_hint()
     :set_off => game.set_off()
   }
@@ -61,10 +63,15 @@ pub fn no_move_cheats(move: Move, edit game: Game) {
   make(move, edit game)
 }
 
-// A move with one tool never undoes what the player has made with another.
+// A move with one tool never undoes what the player has made with another. Undo is no tool's.
 pub fn each_tool_keeps_to_its_own(move: Move, edit game: Game) {
   claim game.statues == old game.statues
-    or move is :set_out(_) | :carry_statue(_, _) | :pick_up(_) | :gather_statues | :ring
+    or move is :set_out(_)
+      | :carry_statue(_, _)
+      | :pick_up(_)
+      | :gather_statues
+      | :ring
+      | :put_back(_)
   claim game.marks == old game.marks
     or move is :mark(_)
       | :choose_mark(_)
@@ -72,7 +79,8 @@ pub fn each_tool_keeps_to_its_own(move: Move, edit game: Game) {
       | :aim_mark(_)
       | :turn_mark
       | :erase_mark
-  claim game.path == old game.path or move is :lead_to(_)
+      | :put_back(_)
+  claim game.path == old game.path or move is :lead_to(_) | :put_back(_)
 
   // Nor does it spend the one try.
   claim game.has_set_off == old game.has_set_off or move == :set_off
@@ -146,6 +154,21 @@ fn turn_in_both(edit a: Game, edit b: Game) {
 
   a.turn_mark()
   b.turn_mark()
+}
+
+// Nor does Undo, though each game goes back to an earlier one of its own.
+pub fn undo_keeps_the_secret(edit a: Game, edit b: Game, earlier_a: Game, earlier_b: Game) {
+  proved require look_alike(a, b) and look_alike(earlier_a, earlier_b)
+  claim look_alike(a, b)
+
+  a.put_back(earlier_a)
+  b.put_back(earlier_b)
+}
+
+// Nor does whether there's anything to undo.
+pub proof fn changes_keep_the_secret(a: Game, b: Game, earlier_a: Game, earlier_b: Game) {
+  require look_alike(a, b) and look_alike(earlier_a, earlier_b)
+  claim a.has_same_pieces(earlier_a) == b.has_same_pieces(earlier_b)
 }
 
 // Nor does anything that the rules say about the player's marks and path, or about what's allowed.
