@@ -66,7 +66,8 @@ The *pieces* are the statues, marks and path. A *change* is a tap, a whole drag,
 - Undo brings up the tool for what it put back, and the mark that was current just before the change is current again. What it leaves is saved, like any move.
 - A drag that ends where it began is no change, unless it took away a statue's pose. If a key changes the pieces during a drag, the drag so far, the key and the rest of the drag are a change each. Undo during a drag takes back the drag so far.
 - Each tab has its own history. It's forgotten at a reload, when the tab shows another room or gallery, and when it takes up another tab's move.
-- On a 390 by 800 phone, the first screen has Undo, Hint, the whole board and the tool's bell, compass or Set off button, in every room.
+- On a 390 by 800 phone, the first screen has Undo, Hint, the whole board and the tool's bell, compass or Set off button, in every room. Undo and Hint are beside the tabs there, and a hint's words are under the tool's controls. In the Cloister, a long hint may take a scroll.
+- A statue that Undo brings back doesn't act out its bell again.
 
 These must always hold:
 
@@ -88,7 +89,9 @@ The proofs cover rules/, and none says what the page draws. They take the shapes
 - A game has exactly the number of ghosts that its room states, each on an open tile of its own.
 - Every gallery that's built has one answer: no other ghosts of that number, or fewer, would watch the same tiles. Its ghosts only look the ways that the room allows.
 - Two games that differ only in their ghosts still look alike after the same move, unless it's a bell and a statue's tile is watched in just one of them. They get the same warnings about marks and paths too, the same hints, and the same findings about their answers.
-- No move shifts a ghost, and none changes a game whose statue has set off. A move with one tool never changes the statues, marks or path that belong to another. The proofs about all moves cover those listed in rules/lemmas/moves.stet, so add any new one there.
+- No move shifts a ghost, and none changes a game whose statue has set off. A move with one tool never changes the statues, marks or path that belong to another, though Undo may change any. The proofs about all moves cover those listed in rules/lemmas/moves.stet, so add any new one there.
+- Until the statue sets off, putting back an earlier game of the same gallery gives exactly its statues, poses, marks, current mark and path. It changes nothing else, so clues, bells and hints stay, and a game with another room or seed puts nothing back.
+- After a change the history gives back the game from just before it, and after two it gives them back in turn. After a drag that changed the pieces it gives the game from the drag's start. Any other move that leaves the pieces as they were adds nothing. Going further back, a drag that ends as it began, and the page's part in recording, parting drags and forgetting are only tested.
 - The statue can set off exactly when there are as many marks as ghosts and the path reaches the door. It escapes exactly when no tile of its path is watched, and otherwise is caught on the first that is.
 - The list for the ending has each ghost once, row by row and left to right. A ghost is found exactly when a mark has its tile and gaze, and not marked exactly when none has its tile. Otherwise the gaze that's given is that of a mark there. The ghosts that are blamed for a catch are just those that see the tile where the statue froze. Putting all that into words is only tested.
 - The search finds an answer exactly when there is one, whether it's asked for one that has or lacks some ghost, or that sees or misses some tile. So it's right about whether there's one answer or several, and about which tiles some answer sees. The real ghosts are always an answer.
@@ -119,6 +122,8 @@ The proofs cover rules/, and none says what the page draws. They take the shapes
 - The page keeps the ghosts secret. secrecy.tests makes the same moves in two Orangeries that have different ghosts, and compares their words, spoken labels, sounds, elements and a long list of attributes. It doesn't compare drags.
 - Answers and hints agree with a slow model that lists every answer, in every room. Following hints from random clues and marks reaches the real ghosts.
 - When a hint asks, stays and goes, in one tab and in two, and its words and signs.
+- Undo agrees with a plain list of the earlier pieces, on random moves and drags, and goes back 1,000 changes. The tool that it brings up, and what it does with two tabs, a sleeping tab and full storage.
+- The phone's first screen, in every room and under every tool, and that Undo stays where it is as it changes the tool.
 - Only footsteps play during a walk, and its outcome plays once, at its end. A walk that's left plays no more.
 - Only a watched statue has the frozen figure, and a blocked one ends up ahead of where it stood.
 - board/colors.tests reads the pixels of screenshots. A frozen statue is blue, and any other is marble or gold. The clues can be seen with every tool, during the walk, at the ending, in every room and on a phone, and also under a mark, a ghost or a faded statue. Marks, beams, warnings, hints, the path and the answer can be seen too, each in its own color. The current mark's beam stands out, and a mark with the wrong gaze shows beside its ghost.
@@ -127,7 +132,7 @@ The proofs cover rules/, and none says what the page draws. They take the shapes
 - The rest of what the page draws and says, its mouse, touch and keyboard input, links, saving, and two tabs at once.
 - A game that's set aside leaves the stars and the other rooms' games. If the save isn't JSON of the right outline, all of it is set aside.
 
-**Measured by hand.** In the Hall of Eyes, a hint took under 50 ms on random clues. It's slowest when nearly every clue is a watched one, and the worst that a hunt for such clues found took 0.7 s. That was the page's JavaScript on a desktop processor, and no phone was tried. A drag runs no search. No test fails if any of this gets slower.
+**Measured by hand.** In the Hall of Eyes, a hint took under 50 ms on random clues. It's slowest when nearly every clue is a watched one, and the worst that a hunt for such clues found took 0.7 s. That was the page's JavaScript on a desktop processor, and no phone was tried. A drag runs no search. With every tile tested and 1,000 changes in the history, a tap or an Undo took about 10 ms. No test fails if any of this gets slower.
 
 **Not checked.** Par is a judgment, and nothing shows that every gallery can be deduced within it. The sounds run in the tests, but nobody has listened to them. Pixels are only sampled, in scenes that have come to rest, so the tests don't judge animations, scenery or the color of text. The ghosts are in the browser's storage, for anyone who wants to cheat.
 
@@ -137,8 +142,9 @@ The proofs cover rules/, and none says what the page draws. They take the shapes
 |-|-|
 | rules/ | Sight, galleries, moves and scoring, with their claims. It has no vars or views. |
 | rules/evidence.stet, cover.stet, hint.stet | The answers that the clues allow, the search for them, and the hints. |
+| rules/history.stet | The changes that Undo can take back. |
 | rules/lemmas/ | The longer proofs, which never run. |
-| play.stet | The game and the hint that are on the screen, and saving the game. |
+| play.stet | The game and the hint that are on the screen, Undo, and saving the game. |
 | sound.stet, speaker.stet | The sounds, and the port that plays them. |
 | board/ | The SVG picture, and its input. |
 | panel/ | The controls beside it. |
@@ -146,4 +152,4 @@ The proofs cover rules/, and none says what the page draws. They take the shapes
 
 A link holds only a room and a seed, so a change to rules/builder.stet or rules/room.stet can change which gallery an old link opens. A test fails if that happens to one of the recorded links.
 
-The page uses Stet's look, icons, dialog, toasts, tabs and shortcuts. It leaves out extra/zoomable, since the board fits a phone and a drag already moves pieces; tooltips, since a finger can't hover and the legend is always there; and extra/undo, since a bell mustn't be taken back and the other planning moves are easy to reverse.
+The page uses Stet's look, icons, dialog, toasts, tabs, shortcuts and extra/undo. It leaves out extra/zoomable, since the board fits a phone and a drag already moves pieces, and tooltips, since a finger can't hover and the legend is always there.

@@ -44,6 +44,10 @@ pub view HelpDialog(on.close) {
       <strong>"Stuck? Press Hint, or H."</strong>
       " It points out a mark that's wrong, or else a ghost that the clues prove, or else some tiles to test. It knows only what your clues tell. Taking one gives up that game's third star, but hearing that your marks are certain is free."
     </p>
+    <p>
+      <strong>"Slipped? Press Undo, or U."</strong>
+      " It puts the statues, marks and path back, a change at a time. Clues stay, and bells and hints still count."
+    </p>
     <details>
       <summary>"Keyboard"</summary>
       <p>"On the floor, the arrow keys move from tile to tile, and Enter or Space taps one."</p>

@@ -89,9 +89,10 @@ test "with nothing to undo, U does nothing" {
   expect tab.screen() == shown and saved_game(tab) is none
 }
 
-test "Help lists the key" {
+test "Help explains Undo, and lists its key" {
   tab = open_tab("/")
   tab.click("Help")
+  expect tab.has_text(css("dialog"), "Clues stay, and bells and hints still count.")
   tab.click(css("summary"))
   row = tab.texts(css("dialog dt")).find("Undo the last change") else panic("Undo isn't listed")
   expect tab.texts(css("dialog dd"))[row] == "U"
