@@ -189,3 +189,20 @@ test "the history outlasts a move in another room, staying in this one, and full
 
   expect drawn(other, ".statue") == "C1" and not other.is_disabled("Undo")
 }
+
+test "missing a save in another room costs no history, and Undo keeps that room's game" {
+  sleeper = open_muted("cloister")
+  tap(sleeper, "A1 B1")
+  other = open_tab("/", browser: "other")
+  other.store(:local, "progress", sleeper.stored(:local, "progress"))
+  other.visit("/?room=vestibule&gallery=2")
+  tap(other, "C1")
+  sleeper.store(:local, "progress", other.stored(:local, "progress"), is_heard: false)
+  for expected in ["A1", ""] {
+    sleeper.click("Undo")
+    expect drawn(sleeper, ".statue") == expected
+  }
+
+  driver.choose(sleeper, "The Vestibule")
+  expect drawn(sleeper, ".statue") == "C1"
+}
