@@ -80,26 +80,51 @@ These must always hold:
 
 **Proved**
 
-The proofs cover rules/, and none says what the page draws. They take the shapes of wedges and shadows from the code, and those shapes are only tested.
+The proofs cover the game's rules, which are in rules/. They leave out these parts, which are only tested:
 
-- At the bell, a statue freezes exactly when a ghost faces its starting tile and no pillar blocks the line. A frozen statue stays put, an unseen one with an empty tile ahead steps onto it, and no statue ends up in a pillar or on another statue.
+- The shapes of wedges and shadows, which the proofs take as the code has them.
+- Turning a tap, drag or key into a move, and where that move puts a statue, a mark or the path.
+- All that the page draws and says, and writing the save and reading it back.
+
+*Ghosts and bells*
+
+- A game has exactly the number of ghosts that its room states. Each has an open tile of its own, and looks a way that the room allows.
+- Every gallery that the page builds has one answer once every tile is tested. No other ghosts of that number, or fewer, would watch the same tiles.
 - A pillar blocks a line in both directions or in neither. A ghost always sees its own tile, and never what's behind it.
-- Until the statue sets off, the bell rings exactly when some statue is on an untested tile, and leaves a clue on each such tile. No clue is lost, and none comes without a bell being counted.
-- Every clue is true, and marks that match the ghosts fit every clue.
-- A game has exactly the number of ghosts that its room states, each on an open tile of its own.
-- Every gallery that's built has one answer: no other ghosts of that number, or fewer, would watch the same tiles. Its ghosts only look the ways that the room allows.
-- Two games that differ only in their ghosts still look alike after the same move, unless it's a bell and a statue's tile is watched in just one of them. They get the same warnings about marks and paths too, the same hints, and the same findings about their answers.
-- No move shifts a ghost, and none changes a game whose statue has set off. A move with one tool never changes the statues, marks or path that belong to another, though Undo may change any. The proofs about all moves cover those listed in rules/lemmas/moves.stet, so add any new one there.
-- Until the statue sets off, putting back an earlier game of the same gallery gives exactly its statues, poses, marks, current mark and path. It changes nothing else, so clues, bells and hints stay, and a game with another room or seed puts nothing back.
-- After a change the history gives back the game from just before it, and after two it gives them back in turn. After a drag that changed the pieces it gives the game from the drag's start. Any other move that leaves the pieces as they were adds nothing. Going further back, a drag that ends as it began, and the page's part in recording, parting drags and forgetting are only tested.
-- The statue can set off exactly when there are as many marks as ghosts and the path reaches the door. It escapes exactly when no tile of its path is watched, and otherwise is caught on the first that is.
-- The list for the ending has each ghost once, row by row and left to right. A ghost is found exactly when a mark has its tile and gaze, and not marked exactly when none has its tile. Otherwise the gaze that's given is that of a mark there. The ghosts that are blamed for a catch are just those that see the tile where the statue froze. Putting all that into words is only tested.
-- The search finds an answer exactly when there is one, whether it's asked for one that has or lacks some ghost, or that sees or misses some tile. So it's right about whether there's one answer or several, and about which tiles some answer sees. The real ghosts are always an answer.
+- Until the gilded statue sets off, the bell rings exactly when some statue is on an untested tile, and leaves a clue on each such tile.
+- At the bell, a statue freezes exactly when a ghost faces its starting tile and no pillar blocks the line. A frozen statue stays put, an unseen one with an empty tile ahead steps onto it, and no statue ends up in a pillar or on another statue.
+- Every clue is true. None is ever lost, and none comes without a bell being counted.
+
+*Moves and Undo*
+
+- No move shifts a ghost, and none changes a game whose statue has set off.
+- A move with one tool never changes another tool's pieces, though Undo may change any.
+- No move gives the ghosts away, beyond a bell's clues and the outcome of the walk. Two games that differ only in their ghosts get the same warnings, reports and hints.
+- Undo restores exactly the earlier statues, poses, marks, current mark and path. Clues, bells and hints stay, and nothing comes in from another room or gallery.
+- One Undo takes back the last change, and a second takes back the one before. Going further back is only tested.
+- A drag that changed the pieces is taken back whole. A tap, key or button that left them as they were doesn't count as a change. That a drag that ends as it began doesn't count is only tested, as is when the page records changes, ends a drag and forgets its history.
+
+*Reports and hints*
+
+- The real ghosts are always an answer. The search for answers is right about whether there's one or several, and about which tiles some answer sees.
+- Marks that match the ghosts fit every clue. Flagging the clues that wrong marks don't fit, and a path's risky steps, is only tested.
 - Marks that are the only answer are the real ghosts, and no ghost sees a path that no answer sees. That the page says "certain" and "sure to be safe" in just those cases, and its count of the path's tiles, are only tested.
-- Working out a hint comes to an end, and gives the first kind that applies, with the first such mark or ghost in reading order. A mark that's called wrong isn't a real ghost, a ghost that's named is one, and marks that are called certain are all of them. The tiles to test are in doubt and untested, and in a gallery that the page built there's at least one. Which of the tiles in doubt are picked, and when a hint names a mark to move, are only tested.
-- Recording that a hint was taken changes nothing else in a game, and no move undoes it. A hinted game never earns three stars, and earns the first two as any other does. That the page records each hint of kinds 1 to 3 is only tested.
-- Stars are given as described above. Recording a game never lowers a room's best, or touches another room. It's refused exactly when the room has a saved game other than the one that the caller says it has seen. That the page names the right one is only tested.
-- Visiting a room gives the game that's saved there, and never replaces any room's game or changes its stars. That the list of rooms does no more than visit is only tested.
+- Working out a hint always finishes. It gives the first kind that applies, with the first such mark or ghost in reading order. When it names a mark to move is only tested.
+- A mark that a hint calls wrong isn't a real ghost, and a ghost that it names is one. Marks that it calls certain are exactly the real ghosts.
+- The tiles that a hint says to test are in doubt and untested, and in a gallery that the page built there's at least one. How many it picks, and which, are only tested.
+
+*The escape and the stars*
+
+- The statue can set off exactly when there are as many marks as ghosts and the path ends at the door. It escapes exactly when no tile of its path is watched, and otherwise is caught on the first that is. That the walk stops there, and the ending names that tile, is only tested.
+- The ending's list has each ghost once, in reading order. A ghost is found exactly when a mark has its tile and gaze, and "not marked" exactly when no mark has its tile. Otherwise the list gives the gaze of the mark that's there.
+- The ghosts that are blamed for a catch are just those that see the tile where the statue froze.
+- Escaping earns a star, finding every ghost as well earns two, and doing both within par with no hint earns three.
+- Once a hint is counted, no move takes it back, and it costs that game only its third star. The same gallery, begun again from its link, is a new game with no hint. That the page counts each hint of kinds 1 to 3 is only tested.
+- Saving a game never lowers its room's stars, and leaves the other rooms alone. A damaged save can still lose stars.
+- A save is refused exactly when it would replace a game other than the one that the tab says it last saw. That the tab names the right one is only tested.
+- Visiting a room gives the game that's saved there, and never replaces a game or changes any stars. That the list of rooms does no more than visit is only tested.
+
+The proofs about all moves cover those listed in rules/lemmas/moves.stet, so add any new move there.
 
 **Checked by the compiler**
 
