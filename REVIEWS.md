@@ -38,3 +38,32 @@ The other tools do it too. In Orangery 1, with fingers on E2 and 12 pixels below
 - Two tabs, in one room and in two, and a gallery replaced while the hint's question was open. Full and blocked storage, damaged saves, and a reload during the walk.
 - Links with negative, 64-bit, too large and broken numbers. Keys with a dialog open, with Caps Lock, and after the focused button had gone. Double clicks in dialogs.
 - The phone's first screen in every room and under every tool, with a hint showing and 12 bells rung.
+
+## 2027-01-08, a second look at the same code
+
+There's one more bug, which is rare but loses saved work. I saw it in the release build, in headless Chromium. The two bugs above haven't been mended, and I didn't try them again.
+
+### 3. A tab that's opening a link can wipe out what another tab has just saved
+
+**Input.** On a first visit, mark F4 looking west, and draw the safe way through G6, G1 and D1. Open `/?room=crypt&gallery=5` in a second tab, and press Set off in the first while the second is starting up. I held the page's script back for 2 seconds, as a slow network would, and pressed 40 to 120 ms after it was sent. With the second tab's processor slowed four times, 100 to 400 ms did it.
+
+**Right answer.** The walk ends in "A flawless escape", and the Vestibule keeps its three stars. The link is to another room. README.md says that "a star already won is never lost", and that saving a game "leaves the other rooms alone".
+
+**What it did.** The first tab saved three stars. Then its walk stopped, and the Escape controls came back, with no message. After a reload the Vestibule had no stars, and its statue hadn't set off. That happened at all nine moments that I tried in those ranges, and at none outside them. A bell that's rung at such a moment is wiped out too, with its clues and its count.
+
+**An easier way to see it.** Visit the Crypt and the Library from the list of rooms, and make no move. Then open `/?room=crypt&gallery=5` and `/?room=library&gallery=5` in two tabs at once, as a folder of bookmarks would. Each tab should show its link's gallery, since "a link always opens the same gallery". One ends up on its room's gallery 1, with no message, and its link is gone from the address bar. That happened in all 30 tries with the tabs up to 50 ms apart, in 4 of 10 at 100 ms, and in none of 20 at 200 ms or more.
+
+### For the owner to decide
+
+- **Should Undo end a drag that's still held?** On a first visit, under Escape, I dragged from E6 over F6 and G6 up to G2, pressed U, and moved on to G1. U cleared the path, as README.md says. The next step then drew E6, E5, E4, F4, F3, F2, G2, G1, as a tap on G2 would have, straight through the ghost.
+- **Should a drag stop when no mouse button is down?** I pressed on D1, at the end of the safe way, and withheld the release. Just hovering over G4 then cut the path back to there, and that was saved. A context menu might swallow a release like that, but I could only fake it, so I don't count it as a bug.
+
+### Tried, with nothing found
+
+- 353 random games, in all eight rooms, played to their endings against a separate model. It agreed on the reports about marks and paths, the stars, the tile where the statue froze and the ghosts that saw it. "Certain", "sure to be safe" and the count of unsure tiles were compared wherever the model could list every answer, which was about nine games in ten.
+- Each of those galleries had the right number of ghosts and a safe route, and needed a detour. With every tile tested, 317 had one answer, and the other 36 were too large for the model.
+- 96 quick drags along the safe ways, at 8 and 15 tiles a second, with a mouse and an emulated finger. Some had rounded corners, or a processor slowed six times. No path left the tiles that were crossed.
+- Hints on mostly watched clues in about 1,200 Halls of Eyes, and a hunt for slower clues and marks in six of the worst. The slowest took 232 ms.
+- Back and Forward to a page that the browser had kept, after moves elsewhere, during a walk and with a question open. Storage that filled up and was then freed.
+- Enter held down on the bell, Hint, New gallery and Undo. Escape on a link's question, H with the mouse held on a tile, and a right click during a press.
+- A win and then a double click on "On to …", at 11 screen sizes from 320 by 568 to 1920 by 1000, including phones on their sides.
