@@ -116,7 +116,12 @@ pub fn finish(tab: BrowserTab, marks: Str) {
   wait(10s)
 }
 
+pub fn saved_progress(tab: BrowserTab) -> Progress {
+  text = tab.stored(:local, "progress") else return Progress()
+  json.try_decode<Progress>(text) else panic("the save is sound")
+}
+
 pub fn saved_game(tab: BrowserTab) -> Game? {
-  saved = try json.try_decode<Progress>(try tab.stored(:local, "progress"))
+  saved = saved_progress(tab)
   saved.game_in(saved.latest_room)
 }

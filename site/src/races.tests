@@ -1,8 +1,13 @@
 // Two tabs that act at the same moment. A browser takes a while to tell one tab what another has
 // stored, and far longer while a tab is starting up. So each tab here has a browser of its own, and
 // what they've written is only put together afterward.
+import json
 import test_tabs { BrowserTab, css, open_blank_tab, open_tab, wait }
-import ./driver { beside_par, choose, drawn, plan_escape, status }
+import ./driver { beside_par, choose, drawn, plan_escape, saved_progress, status }
+import ./rules/game { Game }
+import ./rules/helpers
+import ./rules/progress { Progress }
+import ./rules/room { Room }
 
 with test_tabs
 
@@ -10,9 +15,13 @@ fn stored(tab: BrowserTab) -> Map<Text, Text?> {
   Map.of(tab.stored_keys(:local), key => (key, tab.stored(:local, key)))
 }
 
-fn blank_tab_beside(first: BrowserTab, browser: Str = "second") -> BrowserTab {
-  second = open_blank_tab(browser: browser)
-  for key, text in stored(first) { second.store(:local, key, text) }
+fn pass_on(from: BrowserTab, to: BrowserTab) {
+  for key, text in stored(from) { to.store(:local, key, text) }
+}
+
+fn blank_tab_beside(first: BrowserTab) -> BrowserTab {
+  second = open_blank_tab(browser: "second")
+  pass_on(first, second)
   second
 }
 
@@ -87,4 +96,120 @@ test "links to two rooms can be opened at once" {
     choose(third, title)
     for witness in [tab, third] { expect shared_link(witness) == "room={name}&gallery=5" }
   }
+}
+
+// Each way that a tab comes to save something.
+type Deed = move | ring | undo | hint | win | escape | deal | link | same_link | leave | go_on
+
+// A tab that plays in `room`, and goes to `away` if it leaves.
+data Player { tab: BrowserTab, room: Room, away: Room }
+
+fn Player.act(self, deed: Deed) {
+  match deed {
+    :move => driver.tap(@tab, "B1")
+    :ring => @tab.press("b")
+    :undo => @tab.press("u")
+    :hint => driver.take_hint(@tab)
+    :win => for control in ["3. Escape", "Set off for the door"] { @tab.click(control) }
+    :escape => {
+      @tab.press("r")
+      @act(:win)
+    }
+    :deal => for control in ["New gallery", "Leave it"] { @tab.click(control) }
+    :link => @tab.visit("/?room={@away.name}&gallery=5")
+    :same_link => @tab.visit("/?room={@room.name}&gallery=1")
+    :leave => choose(@tab, @away.title)
+    :go_on => {
+      @act(:win)
+      wait(10s)
+      @tab.click(css("button", showing: "On to"))
+    }
+  }
+}
+
+// Each tab has a game that's ready to win three stars, and a statue that it can ring for or undo.
+fn open_players(first_room: Room, second_room: Room) -> (Player, Player) {
+  var ready = Progress()
+  for place in [first_room, second_room] {
+    var visit = Game(place, 1)
+    answer = helpers.peek(visit)
+    for ghost in answer.ghosts {
+      visit.mark(ghost.tile)
+      visit.aim_mark(ghost.gaze)
+    }
+
+    for tile in answer.safe_route { visit.lead_to(tile) }
+    expect ready.record(visit, ready.game_in(place))
+  }
+
+  first = open_blank_tab()
+  first.store(:local, "progress", json.encode(ready))
+  first.visit("/?room={first_room.name}&gallery=1")
+  first.click("Mute")
+  driver.tap(first, "A1")
+  second = blank_tab_beside(first)
+  second.visit("/?room={second_room.name}&gallery=1")
+  driver.tap(second, "A2")
+  pass_on(second, first)
+  (
+    Player { tab: first, room: first_room, away: :armory },
+    Player { tab: second, room: second_room, away: :ballroom },
+  )
+}
+
+// Checks the save that both tabs leave against the one that each would have left by itself.
+fn expect_nothing_lost(early: BrowserTab, late: BrowserTab, steps: fn()) {
+  before = saved_progress(early)
+  var alone = List<Progress>()
+  at_once(early, late, () => {
+    steps()
+    alone = [saved_progress(early), saved_progress(late)]
+  })
+
+  after = saved_progress(early)
+  for place in Room.all {
+    best = max(alone[0].stars_in(place), alone[1].stars_in(place))
+    expect (place, after.stars_in(place)) == (place, best)
+
+    // If both changed the room's game, either change may win.
+    changed = alone.map(it => it.game_in(place)).filter(it => it != before.game_in(place))
+    allowed = if changed.is_empty() { [before.game_in(place)] } else { changed }
+    expect (place, allowed.has(after.game_in(place))) == (place, true)
+  }
+}
+
+test "whatever two tabs do at once in different rooms, neither undoes the other" {
+  set_time_limit(600s)
+  (early, late) = open_players(:vestibule, :orangery)
+  expect_nothing_lost(early.tab, late.tab, () => {
+    early.act(each(Deed.all))
+    late.act(each(Deed.all))
+  })
+}
+
+test "whatever another tab does as a game is won in the same room, no star is lost" {
+  set_time_limit(600s)
+  (winner, other) = open_players(:vestibule, :vestibule)
+  (early, late) = each((winner, other), (other, winner))
+  expect_nothing_lost(early.tab, late.tab, () => {
+    winner.act(:win)
+    other.act(each(Deed.all))
+  })
+
+  expect saved_progress(other.tab).stars_in(:vestibule) == 3
+}
+
+test "a newcomer's tab that only goes from room to room undoes no move in any of them" {
+  set_time_limit(120s)
+  (place, is_mover_late) = (each(Room.vestibule, :crypt), each(false, true))
+  (mover, visitor) = (open_tab("/"), open_tab("/", browser: "second"))
+  (early, late) = if is_mover_late { (visitor, mover) } else { (mover, visitor) }
+  at_once(early, late, () => {
+    choose(mover, place.title)
+    driver.tap(mover, "A1")
+    for title in ["The Crypt", "The Library"] { choose(visitor, title) }
+  })
+
+  choose(visitor, place.title)
+  for tab in [mover, visitor] { expect drawn(tab, ".statue").starts_with("A1") }
 }
