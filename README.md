@@ -38,6 +38,9 @@ The brief leaves these open:
 - Choosing a room from the list never replaces a game, and shows the ending of one that's over. Choosing the room that's on the screen only closes the list, and any walk goes on. Going to another room ends the walk. "On to …" deals a new gallery if the next room's game is over.
 - A link or New gallery asks before it replaces an unfinished game that has any statue, clue, mark or path, or in which a hint was taken.
 - A tab that has missed another tab's save catches up at its next move in that room, and drops that move. Choosing that room from the list catches it up too.
+- What a tab does in one room never undoes what another does in a different room, however close together they come. If two tabs change the same room's game at the same moment, either change may win, but no star is lost.
+- Saves from earlier versions open whole, and are never written over. If a tab still has such a version open, its stars count, but its games only do in rooms that haven't been played in since.
+- If the browser won't store a move, the page says so and goes on, and tries again at the next save.
 - If the page sets aside any of a save as it opens, it says that some saved progress couldn't be read. The message stays until it's dismissed, and doesn't come back once a later move has been saved.
 - A ghost that stands on a clue, whether it's a mark, a hint or real, holds the clue's sign. A faded statue shrinks to its tile's corner.
 - Each gallery has one answer once every tile is tested, and needs a detour. A link always opens the same gallery.
@@ -73,7 +76,8 @@ These must always hold:
 
 - Whatever the page calls certain, sure, wrong or in doubt is so, and following hints always ends in the true ghosts.
 - Hints and reports tell nothing that the clues don't. Two games that differ only in their ghosts get the same ones.
-- A hinted game never earns three stars, and a star already won is never lost.
+- A hinted game never earns three stars.
+- A star that's been won is never lost to another tab, and nor is another room's game.
 - One Undo takes back exactly one change, and the pieces stand and look just as they did before it.
 - Undo never brings in anything from another room or gallery. It never takes back a clue, the count of bells, a hint or the one try.
 - In the largest room, a hint or report takes under a second, and dragging stays smooth.
@@ -121,8 +125,9 @@ The proofs cover the game's rules, which are in rules/. They leave out these par
 - Escaping earns a star, finding every ghost as well earns two, and doing both within par with no hint earns three.
 - Once a hint is counted, no move takes it back, and it costs that game only its third star. The same gallery, begun again from its link, is a new game with no hint. That the page counts each hint of kinds 1 to 3 is only tested.
 - Saving a game never lowers its room's stars, and leaves the other rooms alone. A damaged save can still lose stars.
+- However far behind a tab is, saving a game writes only that game, its stars and which room was last played. No write can replace other stars or another room's game, and a room has the most stars that any part of the save gives it. That the page stores just those parts is only tested.
 - A save is refused exactly when it would replace a game other than the one that the tab says it last saw. That the tab names the right one is only tested.
-- Visiting a room gives the game that's saved there, and never replaces a game or changes any stars. That the list of rooms does no more than visit is only tested.
+- Visiting a room leaves it with a game, and never replaces one that's been played or changes any stars. That the list of rooms does no more than visit is only tested.
 
 The proofs about all moves cover those listed in rules/lemmas/moves.stet, so add any new move there.
 
@@ -155,7 +160,8 @@ The proofs about all moves cover those listed in rules/lemmas/moves.stet, so add
 - The bell's half second, with a mouse, a finger and each key, and the message about a save that can't be read.
 - Where statues and marks may be put, and that a player's moves can win three stars in every room.
 - The rest of what the page draws and says, its mouse, touch and keyboard input, links, saving, and two tabs at once.
-- A game that's set aside leaves the stars and the other rooms' games. If the save isn't JSON of the right outline, all of it is set aside.
+- Two tabs that save at the same moment. races.tests has them do every pair of eleven things in different rooms, and each of those as the same room's game is won, with neither hearing of the other's writes.
+- A game that's set aside leaves the stars and the other rooms' games, and its room goes back to any game that an earlier version saved there. If such a version's save isn't JSON of the right outline, all of it is set aside.
 
 **Measured by hand.** In the Hall of Eyes, a hint took under 50 ms on random clues. It's slowest when nearly every clue is a watched one, and the worst that a hunt for such clues found took 0.7 s. That was the page's JavaScript on a desktop processor, and no phone was tried. A drag runs no search. With every tile tested and 1,000 changes in the history, a tap or an Undo took about 10 ms. No test fails if any of this gets slower.
 
@@ -169,7 +175,8 @@ The proofs about all moves cover those listed in rules/lemmas/moves.stet, so add
 | rules/evidence.stet, cover.stet, hint.stet | The answers that the clues allow, the search for them, and the hints. |
 | rules/history.stet | The changes that Undo can take back. |
 | rules/lemmas/ | The longer proofs, which never run. |
-| play.stet | The game and the hint that are on the screen, Undo, and saving the game. |
+| play.stet | The game and the hint that are on the screen, Undo, and when to save. |
+| saving.stet, rules/entry.stet | The browser's storage, and the parts of a save, which each have their own key. |
 | sound.stet, speaker.stet | The sounds, and the port that plays them. |
 | board/ | The SVG picture, and its input. |
 | panel/ | The controls beside it. |

@@ -11,7 +11,8 @@ limits site
   // Nor by scoring a copy, or by reading a game as it's saved.
   only site/src/play may use site/src/rules/progress.Progress.record
   only site/src/rules/ may use json.encode
-  only site/src/play, site/src/sound may use Storage
+  only site/src/saving may use site/src/rules/entry.Entry.text
+  only site/src/saving, site/src/sound may use Storage
   // Every sound goes through the Speaker port, where the tests can hear it.
   only site/src/speaker may use Media
 

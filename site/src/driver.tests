@@ -1,6 +1,7 @@
 // Steps and questions that the page's tests share.
 import json
 import test_tabs { BrowserTab, css, open_tab, wait }
+import ./rules/entry { Entry }
 import ./rules/game { Game }
 import ./rules/helpers { at }
 import ./rules/progress { Progress }
@@ -116,12 +117,37 @@ pub fn finish(tab: BrowserTab, marks: Str) {
   wait(10s)
 }
 
-pub fn saved_progress(tab: BrowserTab) -> Progress {
-  text = tab.stored(:local, "progress") else return Progress()
-  json.try_decode<Progress>(text) else panic("the save is sound")
+pub fn stored(tab: BrowserTab) -> Map<Text, Text?> {
+  Map.of(tab.stored_keys(:local), key => (key, tab.stored(:local, key)))
 }
 
-pub fn saved_game(tab: BrowserTab) -> Game? {
-  saved = saved_progress(tab)
-  saved.game_in(saved.latest_room)
+// Gives a tab all that's stored in another browser.
+pub fn pass_on(from: BrowserTab, to: BrowserTab, is_heard: Bool = true) {
+  for key, text in stored(from) { to.store(:local, key, text, is_heard: is_heard) }
 }
+
+// Replaces some text wherever it's stored, as another tab might.
+pub fn forge(tab: BrowserTab, honest: Str, forged: Str, is_heard: Bool = true) {
+  before = stored(tab)
+  for key, text in before {
+    tab.store(:local, key, text?.replace(honest, forged), is_heard: is_heard)
+  }
+
+  expect stored(tab) != before
+}
+
+// A save in one piece, as the page's earlier versions wrote it.
+pub fn old_save_of(games: [Game]) -> Text {
+  json.encode(Progress().plus(games.flat_map(it => [Entry.played(it), :latest_room(it.room)])))
+}
+
+pub fn saved_progress(tab: BrowserTab) -> Progress {
+  old_save = json.try_decode<Progress>(tab.stored(:local, "progress") else "\{}")
+    else panic("the save is sound")
+  keys = tab.stored_keys(:local).filter(key => key.starts_with("progress/"))
+  old_save.plus(keys.map(key => {
+    Entry.read(key, tab.stored(:local, key) else "") else panic("the save is sound")
+  }))
+}
+
+pub fn saved_game(tab: BrowserTab) -> Game? { saved_progress(tab).latest_game() }

@@ -1,7 +1,5 @@
 // The game that's on the screen, and what the player's taps and drags do to it.
-import storage
 import widgets/dialog
-import widgets/toasts
 import ./rules/evidence { Evidence, Lineup }
 import ./rules/game { Game }
 import ./rules/hint { Hint }
@@ -10,11 +8,11 @@ import ./rules/progress { Progress }
 import ./rules/room { Room }
 import ./rules/tile { Tile }
 import ./rules/verdict
+import ./saving
 import ./sound
 
 // Everyone gets the same gallery on their first visit to a room.
 const first_seed = 1
-const save_key = "progress"
 const step_time = 300ms
 const swing_time = 500ms
 
@@ -26,16 +24,10 @@ pub table Tool | label: Str {
   escape       | "Escape"
 }
 
-live saved = storage.slot(
-  save_key,
-  Progress(),
-  from_text: Progress.read,
-  on.outside_change: follow_other_tab(),
-)
-
+live saved = saving.shared_progress(on.outside_change: follow_other_tab())
 live progress = @saved.value
 
-pub var game = @progress.game_in(@progress.latest_room) else first_game()
+pub var game = @progress.latest_game() else first_game()
 pub var tool = Tool.statues
 
 var history = History()
@@ -78,14 +70,6 @@ fn first_game() -> Game {
   first
 }
 
-// The next save writes only what was read, so the message doesn't outlast it.
-task report_damaged_save {
-  text = Storage.get(:local, save_key) else return
-  if not Progress.reads_whole(text) {
-    toasts.show("Some saved progress couldn't be read.", kind: :warning, duration: 0s)
-  }
-}
-
 fn follow_other_tab() {
   if @progress.game_in(@game.room) is some(theirs) and theirs != @game { show(theirs) }
 }
@@ -101,8 +85,10 @@ pub fn enter(room: Room) {
     catch_up()
   } else {
     // A newcomer's game isn't saved until its first move.
-    if saved_game(@game.room) is none { _ = save(@game, none) }
-    show(@saved.change(it => it.visit(room, first_seed)))
+    @saved.read_again()
+    if saved_game(@game.room) is none { @saved.write([:offered(@game)]) }
+    @saved.write(@progress.visit(room, first_seed))
+    show(saved_game(room) else panic("a room that's been visited has a game"))
   }
 }
 
@@ -130,7 +116,12 @@ pub fn open(next: Game, seen: Game?) -> Bool {
 
 // If another tab has saved something else in place of `seen`, this shows that and returns false.
 fn save(next: Game, seen: Game?) -> Bool {
-  if @saved.change(it => it.record(next, seen)) { return true }
+  @saved.read_again()
+  if @progress.record(next, seen) is some(entries) {
+    @saved.write(entries)
+    return true
+  }
+
   show(@progress.game_in(next.room) else panic("only a saved game can be in the way"))
   false
 }

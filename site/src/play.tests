@@ -1,3 +1,4 @@
+import json
 import test_tabs { BrowserTab, css, open_blank_tab, open_tab, wait }
 import ./driver { beside_par, drawn, hint_words, open_vestibule, plan_escape }
 
@@ -64,7 +65,7 @@ fn ring_elsewhere(sleeper: BrowserTab, seed: Int) -> Game? {
   other.click("Mute")
   driver.tap(other, "A2 G2")
   other.click("Ring the bell")
-  sleeper.store(:local, "progress", other.stored(:local, "progress"), is_heard: false)
+  driver.pass_on(other, sleeper, is_heard: false)
   driver.saved_game(other)
 }
 
@@ -110,10 +111,10 @@ test "missing a save in another room doesn't hold up a move, or lose that room's
   sleeper.click("Mute")
   plan_escape(sleeper, "G6 G1 D1")
   other = open_blank_tab(browser: "other")
-  other.store(:local, "progress", sleeper.stored(:local, "progress"))
+  driver.pass_on(sleeper, other)
   other.visit("/?room=cloister&gallery=1")
   driver.tap(other, "A1")
-  sleeper.store(:local, "progress", other.stored(:local, "progress"), is_heard: false)
+  driver.pass_on(other, sleeper, is_heard: false)
   sleeper.click("Set off for the door")
   wait(1s)
   expect driver.status(sleeper) == "Hold your breath…"
@@ -164,6 +165,35 @@ test "a game that the page's first version saved still opens" {
   expect drawn(tab, ".statue") == "F1 D3 B4" and drawn(tab, ".clue.watched") == "D3 B4"
 }
 
+// The last version that saved in one piece wrote this.
+const one_piece_save: Str = embed "one_piece_save.json"
+
+test "a save in one piece opens whole, and is all still there after a move" {
+  tab = open_with_save(one_piece_save, "/")
+  for statues in ["A1", "A1 B1"] {
+    expect tab.texts(css(".placard h2")) == ["The Orangery"] and tab.count(css(".toast")) == 0
+    expect drawn(tab, ".statue") == statues and drawn(tab, ".clue.watched") == "A1"
+    expect beside_par(tab) == "1 / par 7, hint taken"
+    tab.click("Rooms")
+    expect tab.is_visible("The Vestibule, 1 ghost, 3 of 3 stars")
+    tab.press("escape")
+    driver.tap(tab, "B1")
+    tab.reload()
+  }
+
+  driver.choose(tab, "The Vestibule")
+  expect driver.status(tab) == "A flawless escape"
+}
+
+test "stars that an earlier version wins in a tab that's still open are kept" {
+  tab = open_vestibule()
+  driver.tap(tab, "A1")
+  tab.store(:local, "progress", one_piece_save)
+  driver.tap(tab, "B1")
+  tab.click("Rooms")
+  expect tab.is_visible("The Vestibule, 1 ghost, 3 of 3 stars") and drawn(tab, ".statue") == "A1 B1"
+}
+
 const damage_report = "Some saved progress couldn't be read."
 
 fn open_with_save(text: Str?, address: Str) -> BrowserTab {
@@ -204,37 +234,45 @@ test "a first visit and a sound save bring no message" {
   expect tab.count(css(".toast")) == 0
 }
 
+// Returns a tab that has the same progress, either as it's saved now or in the old single piece.
+fn in_each_form(tab: BrowserTab) -> BrowserTab {
+  if each(true, false) { return tab }
+  older = open_blank_tab(browser: "older")
+  older.store(:local, "progress", json.encode(driver.saved_progress(tab)))
+  older.visit("/")
+  older
+}
+
 test "a saved game that breaks the rules is set aside" {
   (honest, forged) = each((`"west"`, `"north"`), (`"is_watched":true`, `"is_watched":false`))
-  tab = open_tab("/")
-  tab.click("Ring the bell")
-  text = tab.stored(:local, "progress") else panic("the bell was saved")
-  tab.store(:local, "progress", text.replace(honest, forged))
+  tab = in_each_form(driver.open_rung_vestibule())
+  driver.forge(tab, honest, forged)
   tab.reload()
   expect drawn(tab, ".clue") == "" and tab.is_visible("0 / par 4")
 }
 
 test "a saved game is set aside if its ghost looks a way that the room doesn't allow" {
   (gaze, is_allowed) = each(("west", true), ("southwest", false))
-  save = open_vestibule().stored(:local, "progress") else panic("gathering was saved")
-  forged = save.replace(`{"x":5,"y":3},"gaze":"west"`, `{"x":0,"y":3},"gaze":"` + gaze + `"`)
-  expect forged != save
-  expect open_with_save(forged, "/").is_visible(damage_report) == not is_allowed
+  tab = in_each_form(open_vestibule())
+  driver.forge(tab, `{"x":5,"y":3},"gaze":"west"`, `{"x":0,"y":3},"gaze":"` + gaze + `"`)
+  tab.reload()
+  expect tab.is_visible(damage_report) == not is_allowed
 }
 
 test "a saved game that's set aside doesn't take the player's stars with it" {
-  tab = open_vestibule()
-  plan_escape(tab, "G6 G1 D1")
-  click_through(tab, "Mute, then Set off for the door")
-  text = tab.stored(:local, "progress") else panic("the walk was saved")
-  tab.store(:local, "progress", text.replace(`"west"`, `"upward"`))
+  winner = open_vestibule()
+  plan_escape(winner, "G6 G1 D1")
+  click_through(winner, "Mute, then Set off for the door")
+  tab = in_each_form(winner)
+  driver.forge(tab, `"west"`, `"upward"`)
   tab.reload()
   tab.click("Rooms")
   expect tab.has_text(css("dialog"), "You have 3 of 24 stars.")
 }
 
 // Three rooms with a win in the first, and a bell rung in each of the others.
-fn save_three_rooms(tab: BrowserTab) -> Text {
+fn play_three_rooms() -> BrowserTab {
+  tab = open_vestibule()
   plan_escape(tab, "G6 G1 D1")
   click_through(tab, "Mute, then Set off for the door")
   for place in ["orangery", "cloister"] {
@@ -243,10 +281,10 @@ fn save_three_rooms(tab: BrowserTab) -> Text {
     tab.click("Ring the bell")
   }
 
-  tab.stored(:local, "progress") else panic("the games were saved")
+  tab
 }
 
-test "whatever is wrong with one room's save, the stars and the other rooms' games are kept" {
+test "whatever is wrong with one room in an old save, the stars and the other rooms' games are kept" {
   set_time_limit(120s)
 
   // Without the Cloister's game to go back to, the page opens on the Vestibule's.
@@ -254,17 +292,17 @@ test "whatever is wrong with one room's save, the stars and the other rooms' gam
     (`"room":"cloister"`, `"room":"crypt"`, "The Vestibule"),
     (`"room":"cloister","seed":1`, `"room":"cloister","seed":"one"`, "The Vestibule"),
     (`"columns":7,"rows":7`, `"columns":7,"rows":2`, "The Vestibule"),
-    (`["cloister",0]`, `["cloister",4]`, "The Cloister"),
+    (`["vestibule",3]`, `["vestibule",3],["cloister",4]`, "The Cloister"),
     (`["cloister",{`, `["crypt",{`, "The Cloister"),
     (`"latest_room":"cloister"`, `"latest_room":"attic"`, "The Vestibule"),
     (`"cloister"`, `"attic"`, "The Vestibule"),
   )
 
-  tab = open_vestibule()
-  text = save_three_rooms(tab)
+  text = json.encode(driver.saved_progress(play_three_rooms()))
   expect text.contains(honest)
+  tab = open_blank_tab(browser: "older")
   tab.store(:local, "progress", text.replace(honest, damaged))
-  tab.reload()
+  tab.visit("/")
   expect tab.texts(css(".placard h2")) == [opens_on] and tab.is_visible(damage_report)
   tab.visit("/?room=orangery&gallery=1")
   expect drawn(tab, ".clue") == "A1"
@@ -276,6 +314,61 @@ test "whatever is wrong with one room's save, the stars and the other rooms' gam
   tab.click("Rooms")
   expect tab.has_text(css("dialog"), "You have 3 of 24 stars.")
   expect tab.stored_keys(:local).any(key => (tab.stored(:local, key) else "").contains(damaged))
+}
+
+test "a damaged part of a save is set aside, and costs nothing else" {
+  set_time_limit(120s)
+  (key, opens_on, stars) = each(
+    ("progress/cloister/played", "The Vestibule", 3),
+    ("progress/vestibule/played", "The Cloister", 3),
+    ("progress/vestibule/won-3", "The Cloister", 0),
+    ("progress/latest-room", "The Vestibule", 3),
+  )
+
+  tab = play_three_rooms()
+  text = tab.stored(:local, key) else panic("that part was saved")
+  misplaced = tab.stored(:local, "progress/orangery/played") else panic("that game was saved")
+  damaged: Text = each(text[..text.size - 5], misplaced[..])
+  tab.store(:local, key, damaged)
+  tab.reload()
+  expect tab.texts(css(".placard h2")) == [opens_on] and tab.is_visible(damage_report)
+  tab.visit("/?room=orangery&gallery=1")
+  expect drawn(tab, ".clue") == "A1" and tab.is_visible(damage_report)
+
+  driver.tap(tab, "B1")
+  tab.reload()
+  expect not tab.is_visible(damage_report) and tab.stored(:local, "unread/{key}") == damaged
+  tab.click("Rooms")
+  expect tab.has_text(css("dialog"), "You have {stars} of 24 stars.")
+}
+
+test "the page says when it can't save, and saves every room's progress once it can" {
+  failure_report = "Your changes couldn't be saved on this device."
+  tab = open_vestibule()
+  tab.click("Mute")
+  tab.set_storage_full(true)
+  plan_escape(tab, "G6 G1 D1")
+  click_through(tab, "Set off for the door, then On to The Cloister")
+  expect tab.count(css(".toast")) == 1 and tab.is_visible(failure_report)
+  tab.set_storage_full(false)
+  driver.tap(tab, "A1")
+  wait(1s)
+  expect not tab.is_visible(failure_report)
+  tab.reload()
+  expect drawn(tab, ".statue") == "A1"
+  click_through(tab, "Rooms, then The Vestibule, 1 ghost, 3 of 3 stars")
+  expect driver.status(tab) == "A flawless escape"
+}
+
+test "a move that couldn't be saved is never saved over another tab's later game" {
+  sleeper = open_vestibule()
+  sleeper.set_storage_full(true)
+  driver.tap(sleeper, "A1")
+  driver.choose(sleeper, "The Cloister")
+  sleeper.set_storage_full(false)
+  newer = ring_elsewhere(sleeper, 1)
+  driver.tap(sleeper, "B1")
+  expect driver.saved_progress(sleeper).game_in(:vestibule) == newer
 }
 
 test "the game goes on when nothing can be saved" {
@@ -374,17 +467,14 @@ test "a tab that has fallen behind catches up before it gives a hint, even a sec
 test "a tab that slept through a hint can't earn three stars" {
   sleeper = driver.open_rung_vestibule()
   plan_escape(sleeper, "G6 G1 D1")
-  unhinted = sleeper.stored(:local, "progress") else panic("moves were made")
-  hinted = unhinted.replace(`"is_hinted":false`, `"is_hinted":true`)
-  sleeper.store(:local, "progress", hinted, is_heard: false)
+  driver.forge(sleeper, `"is_hinted":false`, `"is_hinted":true`, is_heard: false)
   click_through(sleeper, "Set off for the door, then Set off for the door")
   expect sleeper.count(css(".won")) == 2
 }
 
 test "a hint doesn't outlast a fresh start in the same gallery, which hasn't paid for it" {
   tab = open_vestibule()
-  unhinted = tab.stored(:local, "progress")
   driver.take_hint(tab)
-  tab.store(:local, "progress", unhinted)
+  driver.forge(tab, `"is_hinted":true`, `"is_hinted":false`)
   expect hint_words(tab) == "" and beside_par(tab) == "0 / par 4"
 }

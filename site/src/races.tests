@@ -1,23 +1,14 @@
 // Two tabs that act at the same moment. A browser takes a while to tell one tab what another has
 // stored, and far longer while a tab is starting up. So each tab here has a browser of its own, and
 // what they've written is only put together afterward.
-import json
 import test_tabs { BrowserTab, css, open_blank_tab, open_tab, wait }
-import ./driver { beside_par, choose, drawn, plan_escape, saved_progress, status }
+import ./driver { beside_par, choose, drawn, pass_on, plan_escape, saved_progress, status, stored }
 import ./rules/game { Game }
 import ./rules/helpers
 import ./rules/progress { Progress }
 import ./rules/room { Room }
 
 with test_tabs
-
-fn stored(tab: BrowserTab) -> Map<Text, Text?> {
-  Map.of(tab.stored_keys(:local), key => (key, tab.stored(:local, key)))
-}
-
-fn pass_on(from: BrowserTab, to: BrowserTab) {
-  for key, text in stored(from) { to.store(:local, key, text) }
-}
 
 fn blank_tab_beside(first: BrowserTab) -> BrowserTab {
   second = open_blank_tab(browser: "second")
@@ -129,7 +120,7 @@ fn Player.act(self, deed: Deed) {
 
 // Each tab has a game that's ready to win three stars, and a statue that it can ring for or undo.
 fn open_players(first_room: Room, second_room: Room) -> (Player, Player) {
-  var ready = Progress()
+  var ready = List<Game>()
   for place in [first_room, second_room] {
     var visit = Game(place, 1)
     answer = helpers.peek(visit)
@@ -139,11 +130,11 @@ fn open_players(first_room: Room, second_room: Room) -> (Player, Player) {
     }
 
     for tile in answer.safe_route { visit.lead_to(tile) }
-    expect ready.record(visit, ready.game_in(place))
+    ready.push(visit)
   }
 
   first = open_blank_tab()
-  first.store(:local, "progress", json.encode(ready))
+  first.store(:local, "progress", driver.old_save_of(ready))
   first.visit("/?room={first_room.name}&gallery=1")
   first.click("Mute")
   driver.tap(first, "A1")

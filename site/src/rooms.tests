@@ -97,9 +97,9 @@ test "whatever point a game has reached, choosing its own room only closes the l
 
   // Another tab has played since, so even saving the same game again would show.
   _ = open_tab("/?room=cloister&gallery=1")
-  before = (tab.screen(), tab.stored(:local, "progress"))
+  before = (tab.screen(), driver.stored(tab))
   choose(tab, "The Vestibule")
-  expect (tab.screen(), tab.stored(:local, "progress")) == before
+  expect (tab.screen(), driver.stored(tab)) == before
 }
 
 test "a walk goes on if its own room is chosen, and keeps its ghosts hidden to the end" {

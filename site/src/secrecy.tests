@@ -6,7 +6,6 @@ import test_tabs { BrowserTab, css, open_blank_tab, wait }
 import ./driver { status, tile_selector }
 import ./rules/game { Game }
 import ./rules/helpers { ghost_at }
-import ./rules/progress { Progress }
 import ./speaker { Recorder, Speaker }
 
 with test_tabs, Speaker = Recorder {}
@@ -26,10 +25,8 @@ const attributes = """
 data Worlds { right: BrowserTab, wrong: BrowserTab }
 
 fn open_world(visit: Game, browser: Str) -> BrowserTab {
-  var saved = Progress()
-  expect saved.record(visit, none)
   tab = open_blank_tab(browser: browser)
-  tab.store(:local, "progress", json.encode(saved))
+  tab.store(:local, "progress", driver.old_save_of([visit]))
   tab.visit("/")
   expect driver.saved_game(tab) == visit
   tab

@@ -158,7 +158,7 @@ test "Undo in a tab that has fallen behind only catches it up" {
   tap(sleeper, "A1 B1")
   other = open_tab("/?room=cloister&gallery={each(1, 2)}", browser: "other")
   tap(other, "C1")
-  sleeper.store(:local, "progress", other.stored(:local, "progress"), is_heard: false)
+  driver.pass_on(other, sleeper, is_heard: false)
   sleeper.click("Undo")
   expect saved_game(sleeper) == saved_game(other)
   expect drawn(sleeper, ".statue") == "C1" and sleeper.is_disabled("Undo")
@@ -194,10 +194,10 @@ test "missing a save in another room costs no history, and Undo keeps that room'
   sleeper = open_muted("cloister")
   tap(sleeper, "A1 B1")
   other = open_tab("/", browser: "other")
-  other.store(:local, "progress", sleeper.stored(:local, "progress"))
+  driver.pass_on(sleeper, other)
   other.visit("/?room=vestibule&gallery=2")
   tap(other, "C1")
-  sleeper.store(:local, "progress", other.stored(:local, "progress"), is_heard: false)
+  driver.pass_on(other, sleeper, is_heard: false)
   for expected in ["A1", ""] {
     sleeper.click("Undo")
     expect drawn(sleeper, ".statue") == expected

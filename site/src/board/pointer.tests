@@ -1,9 +1,7 @@
-import json
 import test_tabs { BrowserTab, css, open_blank_tab, open_tab, wait }
 import ../driver { drawn, open_vestibule, tap, tile_selector }
 import ../rules/game { Game }
 import ../rules/helpers
-import ../rules/progress { Progress }
 import ../rules/sight
 
 with test_tabs
@@ -130,15 +128,14 @@ test "a mark and the path follow a drag in a gallery where the search is at its 
   start = Game(:hall_of_eyes, 284)
   (plan, answer) = (start.gallery.floor, helpers.peek(start))
   watched = plan.open_tiles().filter(tile => sight.is_seen(tile, answer.ghosts, plan.pillars))
-  var visit = helpers.tested(start, watched.map(tile => tile.name()).join(",")), saved = Progress()
+  var visit = helpers.tested(start, watched.map(tile => tile.name()).join(","))
   for ghost in answer.ghosts {
     visit.mark(ghost.tile)
     visit.aim_mark(ghost.gaze)
   }
 
-  expect saved.record(visit, none)
   tab = open_blank_tab()
-  tab.store(:local, "progress", json.encode(saved))
+  tab.store(:local, "progress", driver.old_save_of([visit]))
   tab.visit("/")
   tab.click("Hint")
   expect driver.hint_words(tab).starts_with("In doubt")

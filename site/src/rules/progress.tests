@@ -9,7 +9,7 @@ test "salvaging a sound save loses nothing" (places: List<Room>) {
     var visit = Game(place, 1)
     visit.set_out(at("A1"))
     visit.ring()
-    expect saved.record(visit, saved.game_in(place))
+    saved = saved.plus(saved.record(visit, saved.game_in(place)) else panic("it was seen"))
     saved.best[place] = Int(place) % 4
   }
 
@@ -28,6 +28,6 @@ test "a hint is saved with its game, and a save from before hints has none" {
 
   var hinted = copy earlier
   hinted.take_hint()
-  expect saved.record(hinted, earlier)
+  saved = saved.plus(saved.record(hinted, earlier) else panic("it was seen"))
   expect Progress.read(json.encode(saved))?.game_in(:vestibule) == hinted and hinted.is_hinted
 }
