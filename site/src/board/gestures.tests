@@ -1,6 +1,10 @@
 // The pieces change only as the player's own taps and drags say.
-import test_tabs { BrowserTab, css, open_blank_tab, wait }
+import random
+import test_tabs { BrowserTab, css, open_blank_tab, open_tab, wait }
 import ../driver { status, tile_selector }
+import ../rules/game { Game }
+import ../rules/helpers { tiles }
+import ../rules/room { Room }
 import ../rules/tile { Tile }
 
 with test_tabs
@@ -93,4 +97,97 @@ test "a drag from the entrance over a tapped tile keeps that tile" {
   hand.tap("D6")
   hand.drag("E6", "D6 D5")
   expect hand.path() == "E6 D6 D5"
+}
+
+// The model has no search, so it can only add the tile that's under the pointer.
+test "any drag from the path that goes a tile at a time adds only the tiles that it crosses" {
+  set_time_limit(300s)
+  (pointer, place) = each((Pointer.mouse, Room.orangery), (:mouse, :crypt), (:finger, :vestibule))
+  hand = open_with(pointer, "/?room={place.name}&gallery=1", "3. Escape")
+  floor = Game(place, 1).gallery.floor
+  var rng = random.new(Int(place))
+  for _ in 0..12 {
+    open_tiles = floor.open_tiles()
+    hand.tap(open_tiles[rng.below(open_tiles.size)].name())
+    var expected = tiles(hand.path())
+    expected.truncate(expected.size - rng.below(min(3, expected.size)))
+    var here = expected[expected.size - 1]
+    hand.press(here.name())
+    for _ in 0..8 {
+      neighbors = here.neighbors().filter(tile => floor.contains(tile))
+      here = neighbors[rng.below(neighbors.size)]
+      if expected.find(here) is some(index) {
+        expected.truncate(index + 1)
+      } else if floor.is_open(here) and here.steps_to(expected[expected.size - 1]) == 1 {
+        expected.push(here)
+      }
+
+      hand.move(here.name())
+      expect hand.path() == expected.map(tile => tile.name()).join(" ")
+    }
+
+    hand.lift()
+  }
+}
+
+// F5 has a pillar.
+test "the path waits for a drag that has crossed a pillar to come back" {
+  set_time_limit(120s)
+  hand = open_with(each(Pointer.all), "/", "3. Escape")
+  hand.press("E6")
+  hand.move("F6 F5 F4 G4 G5")
+  expect hand.path() == "E6 F6"
+  hand.move("G6 G5")
+  expect hand.path() == "E6 F6 G6 G5"
+}
+
+test "a drag that skips tiles, or begins off the path, is joined up by a shortest way" {
+  set_time_limit(120s)
+  (from, through, expected) = each(
+    ("E6", "G6 G3", "E6 F6 G6 G5 G4 G3"),
+    ("G6", "G5", "E6 F6 G6 G5"),
+    ("F5", "G5", "E6 F6 G6 G5"),
+  )
+
+  hand = open_with(:mouse, "/", "3. Escape")
+  hand.drag(from, through)
+  expect hand.path() == expected
+}
+
+test "a tile that a drag crosses in its first few pixels counts" {
+  set_time_limit(120s)
+  hand = open_with(:mouse, "/", "3. Escape")
+  hand.tab.point_at(square("E6"), 1.0, 1.0)
+  hand.tab.pointer_down()
+  hand.tab.point_at(square("E6"), -2.0, 1.0)
+  hand.move("D5")
+  expect hand.path() == "E6 D6 D5"
+}
+
+// Enter taps the tile where the drag began, since that has the focus.
+test "a drag doesn't join up a gap that a key has left behind it" {
+  set_time_limit(120s)
+  (key, expected) = each(("enter", "E6"), ("1", "E6 F6 G6"))
+  hand = open_with(:mouse, "/", "3. Escape")
+  hand.press("E6")
+  hand.move("F6 G6")
+  hand.tab.press(key)
+  hand.move("G5 G4")
+  hand.tab.press("3")
+  hand.move("G3")
+  hand.lift()
+  expect hand.path() == expected
+}
+
+test "a drag ends when another tab changes the game under it" {
+  set_time_limit(120s)
+  hand = open_with(:mouse, "/", "3. Escape")
+  other = Hand { tab: open_tab("/"), pointer: :mouse }
+  other.tab.click("3. Escape")
+  hand.tap("G6")
+  hand.press("G6")
+  other.tap("E6 D6")
+  hand.move(each("", "G5 G4"))
+  hand.lift()
+  expect hand.path() == "E6 D6"
 }
