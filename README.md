@@ -45,6 +45,12 @@ The brief leaves these open:
 - A ghost that stands on a clue, whether it's a mark, a hint or real, holds the clue's sign. A faded statue shrinks to its tile's corner.
 - Each gallery has one answer once every tile is tested, and needs a detour. A link always opens the same gallery.
 
+**Taps and drags**
+
+- A drag that begins on the path and goes from tile to neighboring tile adds only the tiles that it crosses, and going back rubs the path out. If it crosses a pillar, the path waits until the pointer is back on it or next to its end.
+- A tap, or a drag that skips tiles or begins off the path, is joined up by a shortest way.
+- A drag ends if the tab shows another room or gallery, or takes up another tab's move.
+
 **Answers, reports and hints**
 
 An *answer* is the room's exact number of ghosts, on different open tiles, looking ways that the room allows. Together they see every watched clue, but no safe clue, nor the entrance or door tile. Nothing else counts. An open tile is *in doubt* if one answer sees it and another doesn't. *Reading order* is row by row from the door's wall, left to right.
@@ -78,6 +84,7 @@ These must always hold:
 - Hints and reports tell nothing that the clues don't. Two games that differ only in their ghosts get the same ones.
 - A hinted game never earns three stars.
 - A star that's been won is never lost to another tab, and nor is another room's game.
+- The pieces change only as the player's own taps, drags, keys and buttons say.
 - One Undo takes back exactly one change, and the pieces stand and look just as they did before it.
 - Undo never brings in anything from another room or gallery. It never takes back a clue, the count of bells, a hint or the one try.
 - In the largest room, a hint or report takes under a second, and dragging stays smooth.
@@ -103,6 +110,7 @@ The proofs cover the game's rules, which are in rules/. They leave out these par
 
 - No move shifts a ghost, and none changes a game whose statue has set off.
 - A move with one tool never changes another tool's pieces, though Undo may change any.
+- The move that takes the path one step adds no tile but that one, and does add it if it's open, next to the end and not on the path. That a drag to a neighboring tile makes that move is only tested.
 - No move gives the ghosts away, beyond a bell's clues and the outcome of the walk. Two games that differ only in their ghosts get the same warnings, reports and hints.
 - Undo restores exactly the earlier statues, poses, marks, current mark and path. Clues, bells and hints stay, and nothing comes in from another room or gallery.
 - One Undo takes back the last change, and a second takes back the one before. Going further back is only tested.
@@ -140,7 +148,7 @@ The proofs about all moves cover those listed in rules/lemmas/moves.stet, so add
 **Checked as it runs**
 
 - Every gallery has an unwatched route from its entrance to its door. The search for it isn't proved, so its answer is checked on every call, and it's proved that no gallery is made without a route that passes.
-- The player's path never skips a tile or enters a pillar. That too is checked on every call that extends it.
+- The player's path never skips a tile or enters a pillar. That too is checked on every call that joins it up by a shortest way, and proved for every other move.
 - A saved game is set aside if it has a false clue, the wrong number of ghosts, a gaze that its room doesn't allow or no safe route. Having one answer isn't checked again, and nor is where its marks stand.
 
 **Only tested**
@@ -153,6 +161,7 @@ The proofs about all moves cover those listed in rules/lemmas/moves.stet, so add
 - Answers and hints agree with a slow model that lists every answer, in every room. Following hints from random clues and marks reaches the real ghosts.
 - When a hint asks, stays and goes, in one tab and in two, and its words and signs.
 - Undo agrees with a plain list of the earlier pieces, on random moves and drags, and goes back 1,000 changes. The tool that it brings up, and what it does with two tabs, a sleeping tab and full storage.
+- Random drags, with a mouse and a finger, draw the same path as a model that has no search.
 - The phone's first screen, in every room and under every tool, and that Undo stays where it is as it changes the tool.
 - Only footsteps play during a walk, and its outcome plays once, at its end. A walk that's left plays no more.
 - Only a watched statue has the frozen figure, and a blocked one ends up ahead of where it stood.

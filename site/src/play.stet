@@ -34,6 +34,14 @@ var history = History()
 pub live can_undo = @stage == :planning and @history.can_undo(@game)
 pub var has_just_undone = false
 
+// `held` is where the piece that's dragged stands now, which lags the pointer while that's over a
+// pillar. `last` is the last tile that the pointer was over.
+type Drag { tool: Tool, held: Tile, last: Tile, has_begun: Bool = false }
+
+// A press is a drag from the start, though it may turn out to be a tap.
+var drag: Drag? = none
+pub live is_dragging = @drag is not none
+
 // How far the led statue has got, while it's on its way.
 var steps_walked: Int? = none
 
@@ -130,6 +138,7 @@ fn save(next: Game, seen: Game?) -> Bool {
 fn show(next: Game) {
   set_off.stop()
   @steps_walked = none
+  end_drag()
   @history = History()
   if (next.room, next.seed) != (@game.room, @game.seed) { @tool = :statues }
   set_game(next)
@@ -193,19 +202,37 @@ pub fn tap(tile: Tile) {
   }
 }
 
-// Returns whether anything followed the pointer.
-pub fn drag(from: Tile, to: Tile) -> Bool {
-  match @tool {
-    :statues => place_statue(it => it.carry_statue(from, to), is_dragged: true)
-    :ghosts => make_move(it => it.carry_mark(from, to), is_dragged: true)
-    :escape => make_move(it => {
-      it.lead_to(from)
-      it.lead_to(to)
-    }, is_dragged: true)
-  }
+pub fn begin_drag(tile: Tile) {
+  end_drag()
+  @drag = Drag { tool: @tool, held: tile, last: tile }
 }
 
-pub fn end_drag() { @history.end_drag(@game) }
+pub fn drag_to(tile: Tile) {
+  so_far = copy @drag else return
+  if tile == so_far.last { return }
+  @drag = Drag { ..so_far, last: tile, has_begun: true }
+  if so_far.tool != @tool { return }
+  has_followed = match @tool {
+    :statues => place_statue(it => it.carry_statue(so_far.held, tile), is_dragged: true)
+    :ghosts => make_move(it => it.carry_mark(so_far.held, tile), is_dragged: true)
+    :escape => make_move(it => draw_path(edit it, so_far, tile), is_dragged: true)
+  }
+
+  if has_followed and edit @drag is some(going_on) { going_on.held = tile }
+}
+
+// A drag begins as a tap on its first tile would. Once it's on the path, only the tiles that it
+// skips are joined up, since any other way might be a watched one that the player didn't choose.
+fn draw_path(edit next: Game, so_far: Drag, tile: Tile) {
+  if not so_far.has_begun { next.lead_to(so_far.last) }
+  has_met_path = so_far.has_begun or next.path.has(so_far.last)
+  if has_met_path and so_far.last.steps_to(tile) == 1 { next.step_to(tile) } else { next.lead_to(tile) }
+}
+
+pub fn end_drag() {
+  @drag = none
+  @history.end_drag(@game)
+}
 
 // The bell takes no presses while it swings, so that a double click spends only one.
 pub action ring() {

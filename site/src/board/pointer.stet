@@ -1,5 +1,5 @@
 // Tells a tap on the board from a drag across it.
-import ../play { Tool }
+import ../play
 import ../rules/tile { Tile }
 import ./layout
 
@@ -9,38 +9,49 @@ const slack = 5.0
 // The click that ends a press comes within this many milliseconds of its release.
 const click_delay = 400.0
 
-// `tile` is where the piece that's held stands now, which lags the pointer while that's over a
-// pillar. `x` and `y` are where in the window the pointer was pressed.
-type Grip { pointer: Int, tool: Tool, tile: Tile, x: F64, y: F64 }
+// `tile` is the one that was pressed, and `x` and `y` are where in the window.
+type Grip { pointer: Int, tile: Tile, x: F64, y: F64 }
 
 var grip: Grip? = none
+
+// The tiles that the pointer has crossed within the slack, which count if it goes further.
+var slipped_over = List<Tile>()
 var has_dragged = false
 var released_at = 0.0
 
 pub fn press(event: PointerEvent, tile: Tile) {
   if event.button != 0 { return }
-
-  // Drags are parted here, and not at a release, since a second finger can take over without one.
-  play.end_drag()
-  @grip = Grip { pointer: event.id, tool: play.tool, tile, x: event.client_x, y: event.client_y }
+  play.begin_drag(tile)
+  @grip = Grip { pointer: event.id, tile, x: event.client_x, y: event.client_y }
+  @slipped_over.clear()
   @has_dragged = false
 }
 
 // The event has to be measured from the whole picture.
 pub fn move(event: PointerEvent) {
   held = @grip else return
-  if held.pointer != event.id or held.tool != play.tool { return }
+  if held.pointer != event.id { return }
   floor = play.game.gallery.floor
   under = layout.tile_at(floor, event.x / event.width, event.y / event.height)
-  has_only_slipped = (event.client_x - held.x).hypot(event.client_y - held.y) <= slack
-  if under == held.tile or (has_only_slipped and not @has_dragged) { return }
+  if not @has_dragged {
+    if under == held.tile { return @slipped_over.clear() }
+    if (event.client_x - held.x).hypot(event.client_y - held.y) <= slack {
+      if under is some(tile) { @slipped_over.push(tile) }
+      return
+    }
 
-  // It's a drag now, whether or not anything can follow the pointer.
-  @has_dragged = true
-  if under is some(tile) and play.drag(held.tile, tile) { @grip = Grip { ..held, tile } }
+    // It's a drag now, whether or not anything can follow the pointer.
+    @has_dragged = true
+    for tile in @slipped_over { play.drag_to(tile) }
+  }
+
+  if under is some(tile) { play.drag_to(tile) }
 }
 
 pub fn release(event: PointerEvent) {
+  // Letting go of a drag that something else has ended isn't a tap.
+  if @grip is not none and not play.is_dragging { @has_dragged = true }
+  play.end_drag()
   @grip = none
   @released_at = event.time_stamp
 }

@@ -201,6 +201,24 @@ pub fn Game.lead_to(edit self, tile: Tile) {
   @path = longer
 }
 
+// Cuts the path back to a tile that's on it, or else adds that tile if it's next to the end.
+pub fn Game.step_to(edit self, tile: Tile) {
+  // The path gains no tile but this one.
+  claim every step in @path { step == tile or (old @path).has(step) }
+
+  spec is_next = old (@path[@path.size - 1].steps_to(tile) == 1 and not @path.has(tile))
+  claim if is_next and @gallery.floor.is_open(tile) and not @has_set_off {
+    @path == old @path + [tile]
+  }
+
+  if @has_set_off { return }
+  if @path.has(tile) {
+    @lead_to(tile)
+  } else if @gallery.floor.is_open(tile) and @path[@path.size - 1].steps_to(tile) == 1 {
+    @path.push(tile)
+  }
+}
+
 // The pieces are the statues, marks and path. The marks' order only says which is the current one.
 pub fn Game.has_same_pieces(self, other: Game) -> Bool {
   claim result

@@ -102,6 +102,7 @@ test "nothing changes once the statue has set off" (spot: Tile) {
   game.turn_mark()
   game.erase_mark()
   game.lead_to(spot)
+  game.step_to(spot)
   game.take_hint()
   game.put_back(vestibule())
   expect game == before

@@ -19,6 +19,7 @@ pub type Move =
   | turn_mark
   | erase_mark
   | lead_to(Tile)
+  | step_to(Tile)
   | put_back(Game)
   | take_hint
   | set_off
@@ -37,6 +38,7 @@ fn make(move: Move, edit game: Game) {
     :turn_mark => game.turn_mark()
     :erase_mark => game.erase_mark()
     :lead_to(tile) => game.lead_to(tile)
+    :step_to(tile) => game.step_to(tile)
     :put_back(earlier) => game.put_back(earlier)
     :take_hint => game.take_hint()
     :set_off => game.set_off()
@@ -80,7 +82,7 @@ pub fn each_tool_keeps_to_its_own(move: Move, edit game: Game) {
       | :turn_mark
       | :erase_mark
       | :put_back(_)
-  claim game.path == old game.path or move is :lead_to(_) | :put_back(_)
+  claim game.path == old game.path or move is :lead_to(_) | :step_to(_) | :put_back(_)
 
   // Nor does it spend the one try.
   claim game.has_set_off == old game.has_set_off or move == :set_off
