@@ -1,7 +1,7 @@
 // The pieces change only as the player's own taps and drags say.
 import random
 import test_tabs { BrowserTab, css, open_blank_tab, open_tab, wait }
-import ../driver { status, tile_selector }
+import ../driver { drawn, status, tile_selector }
 import ../rules/game { Game }
 import ../rules/helpers { tiles }
 import ../rules/room { Room }
@@ -190,4 +190,51 @@ test "a drag ends when another tab changes the game under it" {
   hand.move(each("", "G5 G4"))
   hand.lift()
   expect hand.path() == "E6 D6"
+}
+
+const safe_way = "E6 F6 G6 G5 G4 G3 G2 G1 F1 E1 D1"
+
+// Spreads two fingers up and down. The lower one lands this many pixels below its tile's middle.
+fn pinch(tab: BrowserTab, upper: Str, lower: Str, below: F64) {
+  middle = tab.bounding_box(square(upper)).width / 2.0
+  tab.finger_down(square(upper), middle, middle)
+  tab.finger_down(square(lower), middle, middle + below, finger: 2)
+
+  // Each of these takes eight moves, of three pixels each.
+  tab.finger_move(square(lower), middle, middle + below + 24.0, finger: 2)
+  tab.finger_move(square(upper), middle, middle - 24.0)
+  for finger in [1, 2] { tab.finger_up(finger: finger) }
+}
+
+test "a pinch leaves the path alone, and isn't a change" {
+  set_time_limit(120s)
+  hand = open_with(:finger, "/?room=vestibule&gallery=1", "3. Escape")
+  hand.tap("G6 G1 D1")
+  pinch(hand.tab, "G3", "G5", 10.0)
+  expect hand.path() == safe_way
+  hand.tab.tap("Undo")
+  expect hand.path() == "E6 F6 G6 G5 G4 G3 G2 G1"
+}
+
+test "a pinch leaves a mark alone" {
+  set_time_limit(120s)
+  hand = open_with(:finger, "/?room=orangery&gallery=1", "2. Ghosts")
+  hand.tap("E5")
+  pinch(hand.tab, "E2", "E5", 12.0)
+  expect drawn(hand.tab, ".mark:has(.looks-south)") == "E5"
+}
+
+test "a second finger off the board ends a drag, which stays as one change" {
+  set_time_limit(120s)
+  hand = open_with(:finger, "/", "3. Escape")
+  hand.press("E6")
+  hand.move("F6 G6")
+  hand.tab.finger_down(css(".placard h2"), 10.0, 10.0, finger: 2)
+  hand.move("G5 G4")
+  for finger in [1, 2] { hand.tab.finger_up(finger: finger) }
+  expect hand.path() == "E6 F6 G6"
+  hand.tap("G5")
+  expect hand.path() == "E6 F6 G6 G5"
+  for _ in 0..2 { hand.tab.tap("Undo") }
+  expect hand.path() == "E6"
 }
