@@ -238,3 +238,72 @@ test "a second finger off the board ends a drag, which stays as one change" {
   for _ in 0..2 { hand.tab.tap("Undo") }
   expect hand.path() == "E6"
 }
+
+// Puts something on G6 for a drag to take hold of, and returns the game as it's then saved.
+fn Hand.set_up_piece(self) -> Game? {
+  @tap("G6")
+  driver.saved_game(@tab)
+}
+
+// What happens once there are two fingers down.
+type Sequel = both_lift | both_move | first_goes_on | second_goes_on | second_lands_again
+
+test "from a second finger's landing until all are lifted, no piece changes" {
+  set_time_limit(600s)
+  hand = open_with(:finger, "/", each("1. Statues", "2. Ghosts", "3. Escape"))
+  (tab, off_board) = (hand.tab, css(".placard h2"))
+  start = hand.set_up_piece()
+  for (first, dragged, second) in [
+    (square("G6"), "", square("E6")),
+    (square("E6"), "", square("G6")),
+    (square("G6"), "G5", square("G3")),
+    (square("G6"), "G5", off_board),
+    (off_board, "", square("G6")),
+  ] {
+    for sequel in Sequel.all {
+      tab.finger_down(first, 20.0, 10.0)
+      hand.move(dragged)
+      landed = driver.saved_game(tab)
+      expect (landed == start) == dragged.is_empty()
+      tab.finger_down(second, 20.0, 10.0, finger: 2)
+      play_out(tab, sequel, first, second)
+      expect (first, second, sequel, driver.saved_game(tab) == landed)
+        == (first, second, sequel, true)
+      if landed != start { tab.press("u") }
+      expect driver.saved_game(tab) == start
+    }
+  }
+
+  tab.press("u")
+  expect tab.is_disabled("Undo")
+}
+
+// A finger that moves goes into the tile above the one where it landed.
+fn play_out(tab: BrowserTab, sequel: Sequel, first: Str, second: Str) {
+  match sequel {
+    :both_lift => tab.finger_up()
+    :both_move => {
+      tab.finger_move(second, 20.0, -15.0, finger: 2)
+      tab.finger_move(first, 20.0, -15.0)
+      tab.finger_up()
+    }
+    :first_goes_on => {
+      tab.finger_up(finger: 2)
+      tab.finger_move(first, 20.0, -15.0)
+      return tab.finger_up()
+    }
+    :second_goes_on => {
+      tab.finger_up()
+      tab.finger_move(second, 20.0, -15.0, finger: 2)
+    }
+    :second_lands_again => {
+      tab.finger_move(second, 20.0, -15.0, finger: 2)
+      tab.finger_up(finger: 2)
+      tab.finger_down(square("G6"), 20.0, 10.0, finger: 2)
+      tab.finger_move(square("G6"), 20.0, -15.0, finger: 2)
+      tab.finger_up()
+    }
+  }
+
+  tab.finger_up(finger: 2)
+}
