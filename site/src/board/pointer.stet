@@ -1,4 +1,5 @@
 // Tells a tap on the board from a drag across it.
+import browser
 import ../play
 import ../rules/tile { Tile }
 import ./layout
@@ -18,6 +19,13 @@ var grip: Grip? = none
 var slipped_over = List<Tile>()
 var has_dragged = false
 var released_at = 0.0
+
+// A second finger may land anywhere on the page. Its touch comes just after its press, so this also
+// ends the drag that it has begun. Pointer events won't do for counting fingers, since the browser
+// cancels those of a pinch while the fingers are still down.
+task hear_second_finger {
+  window.on_touchstart(touch => if touch.touches.size > 1 { play.end_drag() }, passive: true)
+}
 
 pub fn press(event: PointerEvent, tile: Tile) {
   if event.button != 0 { return }
