@@ -307,3 +307,16 @@ fn play_out(tab: BrowserTab, sequel: Sequel, first: Str, second: Str) {
 
   tab.finger_up(finger: 2)
 }
+
+test "U ends a drag of the path" {
+  set_time_limit(120s)
+  hand = open_with(each(Pointer.all), "/", "3. Escape")
+  hand.press("E6")
+  hand.move("F6 G6 G5 G4 G3 G2")
+  hand.tab.press("u")
+  hand.move(each("G1", "G1 G6 F6"))
+  hand.lift()
+  expect hand.path() == "E6" and hand.tab.is_disabled("Undo")
+  hand.tap("F6")
+  expect hand.path() == "E6 F6"
+}
