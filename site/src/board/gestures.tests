@@ -239,12 +239,6 @@ test "a second finger off the board ends a drag, which stays as one change" {
   expect hand.path() == "E6"
 }
 
-// Puts something on G6 for a drag to take hold of, and returns the game as it's then saved.
-fn Hand.set_up_piece(self) -> Game? {
-  @tap("G6")
-  driver.saved_game(@tab)
-}
-
 // What happens once there are two fingers down.
 type Sequel = both_lift | both_move | first_goes_on | second_goes_on | second_lands_again
 
@@ -252,7 +246,8 @@ test "from a second finger's landing until all are lifted, no piece changes" {
   set_time_limit(600s)
   hand = open_with(:finger, "/", each("1. Statues", "2. Ghosts", "3. Escape"))
   (tab, off_board) = (hand.tab, css(".placard h2"))
-  start = hand.set_up_piece()
+  hand.tap("G6")
+  start = driver.saved_game(tab)
   for (first, dragged, second) in [
     (square("G6"), "", square("E6")),
     (square("E6"), "", square("G6")),
@@ -319,4 +314,34 @@ test "U ends a drag of the path" {
   expect hand.path() == "E6" and hand.tab.is_disabled("Undo")
   hand.tap("F6")
   expect hand.path() == "E6 F6"
+}
+
+// If the drag so far is no change, Undo takes back the tap before it.
+test "after an Undo, a pointer that's still held changes nothing under any tool" {
+  set_time_limit(300s)
+  hand = open_with(each(Pointer.all), "/", each("1. Statues", "2. Ghosts", "3. Escape"))
+  for before in ["", "G5", "G5 G6"] {
+    for after in ["", "G5 G3", "G6 F6 D6"] {
+      hand.tap("G6")
+      hand.press("G6")
+      hand.move(before)
+      held = driver.saved_game(hand.tab)
+      hand.tab.press("u")
+      undone = driver.saved_game(hand.tab)
+      expect undone != held
+      hand.move(after)
+      hand.lift()
+      expect (before, after, driver.saved_game(hand.tab) == undone) == (before, after, true)
+      while not hand.tab.is_disabled("Undo") { hand.tab.press("u") }
+    }
+  }
+}
+
+test "a drag goes on if U has nothing to take back" {
+  set_time_limit(120s)
+  hand = open_with(:mouse, "/", "3. Escape")
+  hand.press("E6")
+  hand.tab.press("u")
+  hand.move("F6 G6")
+  expect hand.path() == "E6 F6 G6"
 }
