@@ -74,7 +74,8 @@ The *pieces* are the statues, marks and path. A *change* is a tap, a whole drag,
 
 - Undo and the U key work under every tool until the statue sets off. They put the pieces back as they were before the last change, and then the one before, for up to 1,000 changes. There's no Redo. With nothing to undo, the button is disabled and the key does nothing.
 - Undo brings up the tool for what it put back, and the mark that was current just before the change is current again. What it leaves is saved, like any move.
-- A drag that ends where it began is no change, unless it took away a statue's pose. If a key changes the pieces during a drag, the drag so far, the key and the rest of the drag are a change each. Undo during a drag takes back the drag so far.
+- A drag that ends where it began is no change, unless it took away a statue's pose. If a key changes the pieces during a drag, the drag so far, the key and the rest of the drag are a change each.
+- Undo during a drag takes back the drag so far. An Undo that takes something back also ends a drag that's still held, under every tool. Nothing follows the pointer until it's pressed again, and letting go isn't a tap.
 - Each tab has its own history. It's forgotten at a reload, when the tab shows another room or gallery, and when it takes up another tab's move.
 - On a 390 by 800 phone, the first screen has Undo, Hint, the whole board and the tool's bell, compass or Set off button, in every room. Undo and Hint are beside the tabs there, and a hint's words are under the tool's controls. In the Cloister, a long hint may take a scroll.
 - A statue that Undo brings back doesn't act out its bell again.

@@ -171,6 +171,7 @@ pub fn make_move(move: fn(edit Game), is_dragged: Bool = false) -> ignorable Boo
 
 pub fn undo() {
   if not @can_undo { return }
+  end_drag()
   now = copy @game
   earlier = @history.take_last(now) else panic("there's a change to undo")
   if not apply(it => it.put_back(earlier)) { return }
