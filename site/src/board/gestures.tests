@@ -345,3 +345,17 @@ test "a drag goes on if U has nothing to take back" {
   hand.move("F6 G6")
   expect hand.path() == "E6 F6 G6"
 }
+
+// The page hears a press, but the mouse's button is never down, and so is never released.
+fn miss_release(tab: BrowserTab, name: Str) { tab.fire_event(square(name), "pointerdown") }
+
+test "hovering leaves the path alone after a release that the page missed" {
+  set_time_limit(120s)
+  hand = open_with(:mouse, "/", "3. Escape")
+  hand.tap("G6 G1 D1")
+  miss_release(hand.tab, "D1")
+  hand.move("G4")
+  expect hand.path() == safe_way
+  hand.tap("G4")
+  expect hand.path() == "E6 F6 G6 G5 G4"
+}
