@@ -359,3 +359,31 @@ test "hovering leaves the path alone after a release that the page missed" {
   hand.tap("G4")
   expect hand.path() == "E6 F6 G6 G5 G4"
 }
+
+test "after a missed release, only a new press on a tile changes anything, under any tool" {
+  set_time_limit(300s)
+  tool = each("1. Statues", "2. Ghosts", "3. Escape")
+  hand = open_with(:mouse, "/", tool)
+  hand.tap("G6")
+  start = driver.saved_game(hand.tab)
+  miss_release(hand.tab, "G6")
+
+  // The mouse may have left the board unseen, and come back with its button down.
+  is_pressed_elsewhere = each(false, true)
+  if is_pressed_elsewhere {
+    hand.tab.point_at(css("h1"), 5.0, 5.0)
+    hand.tab.pointer_down()
+  }
+
+  hand.move("G5 G3 F6 E6")
+  if is_pressed_elsewhere { hand.lift() }
+  expect driver.saved_game(hand.tab) == start
+
+  // The next click does what it would have done anyway, and is a change of its own.
+  hand.tap("G5")
+  tapped = driver.saved_game(hand.tab)
+  hand.tab.click("Undo")
+  expect tapped != start and driver.saved_game(hand.tab) == start
+  hand.tap("G5")
+  expect driver.saved_game(hand.tab) == tapped
+}
