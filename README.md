@@ -50,7 +50,8 @@ The brief leaves these open:
 - A drag that begins on the path and goes from tile to neighboring tile adds only the tiles that it crosses, and going back rubs the path out. If it crosses a pillar, the path waits until the pointer is back on it or next to its end.
 - A tap, or a drag that skips tiles or begins off the path, is joined up by a shortest way.
 - A pinch zooms, and changes no piece, under any tool. A second finger, on the board or off it, ends any drag. Nothing follows either finger until all are lifted, and lifting them isn't a tap. Whatever the first finger dragged before the second landed stays, as one change.
-- A drag ends if the tab shows another room or gallery, or takes up another tab's move.
+- A mouse with no button down changes nothing. If the page has missed its release, any drag is then over, and the next click is an ordinary tap.
+- A drag also ends at any other press, or if the tab shows another room or gallery, or takes up another tab's move.
 
 **Answers, reports and hints**
 
@@ -164,6 +165,7 @@ The proofs about all moves cover those listed in rules/lemmas/moves.stet, so add
 - When a hint asks, stays and goes, in one tab and in two, and its words and signs.
 - Undo agrees with a plain list of the earlier pieces, on random moves and drags, and goes back 1,000 changes. The tool that it brings up, and what it does with two tabs, a sleeping tab and full storage.
 - Random drags, with a mouse and a finger, draw the same path as a model that has no search.
+- Nothing changes after an Undo or a missed release until the next press, under every tool. The missed release is faked.
 - Two fingers change nothing, under every tool, wherever they land and however they lift. Touch is emulated, and that a pinch still zooms was only checked by hand.
 - The phone's first screen, in every room and under every tool, and that Undo stays where it is as it changes the tool.
 - Only footsteps play during a walk, and its outcome plays once, at its end. A walk that's left plays no more.

@@ -387,3 +387,14 @@ test "after a missed release, only a new press on a tile changes anything, under
   hand.tap("G5")
   expect driver.saved_game(hand.tab) == tapped
 }
+
+test "a finger ends a mouse's drag too, and letting go of the mouse isn't a tap" {
+  set_time_limit(120s)
+  hand = open_with(:mouse, "/", "3. Escape")
+  hand.press("E6")
+  hand.move("F6 G6")
+  hand.tab.finger_down(each(square("A1"), css("h1")), 20.0, 10.0)
+  hand.move("G5")
+  hand.lift()
+  expect hand.path() == "E6 F6 G6"
+}

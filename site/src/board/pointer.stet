@@ -20,10 +20,12 @@ var slipped_over = List<Tile>()
 var has_dragged = false
 var released_at = 0.0
 
-// A second finger may land anywhere on the page. Its touch comes just after its press, so this also
-// ends the drag that it has begun. Pointer events won't do for counting fingers, since the browser
-// cancels those of a pinch while the fingers are still down.
-task hear_second_finger {
+task hear_other_presses {
+  // A press anywhere ends the last drag, whose release the page may have missed.
+  window.on_pointerdown(_ => play.end_drag(), capture: true)
+
+  // A second finger's touch comes just after its press, so this ends the drag that it has begun.
+  // Pointer events can't count fingers, since the browser cancels a pinch's while they're down.
   window.on_touchstart(touch => if touch.touches.size > 1 { play.end_drag() }, passive: true)
 }
 
@@ -39,6 +41,7 @@ pub fn press(event: PointerEvent, tile: Tile) {
 pub fn move(event: PointerEvent) {
   held = @grip else return
   if held.pointer != event.id { return }
+  if is_hovering(event) { return release(event) }
   floor = play.game.gallery.floor
   under = layout.tile_at(floor, event.x / event.width, event.y / event.height)
   if not @has_dragged {
@@ -56,9 +59,15 @@ pub fn move(event: PointerEvent) {
   if under is some(tile) { play.drag_to(tile) }
 }
 
+// Whether the main button is up. The event's pressure won't tell, since some mice never give any.
+fn is_hovering(event: PointerEvent) -> Bool {
+  buttons = browser.event_of(event.handle)?.as<MouseEvent>()?.buttons
+  not event.touch and buttons is some(down) and (down & 1) == 0
+}
+
 pub fn release(event: PointerEvent) {
   // Letting go of a drag that something else has ended isn't a tap.
-  if @grip is not none and not play.is_dragging { @has_dragged = true }
+  if @grip is some(held) and (held.pointer != event.id or not play.is_dragging) { @has_dragged = true }
   play.end_drag()
   @grip = none
   @released_at = event.time_stamp
@@ -67,6 +76,7 @@ pub fn release(event: PointerEvent) {
 // A drag with a mouse ends in a click on the tile where it began, and that isn't a tap. A finger's
 // drag ends in none, and the next click may be a screen reader's, which comes with no press.
 pub fn click(event: PointerEvent, tile: Tile) {
-  if not @has_dragged or event.time_stamp - @released_at > click_delay { play.tap(tile) }
+  ends_press = @grip is not none or event.time_stamp - @released_at <= click_delay
+  if not (@has_dragged and ends_press) { play.tap(tile) }
   @has_dragged = false
 }
