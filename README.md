@@ -17,10 +17,6 @@ It's written in Stet, whose pages are experimental. It has only been tried in Ch
     stet prove
     stet release        # writes site/dist, to be served at the top of a site
 
-## An open question
-
-Should Undo go back past a bell? The ticket for Undo doesn't mention bells. A bell moves statues, and isn't among the things that make a tab forget its history, so it counts as one change. Undoing it puts the statues back where they stood, but its clues stay and it's still counted. Otherwise a player could test every tile for free.
-
 ## The rules that it keeps
 
 The brief leaves these open:
@@ -34,14 +30,14 @@ The brief leaves these open:
 - Nothing that the page shows, says or plays tells of the ghosts or the outcome before the walk is over, beyond what the clues tell. So the list of rooms doesn't show a game's stars while its statue is walking.
 - A reload or a second tab skips the walk, and goes straight to the ending.
 - A reload opens the room that was last played in any tab.
-- A gallery whose ghosts have been shown may earn stars again.
+- A gallery that's begun again from its link may earn three stars, even after a hint or once its ghosts have been shown.
 - Choosing a room from the list never replaces a game, and shows the ending of one that's over. Choosing the room that's on the screen only closes the list, and any walk goes on. Going to another room ends the walk. "On to …" deals a new gallery if the next room's game is over.
-- A link or New gallery asks before it replaces an unfinished game that has any statue, clue, mark or path, or in which a hint was taken.
+- A link or New gallery asks before it replaces an unfinished game that has any statue, clue, mark or path, or in which a hint was taken. New gallery doesn't ask during the walk, or about a first visit's untouched statues.
 - A tab that has missed another tab's save catches up at its next move in that room, and drops that move. Choosing that room from the list catches it up too.
 - What a tab does in one room never undoes what another does in a different room, however close together they come. If two tabs change the same room's game at the same moment, either change may win, but no star is lost.
 - Saves from earlier versions open whole, and are never written over. If a tab still has such a version open, its stars count, but its games only do in rooms that haven't been played in since.
 - If the browser won't store a move, the page says so and goes on, and tries again at the next save.
-- If the page sets aside any of a save as it opens, it says that some saved progress couldn't be read. The message stays until it's dismissed, and doesn't come back once a later move has been saved.
+- If the page sets aside any of a save as it opens, it says that some saved progress couldn't be read. The message stays until it's dismissed, and doesn't come back once a later move has been saved. A save that's cut short may lose its stars.
 - A ghost that stands on a clue, whether it's a mark, a hint or real, holds the clue's sign. A faded statue shrinks to its tile's corner.
 - Each gallery has one answer once every tile is tested, and needs a detour. A link always opens the same gallery.
 
@@ -74,6 +70,7 @@ An *answer* is the room's exact number of ghosts, on different open tiles, looki
 The *pieces* are the statues, marks and path. A *change* is a tap, a whole drag, a key or a button that leaves them standing or looking otherwise. Choosing a tool or the current mark isn't one, and nor is a hint.
 
 - Undo and the U key work under every tool until the statue sets off. They put the pieces back as they were before the last change, and then the one before, for up to 1,000 changes. There's no Redo. With nothing to undo, the button is disabled and the key does nothing.
+- A bell is one change. Undo puts its statues back, but its clues stay and it's still counted.
 - Undo brings up the tool for what it put back, and the mark that was current just before the change is current again. What it leaves is saved, like any move.
 - A drag that ends where it began is no change, unless it took away a statue's pose. If a key changes the pieces during a drag, the drag so far, the key and the rest of the drag are a change each.
 - Undo during a drag takes back the drag so far. An Undo that takes something back also ends a drag that's still held, under every tool. Nothing follows the pointer until it's pressed again, and letting go isn't a tap.
@@ -189,7 +186,7 @@ The proofs about all moves cover those listed in rules/lemmas/moves.stet, so add
 | rules/evidence.stet, cover.stet, hint.stet | The answers that the clues allow, the search for them, and the hints. |
 | rules/history.stet | The changes that Undo can take back. |
 | rules/lemmas/ | The longer proofs, which never run. |
-| play.stet | The game and the hint that are on the screen, Undo, and when to save. |
+| play.stet | The game and the hint that are on the screen, the drag that's held, Undo, and when to save. |
 | saving.stet, rules/entry.stet | The browser's storage, and the parts of a save, which each have their own key. |
 | sound.stet, speaker.stet | The sounds, and the port that plays them. |
 | board/ | The SVG picture, and its input. |
