@@ -44,7 +44,7 @@ The brief leaves these open:
 **Taps and drags**
 
 - A drag that begins on the path and goes from tile to neighboring tile adds only the tiles that it crosses, and going back rubs the path out. If it crosses a pillar, the path waits until the pointer is back on it or next to its end.
-- A tap, or a drag that skips tiles or begins off the path, is joined up by a shortest way.
+- A tap, the start of a drag that's off the path, and any tiles that a drag skips are joined up by a shortest way.
 - A pinch zooms, and changes no piece, under any tool. A second finger, on the board or off it, ends any drag. Nothing follows either finger until all are lifted, and lifting them isn't a tap. Whatever the first finger dragged before the second landed stays, as one change.
 - A mouse with no button down changes nothing. If the page has missed its release, any drag is then over, and the next click is an ordinary tap.
 - A drag also ends at any other press, or if the tab shows another room or gallery, or takes up another tab's move.
@@ -82,7 +82,7 @@ These must always hold:
 
 - Whatever the page calls certain, sure, wrong or in doubt is so, and following hints always ends in the true ghosts.
 - Hints and reports tell nothing that the clues don't. Two games that differ only in their ghosts get the same ones.
-- A hinted game never earns three stars.
+- A hinted game never earns three stars, and a star already won is never lost, unless its save is damaged.
 - A star that's been won is never lost to another tab, and nor is another room's game.
 - The pieces change only as the player's own taps, drags, keys and buttons say.
 - One Undo takes back exactly one change, and the pieces stand and look just as they did before it.
@@ -134,7 +134,7 @@ The proofs cover the game's rules, which are in rules/. They leave out these par
 - Once a hint is counted, no move takes it back, and it costs that game only its third star. The same gallery, begun again from its link, is a new game with no hint. That the page counts each hint of kinds 1 to 3 is only tested.
 - Saving a game never lowers its room's stars, and leaves the other rooms alone. A damaged save can still lose stars.
 - However far behind a tab is, saving a game writes only that game, its stars and which room was last played. No write can replace other stars or another room's game, and a room has the most stars that any part of the save gives it. That the page stores just those parts is only tested.
-- A save is refused exactly when it would replace a game other than the one that the tab says it last saw. That the tab names the right one is only tested.
+- A save is refused exactly when the game that the tab finds saved isn't the one that it says it last saw. That the tab names the right one is only tested.
 - Visiting a room leaves it with a game, and never replaces one that's been played or changes any stars. That the list of rooms does no more than visit is only tested.
 
 The proofs about all moves cover those listed in rules/lemmas/moves.stet, so add any new move there.
@@ -142,7 +142,7 @@ The proofs about all moves cover those listed in rules/lemmas/moves.stet, so add
 **Checked by the compiler**
 
 - Only rules/ can read a gallery's ghosts, its safe route or whether a tile is watched. Of the page's own modules, only play.stet and the ending can ask for the answer or the outcome. That they wait for the walk to end is only tested.
-- That rules out a slip, and not a view that sets out to cheat. A game can be saved, so its ghosts can be written as JSON. The page's modules can't call `json.encode`, but that library's other writers aren't barred.
+- That rules out a slip, and not a view that sets out to cheat. A game can be saved, so its ghosts can be written as JSON. The page's modules can't call `json.encode`, and only saving.stet can ask for a save's text, but that library's other writers aren't barred.
 - Only speaker.stet can use the browser's audio, and the tests listen in its place.
 
 **Checked as it runs**
@@ -163,7 +163,7 @@ The proofs about all moves cover those listed in rules/lemmas/moves.stet, so add
 - Undo agrees with a plain list of the earlier pieces, on random moves and drags, and goes back 1,000 changes. The tool that it brings up, and what it does with two tabs, a sleeping tab and full storage.
 - Random drags, with a mouse and a finger, draw the same path as a model that has no search.
 - Nothing changes after an Undo or a missed release until the next press, under every tool. The missed release is faked.
-- Two fingers change nothing, under every tool, wherever they land and however they lift. Touch is emulated, and that a pinch still zooms was only checked by hand.
+- Two fingers change nothing, under every tool, for five pairs of places on and off the board, and five ways to move and lift them. Touch is emulated, and that a pinch still zooms was only checked by hand.
 - The phone's first screen, in every room and under every tool, and that Undo stays where it is as it changes the tool.
 - Only footsteps play during a walk, and its outcome plays once, at its end. A walk that's left plays no more.
 - Only a watched statue has the frozen figure, and a blocked one ends up ahead of where it stood.
@@ -195,4 +195,4 @@ The proofs about all moves cover those listed in rules/lemmas/moves.stet, so add
 
 A link holds only a room and a seed, so a change to rules/builder.stet or rules/room.stet can change which gallery an old link opens. A test fails if that happens to one of the recorded links.
 
-The page uses Stet's look, icons, dialog, toasts, tabs, shortcuts and extra/undo. It leaves out extra/zoomable, since the board fits a phone and a drag already moves pieces, and tooltips, since a finger can't hover and the legend is always there.
+The page uses Stet's look, icons, dialog, toasts, tabs, shortcuts and extra/undo. It leaves out extra/zoomable, since the board fits a phone and a drag already moves pieces; storage.records, since the first screen would have to wait for it to load; and tooltips, since a finger can't hover and the legend is always there.

@@ -92,8 +92,9 @@ pub fn enter(room: Room) {
     // There's nothing to do, unless this tab has missed another's save.
     catch_up()
   } else {
-    // A newcomer's game isn't saved until its first move.
     @saved.read_again()
+
+    // A newcomer's game isn't saved until its first move.
     if saved_game(@game.room) is none { @saved.write([:offered(@game)]) }
     @saved.write(@progress.visit(room, first_seed))
     show(saved_game(room) else panic("a room that's been visited has a game"))
@@ -227,7 +228,11 @@ pub fn drag_to(tile: Tile) {
 fn draw_path(edit next: Game, so_far: Drag, tile: Tile) {
   if not so_far.has_begun { next.lead_to(so_far.last) }
   has_met_path = so_far.has_begun or next.path.has(so_far.last)
-  if has_met_path and so_far.last.steps_to(tile) == 1 { next.step_to(tile) } else { next.lead_to(tile) }
+  if has_met_path and so_far.last.steps_to(tile) == 1 {
+    next.step_to(tile)
+  } else {
+    next.lead_to(tile)
+  }
 }
 
 pub fn end_drag() {

@@ -67,7 +67,10 @@ fn is_hovering(event: PointerEvent) -> Bool {
 
 pub fn release(event: PointerEvent) {
   // Letting go of a drag that something else has ended isn't a tap.
-  if @grip is some(held) and (held.pointer != event.id or not play.is_dragging) { @has_dragged = true }
+  if @grip is some(held) and (held.pointer != event.id or not play.is_dragging) {
+    @has_dragged = true
+  }
+
   play.end_drag()
   @grip = none
   @released_at = event.time_stamp
