@@ -1,4 +1,4 @@
-import test_tabs { open_tab, wait }
+import test_tabs { css, open_tab, wait }
 import ./driver { drawn, status }
 
 with test_tabs
@@ -21,4 +21,12 @@ test "a whole game can be played by keyboard" {
   tab.press_in("Set off for the door", "enter")
   wait(4s)
   expect status(tab) == "A flawless escape"
+}
+
+test "plain arrows move the focus, even onto a pillar, and Tab stops only where it has got to" {
+  tab = open_tab("/")
+  tab.focus("E6, entrance")
+  for key in "down ctrl+up alt+up right up".words() { tab.press(key) }
+  expect tab.is_focused("F5, pillar")
+  expect drawn(tab, ".board rect[role=button]:not([tabindex='-1'])") == "F5"
 }

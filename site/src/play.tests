@@ -229,6 +229,20 @@ test "a link, which saves as the page opens, doesn't hide that a save was set as
   expect tab.is_visible("The Cloister") and tab.is_visible(damage_report)
 }
 
+test "a room whose game is damaged goes back to the old save's, which is never written over" {
+  tab = open_with_save(one_piece_save, "/")
+  driver.tap(tab, "B1")
+  expect drawn(tab, ".statue") == "A1 B1"
+  text = tab.stored(:local, "progress/orangery/played") else panic("that game was saved")
+  tab.store(:local, "progress/orangery/played", text[..text.size - 5])
+  tab.reload()
+  expect tab.is_visible(damage_report) and tab.texts(css(".placard h2")) == ["The Orangery"]
+  expect drawn(tab, ".statue") == "A1"
+  tab.click("Rooms")
+  expect tab.is_visible("The Vestibule, 1 ghost, 3 of 3 stars")
+  expect tab.stored(:local, "progress") == one_piece_save
+}
+
 test "a first visit and a sound save bring no message" {
   tab = open_with_save(each(none, some(first_version_save)), "/")
   expect tab.count(css(".toast")) == 0

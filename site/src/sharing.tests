@@ -1,5 +1,5 @@
-import test_tabs { css, open_tab }
-import ./driver { drawn }
+import test_tabs { css, open_tab, wait }
+import ./driver { drawn, status }
 import ./rules/game { Game }
 import ./rules/room { Room }
 
@@ -75,4 +75,48 @@ test "whatever the player has put on the floor is kept, until they agree to leav
   // The new gallery is untouched, so there's nothing to ask about.
   tab.visit("/?room=vestibule&gallery=3")
   expect driver.saved_game(tab) == Game(:vestibule, 3)
+}
+
+test "Share says what the link opens" {
+  tab = open_tab("/")
+  tab.click("Share")
+  expect tab.is_visible("Link copied. It opens this gallery, without your clues.")
+}
+
+test "New gallery doesn't ask about a first visit's untouched statues" {
+  tab = open_tab("/")
+  tab.click("New gallery")
+  expect tab.count(css("dialog")) == 0 and drawn(tab, ".statue") == ""
+  expect status(tab) == "Set out statues wherever you think a ghost may be looking."
+}
+
+test "New gallery doesn't ask during the walk, whose ending never shows but whose stars are kept" {
+  tab = open_tab("/")
+  driver.plan_escape(tab, "G6 G1 D1")
+  tab.click("Set off for the door")
+  wait(1s)
+  always(
+    () => tab.count(css("dialog, .ending")) == 0,
+    () => {
+      tab.click("New gallery")
+      wait(10s)
+    },
+  )
+
+  expect tab.is_visible("Ring the bell")
+  tab.click("Rooms")
+  expect tab.is_visible("The Vestibule, 1 ghost, 3 of 3 stars")
+}
+
+test "a link asks before it replaces a hinted game, whose gallery can be begun again unhinted" {
+  tab = open_tab("/")
+  driver.take_hint(tab)
+  tab.visit("/?room=vestibule&gallery=2")
+  expect tab.is_visible("Leave your game in The Vestibule?")
+  tab.click("Leave it")
+  tab.visit("/?room=vestibule&gallery=1")
+  expect tab.count(css("dialog")) == 0 and driver.beside_par(tab) == "0 / par 4"
+  driver.mark(tab, "F4", "west")
+  driver.leave_by(tab, "G6 G1 D1")
+  expect status(tab) == "A flawless escape"
 }

@@ -99,6 +99,29 @@ test "a drag from the entrance over a tapped tile keeps that tile" {
   expect hand.path() == "E6 D6 D5"
 }
 
+// A1 can't be reached without crossing the path, and F5 has a pillar.
+test "taps are joined up, and one that the path can't reach is no change" {
+  hand = open_with(:mouse, "/", "3. Escape")
+  hand.tap("E5 E4 G4 G6")
+  expect hand.path() == "E6 E5 E4 F4 G4 G5 G6"
+  expect hand.tab.name_of(square("E5")) == "E5, on the path"
+  hand.tap("A1 F5")
+  expect hand.path() == "E6 E5 E4 F4 G4 G5 G6"
+  hand.tab.click("Undo")
+  expect hand.path() == "E6 E5 E4 F4 G4"
+}
+
+test "a right click is no tap, and begins no drag" {
+  set_time_limit(120s)
+  hand = open_with(:mouse, "/", "1. Statues")
+  hand.tab.right_click(square("A1"))
+  hand.tab.click("3. Escape")
+  hand.tab.right_click(square("G6"))
+  hand.move("G5")
+  expect drawn(hand.tab, ".statue") == "F2 D3 B4" and hand.path() == "E6"
+  expect hand.tab.is_disabled("Undo")
+}
+
 // The model has no search, so it can only add the tile that's under the pointer.
 test "any drag from the path that goes a tile at a time adds only the tiles that it crosses" {
   set_time_limit(300s)
