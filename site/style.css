@@ -40,4 +40,4 @@ body {
 h1, h2, h3 { font-family: var(--font-heading); font-weight: 500; letter-spacing: 0.01em; color: var(--marble) }
 
 button.large { width: 100%; min-height: 3rem; font-size: 1.05rem }
-.hint { color: var(--muted-foreground); font-size: 0.85rem }
+.instructions { color: var(--muted-foreground); font-size: 0.85rem }

@@ -55,7 +55,7 @@ pub live stage: Stage = match @steps_walked {
 var progress_before_walk = Progress()
 pub live shown_progress = if @stage == :walking { @progress_before_walk } else { @progress }
 
-pub live answer = if @stage == :revealed { verdict.answer(@game) } else { none }
+pub live truth = if @stage == :revealed { verdict.truth(@game) } else { none }
 pub live is_caught = @stage == :revealed and not verdict.has_escaped(@game)
 
 // The led statue's position on its path.

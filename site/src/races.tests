@@ -123,13 +123,13 @@ fn open_players(first_room: Room, second_room: Room) -> (Player, Player) {
   var ready = List<Game>()
   for place in [first_room, second_room] {
     var visit = Game(place, 1)
-    answer = helpers.peek(visit)
-    for ghost in answer.ghosts {
+    truth = helpers.peek(visit)
+    for ghost in truth.ghosts {
       visit.mark(ghost.tile)
       visit.aim_mark(ghost.gaze)
     }
 
-    for tile in answer.safe_route { visit.lead_to(tile) }
+    for tile in truth.safe_route { visit.lead_to(tile) }
     ready.push(visit)
   }
 

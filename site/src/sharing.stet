@@ -18,7 +18,7 @@ pub action copy_link() {
   }
 }
 
-pub action reshuffle() {
+pub action deal_new_gallery() {
   skip if running
 
   await switch_to(play.game.room, play.fresh_seed())

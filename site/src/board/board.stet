@@ -38,14 +38,14 @@ view Layers() {
   live floor = play.game.gallery.floor
 
   <Hall floor={@floor}/>
-  if play.answer is some(answer) { <TrueSight ghosts={answer.ghosts}/> } else { <SuspectedSight/> }
+  if play.truth is some(truth) { <TrueSight ghosts={truth.ghosts}/> } else { <SuspectedSight/> }
   <Clues/>
   <Trail/>
   if play.stage == :planning { <Statues/> }
   for pillar in @floor.pillars key pillar.name() { <Pillar tile={pillar}/> }
   <Marks/>
   <HintSigns/>
-  if play.answer is some(answer) { <TrueGhosts ghosts={answer.ghosts}/> }
+  if play.truth is some(truth) { <TrueGhosts ghosts={truth.ghosts}/> }
   <CoveredClues/>
   if play.tool == :escape or play.stage != :planning { <LedStatue/> }
   if play.stage == :planning {
@@ -63,8 +63,8 @@ view Clues() {
 }
 
 view CoveredClues() {
-  live ghosts = play.game.marks + match (play.answer, play.shown_hint) {
-    (some(answer), _) => answer.ghosts
+  live ghosts = play.game.marks + match (play.truth, play.shown_hint) {
+    (some(truth), _) => truth.ghosts
     (_, some(:sure_ghost(ghost, _))) => [ghost]
     else => []
   }

@@ -162,8 +162,8 @@ test "the clues can be seen with every tool, during the walk and at the ending" 
 test "the clues can be seen on every room's floor" {
   set_time_limit(240s)
   place = each(Room.all)
-  answer = helpers.peek(Game(place, 1))
-  (watched, safe) = (answer.ghosts[0].tile.name(), answer.safe_route[1].name())
+  truth = helpers.peek(Game(place, 1))
+  (watched, safe) = (truth.ghosts[0].tile.name(), truth.safe_route[1].name())
   tab = open_on(:desktop, "/?room={place.name}&gallery=1")
   tap(tab, "{watched} {safe}")
   tab.click("Ring the bell")
@@ -209,7 +209,7 @@ fn Picture.is_lit(self, tint: Tint, name: Str, unlit: Str) -> Bool {
   tint_of(light) == tint and brightness(light) >= brightness(dark) + least_contrast
 }
 
-test "marks, warnings, the path and the answer can all be seen, each in its own color" {
+test "marks, warnings, the path and the truth can all be seen, each in its own color" {
   set_time_limit(120s)
   screen = each(Screen.desktop, Screen.phone)
   tab = open_on(screen, "/")
@@ -231,7 +231,7 @@ test "marks, warnings, the path and the answer can all be seen, each in its own 
   expect ["E5", "D4", "D3", "D2"].all(name => risky.shows(trail(:gold), at(name)))
 
   tab.click("Set off for the door")
-  ending = look(tab, "answer-{screen.name}", after: 2s)
+  ending = look(tab, "truth-{screen.name}", after: 2s)
   expect ending.shows(specter(:blue), at("F4")) and ending.is_lit(:blue, "C4", "C2")
   expect ending.shows(ring_of(:marble, 46.0), at("F4")) and ending.shows(trail(:red), at("E6"))
   expect ending.tiles_with(tick(:marble)) == "F4"

@@ -126,10 +126,10 @@ test "a click with no pointer is a tap, even after a finger's drag" {
 test "a mark and the path follow a drag in a gallery where the search is at its slowest" {
   set_time_limit(240s)
   start = Game(:hall_of_eyes, 284)
-  (plan, answer) = (start.gallery.floor, helpers.peek(start))
-  watched = plan.open_tiles().filter(tile => sight.is_seen(tile, answer.ghosts, plan.pillars))
+  (plan, truth) = (start.gallery.floor, helpers.peek(start))
+  watched = plan.open_tiles().filter(tile => sight.is_seen(tile, truth.ghosts, plan.pillars))
   var visit = helpers.tested(start, watched.map(tile => tile.name()).join(","))
-  for ghost in answer.ghosts {
+  for ghost in truth.ghosts {
     visit.mark(ghost.tile)
     visit.aim_mark(ghost.gaze)
   }
@@ -141,10 +141,10 @@ test "a mark and the path follow a drag in a gallery where the search is at its 
   expect driver.hint_words(tab).starts_with("In doubt")
 
   tab.click("2. Ghosts")
-  drag(tab, answer.ghosts[0].tile.name(), "A1 B1 C1 D1 {answer.ghosts[0].tile.name()}")
+  drag(tab, truth.ghosts[0].tile.name(), "A1 B1 C1 D1 {truth.ghosts[0].tile.name()}")
   expect driver.status(tab) == "5 of 5 marked. Your marks fit, but so would others."
   tab.click("3. Escape")
-  drag(tab, plan.entrance.name(), answer.safe_route.map(tile => tile.name()).join(" "))
+  drag(tab, plan.entrance.name(), truth.safe_route.map(tile => tile.name()).join(" "))
   expect driver.status(tab).starts_with("If your marks are right")
 }
 

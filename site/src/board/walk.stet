@@ -10,8 +10,8 @@ pub view Trail() {
   live path = play.game.path
 
   <circle class="entrance" transform={place(play.game.gallery.floor.entrance)} r="36"/>
-  if play.is_caught and play.answer is some(answer) {
-    <polyline class="safe-route" points={points(answer.safe_route)}/>
+  if play.is_caught and play.truth is some(truth) {
+    <polyline class="safe-route" points={points(truth.safe_route)}/>
     <polyline class="trail fatal" points={points(@path[..=play.step])}/>
   } else {
     <polyline class="trail" points={points(@path)}/>

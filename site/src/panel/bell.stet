@@ -23,7 +23,7 @@ pub view BellControls() {
       "Gather"
     </button>
   </div>
-  <p class="hint">
+  <p class="instructions">
     "Tap a tile to set out a statue, and again to pick it up. With none in hand, a tap fetches one from the floor. Once a wedge takes shape, go and mark its ghost."
   </p>
 }

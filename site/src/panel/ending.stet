@@ -39,7 +39,7 @@ pub view Ending() {
     } else if @stars > 0 {
       <p>"That was the last room, and your statue is out under the stars."</p>
     }
-    <button class.primary={@stars == 0} on.click={sharing.reshuffle()}>
+    <button class.primary={@stars == 0} on.click={sharing.deal_new_gallery()}>
       "Try a new gallery in this room"
     </button>
   </div>

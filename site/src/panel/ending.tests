@@ -30,20 +30,20 @@ test "two ghosts are found, but one bell over par costs the third star" {
 
 test "the last room has as many ghosts as it states, and winning it ends the tour" {
   set_time_limit(120s)
-  answer = helpers.peek(Game(:hall_of_eyes, 1))
+  truth = helpers.peek(Game(:hall_of_eyes, 1))
   tab = open_tab("/?room=hall_of_eyes&gallery=1")
   tab.click("2. Ghosts")
-  for ghost in answer.ghosts {
+  for ghost in truth.ghosts {
     tap(tab, ghost.tile.name())
     tab.click("Look {ghost.gaze.name}")
   }
 
   tab.click("3. Escape")
-  for tile in answer.safe_route { tap(tab, tile.name()) }
+  for tile in truth.safe_route { tap(tab, tile.name()) }
   tab.click("Set off for the door")
   wait(15s)
   expect tab.is_visible("Exactly 5") and tab.count(css(".true-ghost")) == 5
-  for ghost in answer.ghosts {
+  for ghost in truth.ghosts {
     expect drawn(tab, ".true-ghost:has(.looks-{ghost.gaze.name})").contains(ghost.tile.name())
   }
 

@@ -17,7 +17,7 @@ pub view EscapeControls() {
   >
     "Clear the path"
   </button>
-  <p class="hint">
+  <p class="instructions">
     "Tap or drag across tiles to draw the path, and tap one that's on it to go back. You get one try, and then the ghosts show themselves."
   </p>
 }

@@ -13,7 +13,7 @@ pub view MarkControls() {
       " {report(play.game, play.has_one_answer)}"
     </div>
   </div>
-  <p class="hint">
+  <p class="instructions">
     "Tap a tile to mark a ghost, tap again to turn it, and drag to move it. A ghost sees a right-angled wedge, but not behind pillars."
   </p>
 }

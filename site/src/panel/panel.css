@@ -38,5 +38,5 @@ dd { margin: 0; color: var(--marble); font: 1.25rem var(--font-heading) }
   .tools :global([role="tabpanel"]) { grid-area: 2 / 1 / 7 / -1; grid-template-rows: subgrid; gap: 0; padding-top: 0.75rem }
   .tools :global([role="tabpanel"] > *) { margin-bottom: 0.25rem }
   .aids :global(p) { grid-area: 5 / 1 / 6 / -1 }
-  .tools :global(.hint) { grid-row: -2 }
+  .tools :global(.instructions) { grid-row: -2 }
 }

@@ -30,7 +30,7 @@ view Placard() {
   <section class="placard">
     <div class="top-line">
       <p class="eyebrow">"Room {Int(@room) + 1}"</p>
-      <button class="ghost small" on.click={sharing.reshuffle()}>
+      <button class="ghost small" on.click={sharing.deal_new_gallery()}>
         <Icon name={icons.shuffle}/>"New gallery"
       </button>
       <button class="ghost small" on.click={sharing.copy_link()}>

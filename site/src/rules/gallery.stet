@@ -4,7 +4,7 @@ import ./floor { Floor }
 import ./sight { Ghost }
 import ./tile { Tile }
 
-// All but the floor is secret, so only the rules can read it. The page asks verdict.answer.
+// All but the floor is secret, so only the rules can read it. The page asks verdict.truth.
 pub type Gallery {
   pub readonly floor: Floor,
   internal readonly ghosts: List<Ghost>,

@@ -3,7 +3,7 @@ import ./gallery { Gallery }
 import ./game { Game }
 import ./sight { Gaze, Ghost }
 import ./tile { Tile }
-import ./verdict { Answer }
+import ./verdict { Truth }
 
 // Reads a tile's name, such as "C4".
 pub fn at(name: Str) -> Tile {
@@ -44,9 +44,9 @@ pub fn small_gallery() -> Gallery {
 //     6 x x x x . . .
 pub fn vestibule() -> Game { Game(:vestibule, 1) }
 
-// The answer to a game that isn't over, for the tests outside this folder.
-pub fn peek(visit: Game) -> Answer {
-  Answer { ghosts: visit.gallery.ghosts, safe_route: visit.gallery.safe_route }
+// The truth of a game that isn't over, for the tests outside this folder.
+pub fn peek(visit: Game) -> Truth {
+  Truth { ghosts: visit.gallery.ghosts, safe_route: visit.gallery.safe_route }
 }
 
 // Tests each group of tiles in turn, as in "A1 B1, C1 D1", with a bell for each group.

@@ -6,16 +6,17 @@ import ./tile { Tile }
 
 pub type Stars = Int where 0 <= it <= 3
 
-pub data Answer { ghosts: List<Ghost>, safe_route: List<Tile> }
+// What the ending reveals.
+pub data Truth { ghosts: List<Ghost>, safe_route: List<Tile> }
 
-pub fn answer(game: Game) -> Answer? {
+pub fn truth(game: Game) -> Truth? {
   claim (result is not none) == game.has_set_off
   claim if result is some(shown) {
     shown.ghosts == game.gallery.ghosts and shown.safe_route == game.gallery.safe_route
   }
 
   if not game.has_set_off { return none }
-  Answer { ghosts: game.gallery.ghosts, safe_route: game.gallery.safe_route }
+  Truth { ghosts: game.gallery.ghosts, safe_route: game.gallery.safe_route }
 }
 
 // The position on the path of the first watched tile, where the led statue freezes.

@@ -174,7 +174,7 @@ pub proof fn changes_keep_the_secret(a: Game, b: Game, earlier_a: Game, earlier_
 }
 
 // Nor does anything that the rules say about the player's marks and path, or about what's allowed.
-pub proof fn hints_keep_the_secret(a: Game, b: Game, tile: Tile, kind: Fit) {
+pub proof fn warnings_keep_the_secret(a: Game, b: Game, tile: Tile, kind: Fit) {
   require look_alike(a, b)
   claim theory.is_suspected(a, tile) == theory.is_suspected(b, tile)
   claim every clue in a.clues { theory.fit(a, clue) == theory.fit(b, clue) }
