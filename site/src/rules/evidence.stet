@@ -7,7 +7,7 @@ import ./gallery
 import ./game { Clue, Game }
 import ./room { Room }
 import ./sight { Gaze, Ghost, is_seen }
-import ./tile { Tile, max_side }
+import ./tile { Tile, grid, max_side }
 import ./tile_set { TileSet }
 
 part lemmas/evidence
@@ -103,16 +103,7 @@ fn combine(tiles: [Tile], gazes: [Gaze]) -> List<Ghost> {
 fn sight_of(ghost: Ghost, pillars: [Tile]) -> TileSet {
   claim every tile: Tile { result.has(tile) == ghost.sees(tile, pillars) }
 
-  TileSet.of(all_tiles().filter(tile => ghost.sees(tile, pillars)))
-}
-
-fn all_tiles() -> List<Tile> {
-  claim every tile: Tile { result.has(tile) }
-
-  tiles = List.filled_by(max_side * max_side, i => Tile { x: i % max_side, y: i / max_side })
-  prove every tile: Tile { tiles.has(tile) } by { prove tiles[tile.y * max_side + tile.x] == tile }
-
-  tiles
+  TileSet.of(grid(max_side, max_side).filter(tile => ghost.sees(tile, pillars)))
 }
 
 fn Evidence.tiles_found(self, is_watched: Bool) -> List<Tile> {

@@ -1,5 +1,5 @@
 // The part of a gallery that the player can see, and the ways across it.
-import ./tile { Tile, max_side }
+import ./tile { Tile, grid, max_side }
 
 pub type Side = Int where 1 <= it <= max_side
 
@@ -15,18 +15,11 @@ pub fn Floor.is_open(self, tile: Tile) -> Bool {
   @contains(tile) and not @pillars.has(tile)
 }
 
-// Every tile, row by row from the top.
+// Every tile, in reading order.
 pub fn Floor.tiles(self) -> List<Tile> {
   claim every tile: Tile { result.has(tile) == @contains(tile) }
 
-  tiles = List.filled_by(@columns * @rows, i => Tile { x: i % @columns, y: i / @columns })
-  prove every tile: Tile {
-    if @contains(tile) { tiles.has(tile) }
-  } by {
-    prove tiles[tile.y * @columns + tile.x] == tile
-  }
-
-  tiles
+  grid(@columns, @rows)
 }
 
 pub fn Floor.open_tiles(self) -> List<Tile> {

@@ -219,17 +219,21 @@ pub fn Game.step_to(edit self, tile: Tile) {
   }
 }
 
-// The pieces are the statues, marks and path. The marks' order only says which is the current one.
+// The marks' order doesn't count, since it only says which is the current one.
+pub fn Game.has_same_marks(self, other: Game) -> Bool {
+  claim result == every ghost: Ghost { @marks.has(ghost) == other.marks.has(ghost) }
+
+  @marks.all(mark => other.marks.has(mark)) and other.marks.all(mark => @marks.has(mark))
+}
+
+// The pieces are the statues, marks and path.
 pub fn Game.has_same_pieces(self, other: Game) -> Bool {
   claim result
     == (@statues == other.statues
       and @path == other.path
       and every ghost: Ghost { @marks.has(ghost) == other.marks.has(ghost) })
 
-  @statues == other.statues
-    and @path == other.path
-    and @marks.all(mark => other.marks.has(mark))
-    and other.marks.all(mark => @marks.has(mark))
+  @statues == other.statues and @path == other.path and @has_same_marks(other)
 }
 
 // Only the pieces go back. The clues, the count of bells and any hint stay, so nothing comes free.

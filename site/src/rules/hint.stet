@@ -66,23 +66,23 @@ pub fn choose(lineup: Lineup, marks: [Ghost]) -> Hint {
   :tiles_to_test(spread_out(lineup.tiles_in_doubt(), lineup.evidence))
 }
 
-// Whether a hint that was given in one game still stands in the next. The marks' order only says
-// which is the current one. A game that's begun afresh hasn't paid for the hint.
+// Whether a hint that was given in one game still stands in the next. A game that's begun afresh
+// hasn't paid for the hint.
 pub fn outlasts(before: Game, after: Game) -> Bool {
   (after.seed, Evidence.of(after)) == (before.seed, Evidence.of(before))
-    and Set.of(after.marks) == Set.of(before.marks)
+    and after.has_same_marks(before)
     and (after.is_hinted or not before.is_hinted)
     and not after.has_set_off
 }
 
-// The first in reading order, which is row by row from the door's wall, and left to right.
+// The first in reading order.
 fn first_of(ghosts: [Ghost]) -> Ghost? {
   claim (result is none) == ghosts.is_empty()
   claim if result is some(first) {
     ghosts.has(first) and every ghost in ghosts { is_no_later(first, ghost) }
   }
 
-  ghosts.min_by(ghost => (ghost.tile.y, ghost.tile.x))
+  ghosts.min_by(ghost => ghost.tile.reading_order())
 }
 
 // Picks a tile for each statue, as far as can be from all that's known. `tiles` are in reading

@@ -60,14 +60,14 @@ pub fn finding(game: Game, ghost: Ghost) -> Finding {
   :misjudged(mark.gaze)
 }
 
-// The ghosts, row by row from the door's wall, and left to right.
+// The ghosts, in reading order.
 pub fn roll_call(game: Game) -> List<Ghost> {
   claim is_permutation(result, game.gallery.ghosts)
   claim every i in 1..result.size {
     (result[i - 1].tile.y, result[i - 1].tile.x) <= (result[i].tile.y, result[i].tile.x)
   }
 
-  game.gallery.ghosts.sorted_by(ghost => (ghost.tile.y, ghost.tile.x))
+  game.gallery.ghosts.sorted_by(ghost => ghost.tile.reading_order())
 }
 
 // The ghosts that see the led statue where it freezes.
