@@ -1,11 +1,13 @@
 // Picks a team of ghosts that between them see some tiles. There can be trillions of teams, so the
-// search stops at the first, and passes over any ghost whose work another could do.
+// search stops at the first, and passes over any ghost whose work another could do. Reports and
+// hints use it. deduction.stet says why building a gallery has another search.
 import ./sight { Ghost }
 import ./tile { Tile }
 import ./tile_set { TileSet }
 
 part lemmas/cover
 
+// A ghost that may be there, and the tiles that it would see.
 pub data Suspect { ghost: Ghost, seen: TileSet }
 
 // Whether these are some of the suspects, and see all of the tiles.

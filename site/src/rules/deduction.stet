@@ -1,12 +1,16 @@
 // Decides whether a gallery is a fair puzzle: with enough bells, can its ghosts be known for sure?
+//
+// This has a search of its own, since it asks another question than cover.stet does. That one knows
+// only the clues, and stops at the first team that fits them. This one knows the real ghosts, and
+// goes through every way to explain what they watch, even with fewer ghosts or any gazes. Asking
+// cover.stet to do without each ghost in turn would do too, but builds the large rooms more slowly.
+import ./cover { Suspect }
 import ./gallery { Gallery }
 import ./sight { Gaze, Ghost }
 import ./tile { Tile }
+import ./tile_set { TileSet }
 
 part lemmas/deduction
-
-// A ghost that no statue could rule out, since everything that it would see is really watched.
-type Suspect { ghost: Ghost, seen: Set<Tile> }
 
 // Whether the gallery's ghosts are the only ones of their number, or of any smaller number, that
 // would watch exactly the same tiles.
@@ -51,6 +55,7 @@ pub fn has_one_answer(gallery: Gallery) -> Bool {
   not has_rival(gallery.ghosts, suspects, [], tiles)
 }
 
+// The ghosts that no statue could rule out, since all that each would see is really watched.
 fn find_suspects(gallery: Gallery, watched: [Tile]) -> List<Suspect> {
   claim has_all_sights(result, gallery, watched)
   claim every ghost: Ghost {
@@ -78,7 +83,7 @@ fn find_suspects(gallery: Gallery, watched: [Tile]) -> List<Suspect> {
 
       ghost = Ghost { tile, gaze }
       if unwatched.any(other => ghost.sees(other, pillars)) { continue }
-      seen = Set.of(watched.filter(other => ghost.sees(other, pillars)))
+      seen = TileSet.of(watched.filter(other => ghost.sees(other, pillars)))
       suspects.push(Suspect { ghost, seen })
     }
   }
