@@ -1,16 +1,49 @@
 // Steps and questions that the page's tests share.
 import json
-import test_tabs { BrowserTab, css, open_tab, wait }
+import test_tabs { BrowserTab, css, open_blank_tab, open_tab, wait }
 import ./rules/entry { Entry }
 import ./rules/game { Game }
 import ./rules/helpers { at }
 import ./rules/progress { Progress }
 import ./rules/tile { Tile }
 
-// Opens the gallery that's drawn above `vestibule` in rules/helpers.tests, with a bare floor.
-pub fn open_vestibule() -> BrowserTab {
+// A first visit, with its statues gathered. Its gallery is Vestibule 1, which is drawn in
+// rules/helpers.tests.
+pub fn open_bare_vestibule() -> BrowserTab {
   tab = open_tab("/")
   tab.click("Gather")
+  tab
+}
+
+// A first visit, after a bell for the statues that it sets out. Muting keeps a test out of
+// Chromium, which any sound needs.
+pub fn open_muted_rung_vestibule() -> BrowserTab {
+  tab = open_tab("/")
+  tab.click("Mute")
+  tab.click("Ring the bell")
+  tab
+}
+
+// The link to a room's first gallery.
+pub fn open_muted_link(room: Str) -> BrowserTab {
+  tab = open_tab("/?room={room}&gallery=1")
+  tab.click("Mute")
+  tab
+}
+
+pub fn open_on_phone(address: Str, width: Int = 390) -> BrowserTab {
+  tab = open_blank_tab()
+  tab.add_touch_screen()
+  tab.resize(width, 800)
+  tab.visit(address)
+  tab
+}
+
+// A browser in which an earlier version of the page left this save.
+pub fn open_with_old_save(text: Str?, address: Str = "/", browser: Str = "tab") -> BrowserTab {
+  tab = open_blank_tab(browser: browser)
+  store_old_save(tab, text)
+  tab.visit(address)
   tab
 }
 
@@ -55,6 +88,25 @@ pub fn drawn(tab: BrowserTab, selector: Str) -> Text {
   names.join(" ")
 }
 
+// The names of the tiles through whose centers such a line is drawn, in order.
+pub fn drawn_line(tab: BrowserTab, selector: Str) -> Text {
+  points = tab.attribute(css(selector), "points") else panic("that isn't a line")
+  var names = List<Text>()
+  for point in points.words() {
+    [some(x), some(y)] =
+      point.split(',').list().map(it => it.to_int())[..] else panic("not a point")
+    expect x % 100 == 0 and y % 100 == 0
+    names.push(Tile { x: x / 100, y: y / 100 }.name())
+  }
+
+  names.join(" ")
+}
+
+pub fn drawn_path(tab: BrowserTab) -> Text { drawn_line(tab, ".trail") }
+
+// The shortest way out of Vestibule 1, which taps on G6, G1 and D1 draw.
+pub const safe_way = "E6 F6 G6 G5 G4 G3 G2 G1 F1 E1 D1"
+
 // An angel as a player knows it. A frozen one is blue, and has its hands drawn over its head. A
 // free one isn't, and has its face drawn there.
 pub const frozen_figure = ".angel.frozen > circle + .robe"
@@ -83,20 +135,6 @@ pub fn leave_by(tab: BrowserTab, corners: Str) {
   tap(tab, corners)
   tab.click("Set off for the door")
   wait(10s)
-}
-
-// The first visit's gallery, after its first bell. It's muted, which keeps a test out of Chromium.
-pub fn open_rung_vestibule() -> BrowserTab {
-  tab = open_tab("/")
-  tab.click("Mute")
-  tab.click("Ring the bell")
-  tab
-}
-
-pub fn open_muted(room: Str) -> BrowserTab {
-  tab = open_tab("/?room={room}&gallery=1")
-  tab.click("Mute")
-  tab
 }
 
 // Marks the first gallery's ghost correctly, and draws a path through these corners.
@@ -141,9 +179,15 @@ pub fn old_save_of(games: [Game]) -> Text {
   json.encode(Progress().plus(games.flat_map(it => [Entry.played(it), :latest_room(it.room)])))
 }
 
+const old_key = "progress"
+
+pub fn store_old_save(tab: BrowserTab, text: Str?) { tab.store(:local, old_key, text) }
+
+pub fn stored_old_save(tab: BrowserTab) -> Text? { tab.stored(:local, old_key) }
+
 pub fn saved_progress(tab: BrowserTab) -> Progress {
-  old_save = json.try_decode<Progress>(tab.stored(:local, "progress") else "\{}")
-    else panic("the save is sound")
+  old_save =
+    json.try_decode<Progress>(stored_old_save(tab) else "\{}") else panic("the save is sound")
   keys = tab.stored_keys(:local).filter(key => key.starts_with("progress/"))
   old_save.plus(keys.map(key => {
     Entry.read(key, tab.stored(:local, key) else "") else panic("the save is sound")

@@ -1,6 +1,9 @@
 import json
 import test_tabs { BrowserTab, css, open_blank_tab, open_tab, wait }
-import ./driver { beside_par, drawn, hint_words, open_vestibule, plan_escape }
+import ./driver {
+  beside_par, drawn, hint_words, open_bare_vestibule, open_with_old_save, plan_escape,
+}
+import ./rules/helpers { first_version_save, one_piece_save }
 
 with test_tabs
 
@@ -15,7 +18,7 @@ test "a reload keeps the statues, clues, marks and path" {
 }
 
 test "a reload during the walk doesn't give a second try" {
-  tab = open_vestibule()
+  tab = open_bare_vestibule()
   plan_escape(tab, "E4 D4 D1")
   tab.click("Set off for the door")
   tab.reload()
@@ -23,7 +26,7 @@ test "a reload during the walk doesn't give a second try" {
 }
 
 test "two tabs play one game, and neither undoes the other's moves" {
-  first = open_vestibule()
+  first = open_bare_vestibule()
   second = open_tab("/")
   driver.tap(first, "A1")
   driver.tap(second, "B1")
@@ -32,7 +35,7 @@ test "two tabs play one game, and neither undoes the other's moves" {
 }
 
 test "a move in another tab doesn't take away the tool that's in use" {
-  first = open_vestibule()
+  first = open_bare_vestibule()
   second = open_tab("/")
   first.click("2. Ghosts")
   driver.tap(second, "A1")
@@ -41,14 +44,14 @@ test "a move in another tab doesn't take away the tool that's in use" {
 }
 
 test "a tab keeps its tool for as long as it's in the same gallery" {
-  first = open_vestibule()
+  first = open_bare_vestibule()
   second = open_tab("/")
   in_use = "{Int(each(Tool.all)) + 1}"
   first.press(in_use)
   for choice in Tool.all {
     second.press("{Int(choice) + 1}")
     driver.tap(second, "A1")
-    expect first.texts(css("[role=tab][aria-selected=true]"))[0].starts_with(in_use)
+    expect driver.tool_in_use(first).starts_with(in_use)
   }
 
   click_through(
@@ -70,7 +73,7 @@ fn ring_elsewhere(sleeper: BrowserTab, seed: Int) -> Game? {
 }
 
 test "a tab that slept through a bell doesn't erase its clues" {
-  sleeper = open_vestibule()
+  sleeper = open_bare_vestibule()
   _ = ring_elsewhere(sleeper, 1)
   driver.tap(sleeper, "A1")
   sleeper.reload()
@@ -107,7 +110,7 @@ test "whatever is pressed in a tab that has fallen behind, it catches up and los
 }
 
 test "missing a save in another room doesn't hold up a move, or lose that room's game" {
-  sleeper = open_vestibule()
+  sleeper = open_bare_vestibule()
   sleeper.click("Mute")
   plan_escape(sleeper, "G6 G1 D1")
   other = open_blank_tab(browser: "other")
@@ -146,7 +149,7 @@ test "agreeing to leave a game doesn't throw away one that was begun after the q
 }
 
 test "a walk stops if another tab starts a new gallery" {
-  first = open_vestibule()
+  first = open_bare_vestibule()
   second = open_tab("/")
   plan_escape(first, "G6 G1 D1")
   first.click("Set off for the door")
@@ -156,20 +159,13 @@ test "a walk stops if another tab starts a new gallery" {
   expect first.is_visible("Ring the bell") and first.count(css(".real")) == 0
 }
 
-const first_version_save: Str = embed "first_version_save.json"
-
 test "a game that the page's first version saved still opens" {
-  tab = open_blank_tab()
-  tab.store(:local, "progress", first_version_save)
-  tab.visit("/")
+  tab = open_with_old_save(first_version_save)
   expect drawn(tab, ".statue") == "F1 D3 B4" and drawn(tab, ".clue.watched") == "D3 B4"
 }
 
-// The last version that saved in one piece wrote this.
-const one_piece_save: Str = embed "one_piece_save.json"
-
 test "a save in one piece opens whole, and is all still there after a move" {
-  tab = open_with_save(one_piece_save, "/")
+  tab = open_with_old_save(one_piece_save)
   for statues in ["A1", "A1 B1"] {
     expect tab.texts(css(".placard h2")) == ["The Orangery"] and tab.count(css(".toast")) == 0
     expect drawn(tab, ".statue") == statues and drawn(tab, ".clue.watched") == "A1"
@@ -186,9 +182,9 @@ test "a save in one piece opens whole, and is all still there after a move" {
 }
 
 test "stars that an earlier version wins in a tab that's still open are kept" {
-  tab = open_vestibule()
+  tab = open_bare_vestibule()
   driver.tap(tab, "A1")
-  tab.store(:local, "progress", one_piece_save)
+  driver.store_old_save(tab, one_piece_save)
   driver.tap(tab, "B1")
   tab.click("Rooms")
   expect tab.is_visible("The Vestibule, 1 ghost, 3 of 3 stars") and drawn(tab, ".statue") == "A1 B1"
@@ -196,23 +192,15 @@ test "stars that an earlier version wins in a tab that's still open are kept" {
 
 const damage_report = "Some saved progress couldn't be read."
 
-fn open_with_save(text: Str?, address: Str) -> BrowserTab {
-  tab = open_blank_tab()
-  tab.store(:local, "progress", text)
-  tab.visit(address)
-  tab
-}
-
 test "the page says that it has set some of a save aside, until a move has been saved" {
-  tab = open_with_save(
+  tab = open_with_old_save(
     each(
       "hello",
       "",
       first_version_save.replace(`"west"`, `"north"`),
       first_version_save.replace(`"clues"`, `"hints"`),
       first_version_save.replace(`"best"`, `"worst"`),
-    ),
-    "/",
+    )
   )
 
   wait(1m)
@@ -225,12 +213,12 @@ test "the page says that it has set some of a save aside, until a move has been 
 }
 
 test "a link, which saves as the page opens, doesn't hide that a save was set aside" {
-  tab = open_with_save("hello", "/?room=cloister&gallery=1")
+  tab = open_with_old_save("hello", address: "/?room=cloister&gallery=1")
   expect tab.is_visible("The Cloister") and tab.is_visible(damage_report)
 }
 
 test "a room whose game is damaged goes back to the old save's, which is never written over" {
-  tab = open_with_save(one_piece_save, "/")
+  tab = open_with_old_save(one_piece_save)
   driver.tap(tab, "B1")
   expect drawn(tab, ".statue") == "A1 B1"
   text = tab.stored(:local, "progress/orangery/played") else panic("that game was saved")
@@ -240,26 +228,23 @@ test "a room whose game is damaged goes back to the old save's, which is never w
   expect drawn(tab, ".statue") == "A1"
   tab.click("Rooms")
   expect tab.is_visible("The Vestibule, 1 ghost, 3 of 3 stars")
-  expect tab.stored(:local, "progress") == one_piece_save
+  expect driver.stored_old_save(tab) == one_piece_save
 }
 
 test "a first visit and a sound save bring no message" {
-  tab = open_with_save(each(none, some(first_version_save)), "/")
+  tab = open_with_old_save(each(none, some(first_version_save)))
   expect tab.count(css(".toast")) == 0
 }
 
 // Returns a tab that has the same progress, either as it's saved now or in the old single piece.
 fn in_each_form(tab: BrowserTab) -> BrowserTab {
   if each(true, false) { return tab }
-  older = open_blank_tab(browser: "older")
-  older.store(:local, "progress", json.encode(driver.saved_progress(tab)))
-  older.visit("/")
-  older
+  open_with_old_save(json.encode(driver.saved_progress(tab)), browser: "older")
 }
 
 test "a saved game that breaks the rules is set aside" {
   (honest, forged) = each((`"west"`, `"north"`), (`"is_watched":true`, `"is_watched":false`))
-  tab = in_each_form(driver.open_rung_vestibule())
+  tab = in_each_form(driver.open_muted_rung_vestibule())
   driver.forge(tab, honest, forged)
   tab.reload()
   expect drawn(tab, ".clue") == "" and tab.is_visible("0 / par 4")
@@ -267,14 +252,14 @@ test "a saved game that breaks the rules is set aside" {
 
 test "a saved game is set aside if its ghost looks a way that the room doesn't allow" {
   (gaze, is_allowed) = each(("west", true), ("southwest", false))
-  tab = in_each_form(open_vestibule())
+  tab = in_each_form(open_bare_vestibule())
   driver.forge(tab, `{"x":5,"y":3},"gaze":"west"`, `{"x":0,"y":3},"gaze":"` + gaze + `"`)
   tab.reload()
   expect tab.is_visible(damage_report) == not is_allowed
 }
 
 test "a saved game that's set aside doesn't take the player's stars with it" {
-  winner = open_vestibule()
+  winner = open_bare_vestibule()
   plan_escape(winner, "G6 G1 D1")
   click_through(winner, "Mute, then Set off for the door")
   tab = in_each_form(winner)
@@ -286,7 +271,7 @@ test "a saved game that's set aside doesn't take the player's stars with it" {
 
 // Three rooms with a win in the first, and a bell rung in each of the others.
 fn play_three_rooms() -> BrowserTab {
-  tab = open_vestibule()
+  tab = open_bare_vestibule()
   plan_escape(tab, "G6 G1 D1")
   click_through(tab, "Mute, then Set off for the door")
   for place in ["orangery", "cloister"] {
@@ -314,9 +299,7 @@ test "whatever is wrong with one room in an old save, the stars and the other ro
 
   text = json.encode(driver.saved_progress(play_three_rooms()))
   expect text.contains(honest)
-  tab = open_blank_tab(browser: "older")
-  tab.store(:local, "progress", text.replace(honest, damaged))
-  tab.visit("/")
+  tab = open_with_old_save(text.replace(honest, damaged), browser: "older")
   expect tab.texts(css(".placard h2")) == [opens_on] and tab.is_visible(damage_report)
   tab.visit("/?room=orangery&gallery=1")
   expect drawn(tab, ".clue") == "A1"
@@ -358,7 +341,7 @@ test "a damaged part of a save is set aside, and costs nothing else" {
 
 test "the page says when it can't save, and saves every room's progress once it can" {
   failure_report = "Your changes couldn't be saved on this device."
-  tab = open_vestibule()
+  tab = open_bare_vestibule()
   tab.click("Mute")
   tab.set_storage_full(true)
   plan_escape(tab, "G6 G1 D1")
@@ -375,7 +358,7 @@ test "the page says when it can't save, and saves every room's progress once it 
 }
 
 test "a move that couldn't be saved is never saved over another tab's later game" {
-  sleeper = open_vestibule()
+  sleeper = open_bare_vestibule()
   sleeper.set_storage_full(true)
   driver.tap(sleeper, "A1")
   driver.choose(sleeper, "The Cloister")
@@ -386,7 +369,7 @@ test "a move that couldn't be saved is never saved over another tab's later game
 }
 
 test "the game goes on when nothing can be saved" {
-  tab = open_vestibule()
+  tab = open_bare_vestibule()
   tab.set_storage_full(true)
   driver.tap(tab, "A1 B1")
   expect drawn(tab, ".statue") == "A1 B1"
@@ -397,7 +380,7 @@ test "the game goes on when nothing can be saved" {
 }
 
 test "a hint can be taken when nothing can be saved" {
-  tab = open_vestibule()
+  tab = open_bare_vestibule()
   tab.set_storage_full(true)
   driver.tap(tab, "A1 B1")
   driver.take_hint(tab)
@@ -406,7 +389,7 @@ test "a hint can be taken when nothing can be saved" {
 }
 
 test "another tab hears that a hint was taken, and its bell takes the hint away" {
-  first = driver.open_muted("cloister")
+  first = driver.open_muted_link("cloister")
   second = open_tab("/")
   driver.take_hint(first)
   expect beside_par(second) == "0 / par 4, hint taken" and hint_words(second) == ""
@@ -421,7 +404,7 @@ test "another tab hears that a hint was taken, and its bell takes the hint away"
 }
 
 test "a hint goes when another tab changes the marks or the gallery, or sets off" {
-  first = driver.open_rung_vestibule()
+  first = driver.open_muted_rung_vestibule()
   plan_escape(first, "G6 G1 D1")
   driver.take_hint(first)
   second = open_tab("/")
@@ -459,7 +442,7 @@ test "accepting a hint gives the one for the game as it is by then, and costs no
     ("3. Escape, then Set off for the door", "", "1 / par 4"),
   )
 
-  first = driver.open_rung_vestibule()
+  first = driver.open_muted_rung_vestibule()
   plan_escape(first, "G6 G1 D1")
   first.click("Hint")
   second = open_tab("/")
@@ -469,7 +452,7 @@ test "accepting a hint gives the one for the game as it is by then, and costs no
 }
 
 test "a tab that has fallen behind catches up before it gives a hint, even a second one" {
-  sleeper = open_vestibule()
+  sleeper = open_bare_vestibule()
   driver.take_hint(sleeper)
   newer = ring_elsewhere(sleeper, each(1, 2))
   sleeper.click("Hint")
@@ -479,7 +462,7 @@ test "a tab that has fallen behind catches up before it gives a hint, even a sec
 }
 
 test "a tab that slept through a hint can't earn three stars" {
-  sleeper = driver.open_rung_vestibule()
+  sleeper = driver.open_muted_rung_vestibule()
   plan_escape(sleeper, "G6 G1 D1")
   driver.forge(sleeper, `"is_hinted":false`, `"is_hinted":true`, is_heard: false)
   click_through(sleeper, "Set off for the door, then Set off for the door")
@@ -487,7 +470,7 @@ test "a tab that slept through a hint can't earn three stars" {
 }
 
 test "a hint doesn't outlast a fresh start in the same gallery, which hasn't paid for it" {
-  tab = open_vestibule()
+  tab = open_bare_vestibule()
   driver.take_hint(tab)
   driver.forge(tab, `"is_hinted":true`, `"is_hinted":false`)
   expect hint_words(tab) == "" and beside_par(tab) == "0 / par 4"

@@ -133,9 +133,8 @@ fn open_players(first_room: Room, second_room: Room) -> (Player, Player) {
     ready.push(visit)
   }
 
-  first = open_blank_tab()
-  first.store(:local, "progress", driver.old_save_of(ready))
-  first.visit("/?room={first_room.name}&gallery=1")
+  link = "/?room={first_room.name}&gallery=1"
+  first = driver.open_with_old_save(driver.old_save_of(ready), address: link)
   first.click("Mute")
   driver.tap(first, "A1")
   second = blank_tab_beside(first)

@@ -1,10 +1,10 @@
 import test_tabs { BrowserTab, css, open_tab, wait }
-import ./driver { choose, drawn, open_vestibule, plan_escape, status, tap }
+import ./driver { choose, drawn, open_bare_vestibule, plan_escape, status, tap }
 
 with test_tabs
 
 test "each room keeps its own game" {
-  tab = open_vestibule()
+  tab = open_bare_vestibule()
   tap(tab, "B2")
   tab.click("Rooms")
   tab.click("The Crypt, 4 ghosts, 0 of 3 stars")
@@ -17,7 +17,7 @@ test "each room keeps its own game" {
 }
 
 test "stars are kept if the player leaves during the walk, and when they play the room again" {
-  tab = open_vestibule()
+  tab = open_bare_vestibule()
   plan_escape(tab, "G6 G1 D1")
   tab.click("Set off for the door")
   wait(1s)
@@ -35,7 +35,7 @@ test "stars are kept if the player leaves during the walk, and when they play th
 }
 
 test "a walk's stars show once it's over, and those won before it show throughout" {
-  tab = open_vestibule()
+  tab = open_bare_vestibule()
   tab.click("Mute")
   plan_escape(tab, "G6 G1 D1")
   tab.click("2. Ghosts")
@@ -54,7 +54,7 @@ test "a walk's stars show once it's over, and those won before it show throughou
 }
 
 test "a player who leaves during the walk comes back to its ending" {
-  tab = open_vestibule()
+  tab = open_bare_vestibule()
   plan_escape(tab, "G6 G1 D1")
   tab.click("Set off for the door")
   wait(1s)
@@ -135,7 +135,7 @@ test "going on from an ending deals a new gallery if the next room's game is ove
 }
 
 test "choosing a room keeps a game that couldn't be saved" {
-  tab = open_vestibule()
+  tab = open_bare_vestibule()
   tab.set_storage_full(true)
   tap(tab, "A1")
   for title in ["The Vestibule", "The Cloister", "The Vestibule"] { choose(tab, title) }

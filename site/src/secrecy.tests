@@ -25,9 +25,7 @@ const attributes = """
 data Worlds { right: BrowserTab, wrong: BrowserTab }
 
 fn open_world(visit: Game, browser: Str) -> BrowserTab {
-  tab = open_blank_tab(browser: browser)
-  tab.store(:local, "progress", driver.old_save_of([visit]))
-  tab.visit("/")
+  tab = driver.open_with_old_save(driver.old_save_of([visit]), browser: browser)
   expect driver.saved_game(tab) == visit
   tab
 }

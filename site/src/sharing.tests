@@ -53,14 +53,14 @@ test "neither a link nor a new gallery throws away clues without asking" {
 }
 
 test "a link doesn't throw away marks and a path without asking" {
-  tab = driver.open_vestibule()
+  tab = driver.open_bare_vestibule()
   driver.plan_escape(tab, "G6 G1 D1")
   tab.visit("/?room=vestibule&gallery=2")
   expect tab.is_visible("Keep it")
 }
 
 test "whatever the player has put on the floor is kept, until they agree to leave it" {
-  tab = driver.open_vestibule()
+  tab = driver.open_bare_vestibule()
   tab.click(each("1. Statues", "2. Ghosts", "3. Escape"))
   driver.tap(tab, "F6")
   before = driver.saved_game(tab)

@@ -1,7 +1,7 @@
 import test_tabs { BrowserTab, css, open_tab, role, wait }
 import ./driver {
-  beside_par, drawn, hint_words, mark, open_muted, open_rung_vestibule, saved_game, status, tap,
-  test_tiles, tool_in_use,
+  beside_par, drawn, hint_words, mark, open_muted_link, open_muted_rung_vestibule, saved_game,
+  status, tap, test_tiles, tool_in_use,
 }
 
 with test_tabs
@@ -20,7 +20,7 @@ test "Undo takes back one statue at a time, and returns one that was fetched" {
 }
 
 test "gathered statues come back in their poses" {
-  tab = open_rung_vestibule()
+  tab = open_muted_rung_vestibule()
   for control in ["Gather", "Undo"] { tab.click(control) }
   expect drawn(tab, ".statue:has({driver.frozen_figure})") == "D3 B4"
   expect drawn(tab, ".pose-crept") == "F1"
@@ -28,7 +28,7 @@ test "gathered statues come back in their poses" {
 }
 
 test "choosing a mark isn't a change, and the one that was current is current again" {
-  tab = open_muted("orangery")
+  tab = open_muted_link("orangery")
   tab.click("2. Ghosts")
   tap(tab, "E5 F3 E5")
   tab.press("x")
@@ -42,7 +42,7 @@ test "choosing a mark isn't a change, and the one that was current is current ag
 }
 
 test "a mark is turned back and then moved back, and the report follows it" {
-  tab = open_rung_vestibule()
+  tab = open_muted_rung_vestibule()
   test_tiles(tab, "D6")
   tab.click("2. Ghosts")
   tap(tab, "C1")
@@ -99,7 +99,7 @@ test "Help explains Undo, and lists its key" {
 }
 
 test "undoing a bell puts its statues back, but its clues stay and it's still counted" {
-  tab = open_rung_vestibule()
+  tab = open_muted_rung_vestibule()
   mark(tab, "F4", "south")
   for _ in 0..2 { tab.click("Undo") }
   expect drawn(tab, ".pose-waiting") == "F2 D3 B4" and tool_in_use(tab) == "1. Statues"
@@ -108,7 +108,7 @@ test "undoing a bell puts its statues back, but its clues stay and it's still co
 }
 
 test "a hint isn't taken back, and shows until Undo changes the marks" {
-  tab = open_rung_vestibule()
+  tab = open_muted_rung_vestibule()
   mark(tab, "A1", "south")
   tab.click("1. Statues")
   tap(tab, "G6")
@@ -121,7 +121,7 @@ test "a hint isn't taken back, and shows until Undo changes the marks" {
 }
 
 test "there's no Undo once the statue has set off" {
-  tab = open_muted("vestibule")
+  tab = open_muted_link("vestibule")
   driver.plan_escape(tab, "E4 D4 D1")
   tab.click("Set off for the door")
   spent = saved_game(tab)
@@ -137,7 +137,7 @@ test "there's no Undo once the statue has set off" {
 }
 
 test "each tab undoes only its own changes, and forgets them when it takes up another's move" {
-  first = open_muted("cloister")
+  first = open_muted_link("cloister")
   second = open_tab("/?room=cloister&gallery=1")
   tap(first, "A1")
   expect drawn(second, ".statue") == "A1" and second.is_disabled("Undo")
@@ -154,7 +154,7 @@ test "each tab undoes only its own changes, and forgets them when it takes up an
 }
 
 test "Undo in a tab that has fallen behind only catches it up" {
-  sleeper = open_muted("cloister")
+  sleeper = open_muted_link("cloister")
   tap(sleeper, "A1 B1")
   other = open_tab("/?room=cloister&gallery={each(1, 2)}", browser: "other")
   tap(other, "C1")
@@ -165,7 +165,7 @@ test "Undo in a tab that has fallen behind only catches it up" {
 }
 
 test "a new gallery has nothing to undo, whichever tab dealt it" {
-  first = open_muted("cloister")
+  first = open_muted_link("cloister")
   second = open_tab("/")
   tap(first, "A1")
   dealer = if each(true, false) { first } else { second }
@@ -175,7 +175,7 @@ test "a new gallery has nothing to undo, whichever tab dealt it" {
 }
 
 test "the history outlasts a move in another room, staying in this one, and full storage" {
-  tab = open_muted("cloister")
+  tab = open_muted_link("cloister")
   tap(tab, "A1 B1")
   other = open_tab("/?room=vestibule&gallery=1")
   tap(other, "C1")
@@ -191,7 +191,7 @@ test "the history outlasts a move in another room, staying in this one, and full
 }
 
 test "missing a save in another room costs no history, and Undo keeps that room's game" {
-  sleeper = open_muted("cloister")
+  sleeper = open_muted_link("cloister")
   tap(sleeper, "A1 B1")
   other = open_tab("/", browser: "other")
   driver.pass_on(sleeper, other)

@@ -1,7 +1,7 @@
 // The pieces change only as the player's own taps and drags say.
 import random
 import test_tabs { BrowserTab, css, open_blank_tab, open_tab, wait }
-import ../driver { drawn, status, tile_selector }
+import ../driver { drawn, safe_way, status, tile_selector }
 import ../rules/game { Game }
 import ../rules/helpers { tiles }
 import ../rules/room { Room }
@@ -14,13 +14,7 @@ type Pointer = mouse | finger
 data Hand { tab: BrowserTab, pointer: Pointer }
 
 fn open_with(pointer: Pointer, address: Str, tool: Str) -> Hand {
-  tab = open_blank_tab()
-  if pointer == :finger {
-    tab.add_touch_screen()
-    tab.resize(390, 800)
-  }
-
-  tab.visit(address)
+  tab = if pointer == :finger { driver.open_on_phone(address) } else { open_tab(address) }
   tab.click("Mute")
   tab.click(tool)
   Hand { tab, pointer }
@@ -59,18 +53,7 @@ fn Hand.drag(self, from: Str, through: Str) {
   @lift()
 }
 
-// The path as it's drawn.
-fn Hand.path(self) -> Text {
-  points = @tab.attribute(css(".trail"), "points") else panic("the path is a line")
-  points.words()
-    .list()
-    .map(point => {
-      [some(x), some(y)] =
-        point.split(',').list().map(it => it.to_int())[..] else panic("not a point")
-      Tile { x: x / 100, y: y / 100 }.name()
-    })
-    .join(" ")
-}
+fn Hand.path(self) -> Text { driver.drawn_path(@tab) }
 
 test "a drag over the path's end and round a corner keeps to its tiles, and is one change" {
   set_time_limit(120s)
@@ -214,8 +197,6 @@ test "a drag ends when another tab changes the game under it" {
   hand.lift()
   expect hand.path() == "E6 D6"
 }
-
-const safe_way = "E6 F6 G6 G5 G4 G3 G2 G1 F1 E1 D1"
 
 // Spreads two fingers up and down. The lower one lands this many pixels below its tile's middle.
 fn pinch(tab: BrowserTab, upper: Str, lower: Str, below: F64) {

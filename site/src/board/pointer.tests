@@ -1,5 +1,5 @@
 import test_tabs { BrowserTab, css, open_blank_tab, open_tab, wait }
-import ../driver { drawn, open_vestibule, tap, tile_selector }
+import ../driver { drawn, drawn_path, safe_way, open_bare_vestibule, tap, tile_selector }
 import ../rules/game { Game }
 import ../rules/helpers
 import ../rules/sight
@@ -19,7 +19,7 @@ fn drag(tab: BrowserTab, from: Str, through: Str) {
 
 test "a statue is dragged over a pillar and another statue, and the next tap still counts" {
   set_time_limit(120s)
-  tab = open_vestibule()
+  tab = open_bare_vestibule()
   tap(tab, "A3 D3")
   drag(tab, "A3", "B3 C3 D3 E3 F3")
   expect drawn(tab, ".statue") == "D3 F3"
@@ -29,7 +29,7 @@ test "a statue is dragged over a pillar and another statue, and the next tap sti
 
 test "a mark that's dragged away and back isn't turned" {
   set_time_limit(120s)
-  tab = open_vestibule()
+  tab = open_bare_vestibule()
   tab.click("2. Ghosts")
   tap(tab, "B2")
   drag(tab, "B2", "C2 B2")
@@ -40,7 +40,7 @@ test "a mark that's dragged away and back isn't turned" {
 
 test "a drag that's let go outside the board is over" {
   set_time_limit(120s)
-  tab = open_vestibule()
+  tab = open_bare_vestibule()
   tap(tab, "A1")
   point(tab, "A1")
   tab.pointer_down()
@@ -53,10 +53,7 @@ test "a drag that's let go outside the board is over" {
 
 test "a finger draws the path on a phone, and rubs it out by going back" {
   set_time_limit(120s)
-  tab = open_blank_tab()
-  tab.add_touch_screen()
-  tab.resize(390, 800)
-  tab.visit("/")
+  tab = driver.open_on_phone("/")
   tab.tap("3. Escape")
   tab.finger_down(css(tile_selector("E6")), 20.0, 20.0)
   for name in ["F6", "G6", "G5", "G4", "G5"] {
@@ -64,13 +61,13 @@ test "a finger draws the path on a phone, and rubs it out by going back" {
   }
 
   tab.finger_up()
-  expect tab.attribute(css(".trail"), "points") == "400,500 500,500 600,500 600,400"
+  expect drawn_path(tab) == "E6 F6 G6 G5"
   expect not tab.overflows_horizontally(css("html"))
 }
 
 test "a mark that's dragged against a pillar isn't turned" {
   set_time_limit(120s)
-  tab = open_vestibule()
+  tab = open_bare_vestibule()
   tab.click("2. Ghosts")
   tap(tab, "B3")
   drag(tab, "B3", "C3")
@@ -98,7 +95,7 @@ test "a drag that has nothing to move, or nowhere to put it, changes nothing" {
 
 test "a click that slips a little is a tap, even over the tile's edge" {
   set_time_limit(120s)
-  tab = open_vestibule()
+  tab = open_bare_vestibule()
   square = css(tile_selector("B2"))
   for expected in ["B2", ""] {
     tab.point_at(square, 1.0, 20.0)
@@ -112,7 +109,7 @@ test "a click that slips a little is a tap, even over the tile's edge" {
 // A screen reader can click a tile with no pointer, and a finger's drag ends with no click.
 test "a click with no pointer is a tap, even after a finger's drag" {
   set_time_limit(120s)
-  tab = open_vestibule()
+  tab = open_bare_vestibule()
   tap(tab, "A1")
   tab.finger_down(css(tile_selector("A1")), 20.0, 20.0)
   tab.finger_move(css(tile_selector("B1")), 20.0, 20.0)
@@ -134,9 +131,7 @@ test "a mark and the path follow a drag in a gallery where the search is at its 
     visit.aim_mark(ghost.gaze)
   }
 
-  tab = open_blank_tab()
-  tab.store(:local, "progress", driver.old_save_of([visit]))
-  tab.visit("/")
+  tab = driver.open_with_old_save(driver.old_save_of([visit]))
   tab.click("Hint")
   expect driver.hint_words(tab).starts_with("In doubt")
 
@@ -150,31 +145,30 @@ test "a mark and the path follow a drag in a gallery where the search is at its 
 
 test "Undo restores a path that a tap cut back, and takes back a whole drag at once" {
   set_time_limit(120s)
-  tab = driver.open_rung_vestibule()
+  tab = driver.open_muted_rung_vestibule()
   driver.test_tiles(tab, "B1")
   driver.plan_escape(tab, "G6 G1 D1")
   report =
     "If your marks are right, nobody will see a thing. If not, 1 tile of this path may be watched."
   expect driver.status(tab) == report
-  safe_way = "400,500 500,500 600,500 600,400 600,300 600,200 600,100 600,0 500,0 400,0 300,0"
   tap(tab, "G5")
   expect drawn(tab, ".trail-end") == "G5"
   tab.click("Undo")
-  expect tab.attribute(css(".trail"), "points") == safe_way and driver.status(tab) == report
+  expect drawn_path(tab) == safe_way and driver.status(tab) == report
 
   tab.click("Clear the path")
   drag(tab, "E6", "F6 G6 G5 G4 G3")
   expect drawn(tab, ".trail-end") == "G3"
-  for expected in ["400,500", safe_way] {
+  for expected in ["E6", safe_way] {
     tab.click("Undo")
-    expect tab.attribute(css(".trail"), "points") == expected
+    expect drawn_path(tab) == expected
   }
 }
 
 test "each drag of a statue or a mark is one change, unless it comes back to where it began" {
   set_time_limit(120s)
   (tool, piece) = each(("1. Statues", ".statue"), ("2. Ghosts", ".mark"))
-  tab = driver.open_muted("orangery")
+  tab = driver.open_muted_link("orangery")
   tab.click(tool)
   tap(tab, "A1 A2")
   tab.reload()
@@ -195,7 +189,7 @@ test "each drag of a statue or a mark is one change, unless it comes back to whe
 
 test "undoing the drag of another mark makes the one that was current so again" {
   set_time_limit(120s)
-  tab = driver.open_muted("orangery")
+  tab = driver.open_muted_link("orangery")
   tab.click("2. Ghosts")
   tap(tab, "A1 A2")
   drag(tab, "A1", "B1 C1")
@@ -205,7 +199,7 @@ test "undoing the drag of another mark makes the one that was current so again" 
 
 test "a frozen statue that's dragged away and back has thawed, and Undo freezes it again" {
   set_time_limit(120s)
-  tab = driver.open_rung_vestibule()
+  tab = driver.open_muted_rung_vestibule()
   drag(tab, "B4", "A4 B4")
   expect drawn(tab, ".pose-frozen") == "D3"
   tab.click("Undo")
@@ -217,7 +211,7 @@ test "a key parts a drag only if it changes the pieces, and U takes back the dra
   (key, undone) =
     each(("2", ["A1 south"]), ("r", ["C1 west", "C1 south", "A1 south"]), ("u", List<Text>()))
 
-  tab = driver.open_muted("orangery")
+  tab = driver.open_muted_link("orangery")
   tab.click("2. Ghosts")
   tap(tab, "A1")
   point(tab, "A1")
@@ -239,10 +233,7 @@ test "a key parts a drag only if it changes the pieces, and U takes back the dra
 
 test "a finger's drag is one change" {
   set_time_limit(120s)
-  tab = open_blank_tab()
-  tab.add_touch_screen()
-  tab.resize(390, 800)
-  tab.visit("/")
+  tab = driver.open_on_phone("/")
   for names in ["B4 A4 A3", "A3 A2 A1"] {
     tab.finger_down(css(tile_selector(names[..2])), 20.0, 20.0)
     for name in names.words() { tab.finger_move(css(tile_selector(name)), 20.0, 20.0) }

@@ -1,11 +1,11 @@
 import test_tabs { BrowserTab, css, open_tab, role, wait }
-import ../driver { drawn, free_figure, frozen_figure, open_vestibule, status, tap }
+import ../driver { drawn, free_figure, frozen_figure, open_bare_vestibule, status, tap }
 import ../rules/helpers { at }
 
 with test_tabs
 
 test "the bell freezes the watched statues, moves the rest, and leaves clues where they stood" {
-  tab = open_vestibule()
+  tab = open_bare_vestibule()
   tap(tab, "D4 B2 E6 A1 C2")
   expect status(tab) == "The next bell will test 5 new tiles."
   tab.click("Ring the bell")
@@ -27,7 +27,7 @@ test "the bell freezes the watched statues, moves the rest, and leaves clues whe
 
 test "only a watched statue looks frozen, whatever stands in an unseen one's way" {
   set_time_limit(120s)
-  tab = open_vestibule()
+  tab = open_bare_vestibule()
 
   // The wall blocks A1, a pillar blocks F6, and the frozen statue on E5 blocks E6.
   tap(tab, "A1 F6 E5 E6 G3")
@@ -49,7 +49,7 @@ fn footing(tab: BrowserTab, name: Str) -> F64 {
 
 test "a blocked statue ends up ahead of a frozen one, with or without animation" {
   set_time_limit(120s)
-  tab = open_vestibule()
+  tab = open_bare_vestibule()
   tab.set_reduced_motion(each(false, true))
   tap(tab, "A1 F6 E5 E6 G3")
   tab.click("Ring the bell")
@@ -59,7 +59,7 @@ test "a blocked statue ends up ahead of a frozen one, with or without animation"
 }
 
 test "a bell can't be wasted on no statues, or on tiles that are known" {
-  tab = open_vestibule()
+  tab = open_bare_vestibule()
   expect tab.is_disabled("Ring the bell")
   tap(tab, "D4")
   tab.click("Ring the bell")
@@ -69,7 +69,7 @@ test "a bell can't be wasted on no statues, or on tiles that are known" {
 }
 
 test "statues are set out, fetched, picked up and gathered" {
-  tab = open_vestibule()
+  tab = open_bare_vestibule()
   tap(tab, "A1 B1 C3 C1 D1 E1 F1")
   expect drawn(tab, ".statue") == "B1 C1 D1 E1 F1"
   tap(tab, "C1")
@@ -202,13 +202,13 @@ test "only setting out or moving a statue readies the bell early" {
   // A press that's too soon doesn't even bring up the bell's tool.
   tab.press("b")
   expect bells(tab) == (if is_ready { 2 } else { 1 })
-  expect tab.texts(css("[role=tab][aria-selected=true]"))[0].starts_with(tool)
+  expect driver.tool_in_use(tab).starts_with(tool)
 }
 
 // A test's step finishes any animation, so this reads the class that turns them off.
 test "statues that Undo brings back stand as they did, and don't move again until the next bell" {
   set_time_limit(120s)
-  tab = open_vestibule()
+  tab = open_bare_vestibule()
   tap(tab, "A1 E5 G3")
   for control in ["Ring the bell", "Gather", "Undo"] { tab.click(control) }
   expect ["A1", "E5", "G2"].map(name => footing(tab, name)) == [58.0, 80.0, 80.0]

@@ -107,7 +107,7 @@ test "five ghosts are listed row by row and left to right, and fit a narrow phon
 }
 
 test "a safe way out with a misjudged ghost earns one star, under a headline that says why" {
-  tab = driver.open_muted("vestibule")
+  tab = driver.open_muted_link("vestibule")
   driver.mark(tab, "F4", "south")
   driver.leave_by(tab, "G6 G1 D1")
   expect driver.status(tab) == "Out, but not every ghost was found" and tab.count(css(".won")) == 1

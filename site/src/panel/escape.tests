@@ -1,5 +1,7 @@
 import test_tabs { BrowserTab, css, wait }
-import ../driver { drawn, free_figure, frozen_figure, open_vestibule, plan_escape, status, tap }
+import ../driver {
+  drawn, drawn_path, free_figure, frozen_figure, open_bare_vestibule, plan_escape, status, tap,
+}
 
 with test_tabs
 
@@ -9,7 +11,7 @@ fn led_position(tab: BrowserTab) -> Text {
 
 test "an unwatched path leads out, shows the ghost and opens the next room" {
   set_time_limit(120s)
-  tab = open_vestibule()
+  tab = open_bare_vestibule()
   plan_escape(tab, "G6 G1 D1")
   expect status(tab)
     == "If your marks are right, nobody will see a thing. If not, 9 tiles of this path may be watched."
@@ -30,7 +32,7 @@ test "an unwatched path leads out, shows the ghost and opens the next room" {
 
 test "the statue freezes on the first watched tile, and the board then takes no moves" {
   set_time_limit(120s)
-  tab = open_vestibule()
+  tab = open_bare_vestibule()
   plan_escape(tab, "E4 D4 D1")
   expect status(tab) == "By your own clues and marks, 4 tiles of this path are watched."
   expect drawn(tab, ".risky") == "D3 D4 E4 E5"
@@ -43,9 +45,8 @@ test "the statue freezes on the first watched tile, and the board then takes no 
   expect tab.count(css(".led:not(.escaped) {frozen_figure}")) == 1
   expect ["x1", "y1", "x2", "y2"].filter_map(name => tab.attribute(css(".stare"), name))
     == ["500", "300", "400", "400"]
-  expect tab.attribute(css(".trail"), "points") == "400,500 400,400"
-  expect tab.attribute(css(".safe-route"), "points")
-    == "400,500 500,500 600,500 600,400 600,300 600,200 600,100 600,0 500,0 400,0 300,0"
+  expect drawn_path(tab) == "E6 E5"
+  expect driver.drawn_line(tab, ".safe-route") == driver.safe_way
 
   tab.click("Try a new gallery in this room")
   expect tab.is_visible("The Vestibule") and drawn(tab, ".mark") == ""
@@ -53,7 +54,7 @@ test "the statue freezes on the first watched tile, and the board then takes no 
 
 test "an escape with a wrong mark earns one star, and shows where the ghost was" {
   set_time_limit(120s)
-  tab = open_vestibule()
+  tab = open_bare_vestibule()
   tap(tab, "A1")
   tab.click("Ring the bell")
   tab.click("3. Escape")
@@ -73,17 +74,17 @@ test "an escape with a wrong mark earns one star, and shows where the ghost was"
 
 test "a path is drawn, cut back and cleared" {
   set_time_limit(120s)
-  tab = open_vestibule()
+  tab = open_bare_vestibule()
   plan_escape(tab, "G6 G3 G5")
-  expect tab.attribute(css(".trail"), "points") == "400,500 500,500 600,500 600,400"
+  expect drawn_path(tab) == "E6 F6 G6 G5"
   expect status(tab) == "Draw a path from the gilded statue to the door at D1."
   expect tab.is_disabled("Set off for the door")
   tab.click("Clear the path")
-  expect tab.attribute(css(".trail"), "points") == "400,500"
+  expect drawn_path(tab) == "E6"
 }
 
 test "a path is only sure to be safe once no answer sees any of it" {
-  tab = driver.open_rung_vestibule()
+  tab = driver.open_muted_rung_vestibule()
   plan_escape(tab, "G6 G1 D1")
   expect status(tab)
     == "If your marks are right, nobody will see a thing. If not, 2 tiles of this path may be watched."
@@ -96,7 +97,7 @@ test "a path is only sure to be safe once no answer sees any of it" {
 }
 
 test "a path can be sure to be safe while the ghost is still a guess" {
-  tab = driver.open_muted("cloister")
+  tab = driver.open_muted_link("cloister")
   driver.test_tiles(tab, "F1 A3 G4 D5 F7, A1 C3 E3 B4 A5")
   driver.mark(tab, "A6", "northwest")
   expect status(tab) == "1 of 1 marked. Your marks fit, but so would others."

@@ -1,8 +1,9 @@
 import test_tabs { BrowserTab, css, open_blank_tab, open_tab, wait }
 import ../driver {
-  beside_par, drawn, hint_words, leave_by, mark, open_muted, open_rung_vestibule, status, take_hint,
-  tap, test_tiles,
+  beside_par, drawn, hint_words, leave_by, mark, open_muted_link, open_muted_rung_vestibule, status,
+  take_hint, tap, test_tiles,
 }
+import ../rules/helpers { first_version_save }
 
 with test_tabs
 
@@ -16,7 +17,7 @@ fn free_hint(tab: BrowserTab) -> Text {
 }
 
 test "a hint that's declined shows and costs nothing" {
-  tab = open_rung_vestibule()
+  tab = open_muted_rung_vestibule()
   (before, shown) = (driver.saved_game(tab), tab.screen())
   tab.press("h")
   expect tab.is_visible("Take a hint?") and hint_words(tab) == ""
@@ -29,7 +30,7 @@ test "a hint that's declined shows and costs nothing" {
 test "hints lead through the Vestibule, and cost its third star but not one that was won" {
   set_time_limit(240s)
   has_won_before = each(false, true)
-  tab = open_rung_vestibule()
+  tab = open_muted_rung_vestibule()
   if has_won_before {
     mark(tab, "F4", "west")
     leave_by(tab, "G6 G1 D1")
@@ -78,7 +79,7 @@ test "hints lead through the Vestibule, and cost its third star but not one that
 }
 
 test "being told that the marks are certain is free" {
-  tab = open_rung_vestibule()
+  tab = open_muted_rung_vestibule()
   mark(tab, "F4", "west")
   test_tiles(tab, "F4")
   expect free_hint(tab) == "Your marks are certain." and beside_par(tab) == "2 / par 4"
@@ -88,7 +89,7 @@ test "being told that the marks are certain is free" {
 }
 
 test "once the bells have lost the third star a hint asks nothing, and is still counted" {
-  tab = open_muted("vestibule")
+  tab = open_muted_link("vestibule")
   test_tiles(tab, "A1, B1, C1, E1")
   tab.click("Hint")
   tab.click("Not now")
@@ -98,7 +99,7 @@ test "once the bells have lost the third star a hint asks nothing, and is still 
 
 test "the button and the key work under every tool, and change nothing else" {
   (tool, is_by_key) = (each("1. Statues", "2. Ghosts", "3. Escape"), each(false, true))
-  tab = open_rung_vestibule()
+  tab = open_muted_rung_vestibule()
   driver.plan_escape(tab, "G6")
   tab.click(tool)
   var expected = driver.saved_game(tab) else panic("moves were made")
@@ -106,11 +107,11 @@ test "the button and the key work under every tool, and change nothing else" {
   if is_by_key { tab.press("h") } else { tab.click("Hint") }
   tab.click("Take the hint")
   expect hint_words(tab) == to_test("A1 G1 B2 A3 A6") and driver.saved_game(tab) == expected
-  expect tab.texts(css("[role=tab][aria-selected=true]")) == [tool]
+  expect driver.tool_in_use(tab) == tool
 }
 
 test "there are no hints once the statue has set off" {
-  tab = open_rung_vestibule()
+  tab = open_muted_rung_vestibule()
   driver.plan_escape(tab, "G6 G1 D1")
   tab.click("Set off for the door")
   for _ in 0..2 {
@@ -124,7 +125,7 @@ test "there are no hints once the statue has set off" {
 
 test "a hint is about the first wrong mark, and stays while that's chosen or a path is drawn" {
   set_time_limit(120s)
-  tab = open_muted("orangery")
+  tab = open_muted_link("orangery")
   test_tiles(tab, "B1 H1 A3 I4 G6, D3 F4 C5 A6 I7, C2 I2 H3 B4 E5")
   (first, second) = each(("G7", "A1"), ("A1", "G7"))
   for name in [first, second] { mark(tab, name, "south") }
@@ -159,7 +160,7 @@ test "if the marks are all in use, a hint that names a ghost says which to move"
 }
 
 test "a hint goes with its gallery" {
-  tab = open_muted("cloister")
+  tab = open_muted_link("cloister")
   test_tiles(tab, "F1 A3 G4 D5 F7, A1 C3 E3 B4 A5")
   mark(tab, "A6", "northwest")
   take_hint(tab)
@@ -173,13 +174,9 @@ test "a hint goes with its gallery" {
   expect hint_words(tab) == ""
 }
 
-const first_version_save: Str = embed "../first_version_save.json"
-
 test "a game from before hints opens unhinted, and can earn three stars" {
-  tab = open_blank_tab()
   marked = `"marks":[{"tile":{"x":5,"y":3},"gaze":"west"}]`
-  tab.store(:local, "progress", first_version_save.replace(`"marks":[]`, marked))
-  tab.visit("/")
+  tab = driver.open_with_old_save(first_version_save.replace(`"marks":[]`, marked))
   tab.click("Mute")
   expect drawn(tab, ".clue") == "F2 D3 B4" and drawn(tab, ".mark") == "F4"
   expect tab.count(css(".toast")) == 0 and beside_par(tab) == "1 / par 4"
@@ -189,7 +186,7 @@ test "a game from before hints opens unhinted, and can earn three stars" {
 
 test "following the page's hints finds every ghost in the Hall of Eyes" {
   set_time_limit(240s)
-  tab = open_muted("hall_of_eyes")
+  tab = open_muted_link("hall_of_eyes")
   take_hint(tab)
   expect hint_words(tab) == to_test("B1 E1 E4 K4 A6 G7 D9")
   var named = List<Text>()

@@ -1,10 +1,12 @@
 import test_tabs { css }
-import ../driver { drawn, mark, open_rung_vestibule, open_vestibule, status, tap, test_tiles }
+import ../driver {
+  drawn, mark, open_muted_rung_vestibule, open_bare_vestibule, status, tap, test_tiles,
+}
 
 with test_tabs
 
 test "a mark is checked against the clues as it's turned" {
-  tab = open_vestibule()
+  tab = open_bare_vestibule()
   tap(tab, "A4 D3 G6 A1")
   tab.click("Ring the bell")
   tab.click("2. Ghosts")
@@ -23,7 +25,7 @@ test "a mark is checked against the clues as it's turned" {
 }
 
 test "the compass aims and erases a mark, and there are never more marks than ghosts" {
-  tab = open_vestibule()
+  tab = open_bare_vestibule()
   tab.click("2. Ghosts")
   expect tab.is_disabled("Look north") and tab.is_disabled("Erase the mark")
   tap(tab, "A1 C3 B2")
@@ -44,13 +46,13 @@ test "marks that fit the clues are one of several answers, unless they see the e
     ("C5", "north", "Your marks fit the clues, but see the door, which no ghost does."),
   )
 
-  tab = open_rung_vestibule()
+  tab = open_muted_rung_vestibule()
   mark(tab, name, gaze)
   expect status(tab) == "1 of 1 marked. {words}"
 }
 
 test "marks that see both the entrance and the door are told of both" {
-  tab = driver.open_muted("vestibule")
+  tab = driver.open_muted_link("vestibule")
   test_tiles(tab, "B4")
   mark(tab, "A4", "east")
   expect status(tab)
@@ -58,7 +60,7 @@ test "marks that see both the entrance and the door are told of both" {
 }
 
 test "marks are certain once they're the only answer, and no other marks are" {
-  tab = open_rung_vestibule()
+  tab = open_muted_rung_vestibule()
   mark(tab, "F4", "west")
   test_tiles(tab, "F4")
   tab.click("2. Ghosts")
@@ -68,7 +70,7 @@ test "marks are certain once they're the only answer, and no other marks are" {
 }
 
 test "until every ghost is marked, the clues only fit so far" {
-  tab = driver.open_muted("orangery")
+  tab = driver.open_muted_link("orangery")
   test_tiles(tab, "I4")
   mark(tab, each("A1", "E1"), "north")
   expect status(tab) == "1 of 2 marked. Every clue fits so far."

@@ -4,14 +4,6 @@ import ../rules/room { Room }
 
 with test_tabs
 
-fn open_on_phone(room: Room, width: Int) -> BrowserTab {
-  tab = open_blank_tab()
-  tab.add_touch_screen()
-  tab.resize(width, 800)
-  tab.visit("/?room={room.name}&gallery=1")
-  tab
-}
-
 fn are_apart(a: BoundingBox, b: BoundingBox) -> Bool {
   a.x + a.width <= b.x or b.x + b.width <= a.x or a.y + a.height <= b.y or b.y + b.height <= a.y
 }
@@ -29,7 +21,7 @@ fn expect_on_first_screen(tab: BrowserTab, width: F64, boxes: [BoundingBox]) {
 test "a phone's first screen has the board, Undo, Hint, the tool's main control and any hint" {
   set_time_limit(480s)
   (room, width) = (each(Room.all), each(390, 320))
-  tab = open_on_phone(room, width)
+  tab = driver.open_on_phone("/?room={room.name}&gallery=1", width: width)
   (undo, hint) = (tab.bounding_box("Undo"), tab.bounding_box("Hint"))
   expect [undo, hint].all(box => box.width >= 44.0 and box.height >= 44.0)
   for has_hint in [false, true] {
@@ -48,7 +40,7 @@ test "a phone's first screen has the board, Undo, Hint, the tool's main control 
 // A finger that presses Undo again mustn't find another button there.
 test "Undo stays where it is, whichever tool it brings up" {
   set_time_limit(120s)
-  tab = driver.open_rung_vestibule()
+  tab = driver.open_muted_rung_vestibule()
   driver.test_tiles(tab, "A4")
   driver.plan_escape(tab, "G6 G1 D1")
   driver.take_hint(tab)

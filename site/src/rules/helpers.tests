@@ -5,6 +5,10 @@ import ./sight { Gaze, Ghost }
 import ./tile { Tile }
 import ./verdict { Truth }
 
+// Saves in one piece, from the first and the last versions of the page that wrote them.
+pub const first_version_save: Str = embed "../first_version_save.json"
+pub const one_piece_save: Str = embed "../one_piece_save.json"
+
 // Reads a tile's name, such as "C4".
 pub fn at(name: Str) -> Tile {
   row = name[1..].to_int() else panic("a tile's name ends with its row")

@@ -1,6 +1,4 @@
-import ./helpers { at }
-
-const first_version_save: Str = embed "../first_version_save.json"
+import ./helpers { at, first_version_save }
 
 test "salvaging a sound save loses nothing" (places: List<Room>) {
   set_time_limit(120s)
