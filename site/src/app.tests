@@ -6,7 +6,7 @@ with test_tabs
 test "the first gallery is drawn with its pillars, its door and its entrance" {
   tab = open_tab("/")
   expect drawn(tab, ".pillar") == "C3 E3 B5 F5"
-  expect drawn(tab, "g:has(.door-frame)") == "D1" and drawn(tab, ".entrance") == "E6"
+  expect driver.door(tab) == "D1" and drawn(tab, ".entrance") == "E6"
 }
 
 test "a newcomer can ring the bell at once" {

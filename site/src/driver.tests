@@ -102,6 +102,8 @@ pub fn drawn_line(tab: BrowserTab, selector: Str) -> Text {
   names.join(" ")
 }
 
+pub fn door(tab: BrowserTab) -> Text { drawn(tab, "g:has(.door-frame)") }
+
 pub fn drawn_path(tab: BrowserTab) -> Text { drawn_line(tab, ".trail") }
 
 // The shortest way out of Vestibule 1, which taps on G6, G1 and D1 draw.
@@ -129,30 +131,23 @@ pub fn mark(tab: BrowserTab, name: Str, gaze: Str) {
   tab.click("Look {gaze}")
 }
 
-// Draws a path through these corners, sets off and waits for the ending.
+// Taps these corners, which the page joins up by a shortest way.
+pub fn draw_path(tab: BrowserTab, corners: Str) {
+  tab.click("3. Escape")
+  tap(tab, corners)
+}
+
+// Draws a path, sets off and waits for the ending.
 pub fn leave_by(tab: BrowserTab, corners: Str) {
-  tab.click("3. Escape")
-  tap(tab, corners)
+  draw_path(tab, corners)
   tab.click("Set off for the door")
   wait(10s)
 }
 
-// Marks the first gallery's ghost correctly, and draws a path through these corners.
-pub fn plan_escape(tab: BrowserTab, corners: Str) {
-  tab.click("2. Ghosts")
-  tap(tab, "F4 F4")
-  tab.click("3. Escape")
-  tap(tab, corners)
-}
-
-// Marks these tiles, takes the shortest way to the door, and waits for the ending.
-pub fn finish(tab: BrowserTab, marks: Str) {
-  tab.click("2. Ghosts")
-  tap(tab, marks)
-  tab.click("3. Escape")
-  tab.click(css("[aria-label*=', door']"))
-  tab.click("Set off for the door")
-  wait(10s)
+// Marks Vestibule 1's ghost correctly and draws a path, but doesn't set off.
+pub fn plan_vestibule_1(tab: BrowserTab, corners: Str) {
+  mark(tab, "F4", "west")
+  draw_path(tab, corners)
 }
 
 pub fn stored(tab: BrowserTab) -> Map<Text, Text?> {

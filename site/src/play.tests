@@ -1,7 +1,7 @@
 import json
 import test_tabs { BrowserTab, css, open_blank_tab, open_tab, wait }
 import ./driver {
-  beside_par, drawn, hint_words, open_bare_vestibule, open_with_old_save, plan_escape,
+  beside_par, drawn, hint_words, open_bare_vestibule, open_with_old_save, plan_vestibule_1,
 }
 import ./rules/helpers { first_version_save, one_piece_save }
 
@@ -10,7 +10,7 @@ with test_tabs
 test "a reload keeps the statues, clues, marks and path" {
   tab = open_tab("/")
   tab.click("Ring the bell")
-  plan_escape(tab, "G6")
+  plan_vestibule_1(tab, "G6")
   tab.reload()
   expect drawn(tab, ".statue") == "F1 D3 B4" and drawn(tab, ".clue") == "F2 D3 B4"
   expect drawn(tab, ".mark:has(.looks-west)") == "F4" and drawn(tab, ".trail-end") == "G6"
@@ -19,7 +19,7 @@ test "a reload keeps the statues, clues, marks and path" {
 
 test "a reload during the walk doesn't give a second try" {
   tab = open_bare_vestibule()
-  plan_escape(tab, "E4 D4 D1")
+  plan_vestibule_1(tab, "E4 D4 D1")
   tab.click("Set off for the door")
   tab.reload()
   expect tab.is_visible("Your statue froze on E5.")
@@ -101,7 +101,7 @@ test "whatever is pressed in a tab that has fallen behind, it catches up and los
 
   sleeper = open_tab("/")
   sleeper.click("Mute")
-  plan_escape(sleeper, "G6 G1 D1")
+  plan_vestibule_1(sleeper, "G6 G1 D1")
   click_through(sleeper, before)
   newer = ring_elsewhere(sleeper, each(1, 2))
   click_through(sleeper, after)
@@ -112,7 +112,7 @@ test "whatever is pressed in a tab that has fallen behind, it catches up and los
 test "missing a save in another room doesn't hold up a move, or lose that room's game" {
   sleeper = open_bare_vestibule()
   sleeper.click("Mute")
-  plan_escape(sleeper, "G6 G1 D1")
+  plan_vestibule_1(sleeper, "G6 G1 D1")
   other = open_blank_tab(browser: "other")
   driver.pass_on(sleeper, other)
   other.visit("/?room=cloister&gallery=1")
@@ -151,7 +151,7 @@ test "agreeing to leave a game doesn't throw away one that was begun after the q
 test "a walk stops if another tab starts a new gallery" {
   first = open_bare_vestibule()
   second = open_tab("/")
-  plan_escape(first, "G6 G1 D1")
+  plan_vestibule_1(first, "G6 G1 D1")
   first.click("Set off for the door")
   wait(1s)
   second.click("Try a new gallery in this room")
@@ -260,7 +260,7 @@ test "a saved game is set aside if its ghost looks a way that the room doesn't a
 
 test "a saved game that's set aside doesn't take the player's stars with it" {
   winner = open_bare_vestibule()
-  plan_escape(winner, "G6 G1 D1")
+  plan_vestibule_1(winner, "G6 G1 D1")
   click_through(winner, "Mute, then Set off for the door")
   tab = in_each_form(winner)
   driver.forge(tab, `"west"`, `"upward"`)
@@ -272,7 +272,7 @@ test "a saved game that's set aside doesn't take the player's stars with it" {
 // Three rooms with a win in the first, and a bell rung in each of the others.
 fn play_three_rooms() -> BrowserTab {
   tab = open_bare_vestibule()
-  plan_escape(tab, "G6 G1 D1")
+  plan_vestibule_1(tab, "G6 G1 D1")
   click_through(tab, "Mute, then Set off for the door")
   for place in ["orangery", "cloister"] {
     tab.visit("/?room={place}&gallery=1")
@@ -344,7 +344,7 @@ test "the page says when it can't save, and saves every room's progress once it 
   tab = open_bare_vestibule()
   tab.click("Mute")
   tab.set_storage_full(true)
-  plan_escape(tab, "G6 G1 D1")
+  plan_vestibule_1(tab, "G6 G1 D1")
   click_through(tab, "Set off for the door, then On to The Cloister")
   expect tab.count(css(".toast")) == 1 and tab.is_visible(failure_report)
   tab.set_storage_full(false)
@@ -405,7 +405,7 @@ test "another tab hears that a hint was taken, and its bell takes the hint away"
 
 test "a hint goes when another tab changes the marks or the gallery, or sets off" {
   first = driver.open_muted_rung_vestibule()
-  plan_escape(first, "G6 G1 D1")
+  plan_vestibule_1(first, "G6 G1 D1")
   driver.take_hint(first)
   second = open_tab("/")
   expect hint_words(first).starts_with("In doubt")
@@ -443,7 +443,7 @@ test "accepting a hint gives the one for the game as it is by then, and costs no
   )
 
   first = driver.open_muted_rung_vestibule()
-  plan_escape(first, "G6 G1 D1")
+  plan_vestibule_1(first, "G6 G1 D1")
   first.click("Hint")
   second = open_tab("/")
   click_through(second, meanwhile)
@@ -463,7 +463,7 @@ test "a tab that has fallen behind catches up before it gives a hint, even a sec
 
 test "a tab that slept through a hint can't earn three stars" {
   sleeper = driver.open_muted_rung_vestibule()
-  plan_escape(sleeper, "G6 G1 D1")
+  plan_vestibule_1(sleeper, "G6 G1 D1")
   driver.forge(sleeper, `"is_hinted":false`, `"is_hinted":true`, is_heard: false)
   click_through(sleeper, "Set off for the door, then Set off for the door")
   expect sleeper.count(css(".won")) == 2

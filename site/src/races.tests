@@ -2,7 +2,9 @@
 // stored, and far longer while a tab is starting up. So each tab here has a browser of its own, and
 // what they've written is only put together afterward.
 import test_tabs { BrowserTab, css, open_blank_tab, open_tab, wait }
-import ./driver { beside_par, choose, drawn, pass_on, plan_escape, saved_progress, status, stored }
+import ./driver {
+  beside_par, choose, drawn, pass_on, plan_vestibule_1, saved_progress, status, stored,
+}
 import ./rules/game { Game }
 import ./rules/helpers
 import ./rules/progress { Progress }
@@ -42,7 +44,7 @@ fn shared_link(tab: BrowserTab) -> Text {
 test "a walk and its stars outlast a link that another tab is opening" {
   first = open_tab("/")
   first.click("Mute")
-  plan_escape(first, "G6 G1 D1")
+  plan_vestibule_1(first, "G6 G1 D1")
   second = blank_tab_beside(first)
   (early, late) = each((first, second), (second, first))
   at_once(early, late, () => {

@@ -1,5 +1,7 @@
 import test_tabs { BrowserTab, css, open_tab, wait }
-import ./driver { choose, drawn, open_bare_vestibule, plan_escape, status, tap }
+import ./driver {
+  choose, door, drawn, leave_by, mark, open_bare_vestibule, plan_vestibule_1, status, tap,
+}
 
 with test_tabs
 
@@ -18,7 +20,7 @@ test "each room keeps its own game" {
 
 test "stars are kept if the player leaves during the walk, and when they play the room again" {
   tab = open_bare_vestibule()
-  plan_escape(tab, "G6 G1 D1")
+  plan_vestibule_1(tab, "G6 G1 D1")
   tab.click("Set off for the door")
   wait(1s)
   tab.click("Rooms")
@@ -37,7 +39,7 @@ test "stars are kept if the player leaves during the walk, and when they play th
 test "a walk's stars show once it's over, and those won before it show throughout" {
   tab = open_bare_vestibule()
   tab.click("Mute")
-  plan_escape(tab, "G6 G1 D1")
+  plan_vestibule_1(tab, "G6 G1 D1")
   tab.click("2. Ghosts")
   tab.click("Look north")
   tab.click("3. Escape")
@@ -45,7 +47,7 @@ test "a walk's stars show once it's over, and those won before it show throughou
 
   // Going by another gallery gives a second try at this one.
   for seed in [2, 1] { tab.visit("/?room=vestibule&gallery={seed}") }
-  plan_escape(tab, "G6 G1 D1")
+  plan_vestibule_1(tab, "G6 G1 D1")
   tab.click("Set off for the door")
   tab.click("Rooms")
   expect tab.count(css(".earned")) == 1 and tab.has_text(css("dialog"), "You have 1 of 24 stars.")
@@ -55,7 +57,7 @@ test "a walk's stars show once it's over, and those won before it show throughou
 
 test "a player who leaves during the walk comes back to its ending" {
   tab = open_bare_vestibule()
-  plan_escape(tab, "G6 G1 D1")
+  plan_vestibule_1(tab, "G6 G1 D1")
   tab.click("Set off for the door")
   wait(1s)
   choose(tab, "The Crypt")
@@ -72,7 +74,7 @@ fn play_until(point: Point) -> BrowserTab {
   tab.click("Mute")
   tab.click("Gather")
   if point == :untouched { return tab }
-  plan_escape(tab, if point == :caught { "E4 D4 D1" } else { "G6 G1 D1" })
+  plan_vestibule_1(tab, if point == :caught { "E4 D4 D1" } else { "G6 G1 D1" })
   if point == :under_way { return tab }
   tab.click("Set off for the door")
   wait(if point == :walking { 1s } else { 4s })
@@ -114,7 +116,11 @@ test "a walk goes on if its own room is chosen, and keeps its ghosts hidden to t
 test "an ending that's chosen from the list takes the focus, even from another ending" {
   tab = play_until(:escaped)
   choose(tab, "The Cloister")
-  if each(false, true) { driver.finish(tab, "A1") }
+  if each(false, true) {
+    mark(tab, "A1", "south")
+    leave_by(tab, door(tab))
+  }
+
   choose(tab, "The Vestibule")
   expect tab.is_focused(css("h3", text: "A flawless escape"))
 }
@@ -122,11 +128,11 @@ test "an ending that's chosen from the list takes the focus, even from another e
 test "going on from an ending deals a new gallery if the next room's game is over" {
   tab = play_until(:untouched)
   choose(tab, "The Cloister")
-  driver.finish(tab, "A1")
+  mark(tab, "A1", "south")
+  leave_by(tab, door(tab))
   choose(tab, "The Vestibule")
-  tab.click("3. Escape")
-  tap(tab, "G6 G1 D1")
-  driver.finish(tab, "A1")
+  mark(tab, "A1", "south")
+  leave_by(tab, "G6 G1 D1")
   expect status(tab) == "Out, but not every ghost was found"
   expect driver.listed_ghosts(tab) == ["F4, looking west: not marked"]
   tab.click("On to The Cloister")

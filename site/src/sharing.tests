@@ -54,7 +54,7 @@ test "neither a link nor a new gallery throws away clues without asking" {
 
 test "a link doesn't throw away marks and a path without asking" {
   tab = driver.open_bare_vestibule()
-  driver.plan_escape(tab, "G6 G1 D1")
+  driver.plan_vestibule_1(tab, "G6 G1 D1")
   tab.visit("/?room=vestibule&gallery=2")
   expect tab.is_visible("Keep it")
 }
@@ -92,7 +92,7 @@ test "New gallery doesn't ask about a first visit's untouched statues" {
 
 test "New gallery doesn't ask during the walk, whose ending never shows but whose stars are kept" {
   tab = open_tab("/")
-  driver.plan_escape(tab, "G6 G1 D1")
+  driver.plan_vestibule_1(tab, "G6 G1 D1")
   tab.click("Set off for the door")
   wait(1s)
   always(

@@ -1,5 +1,5 @@
 import test_tabs { BrowserTab, open_tab, wait }
-import ./driver { plan_escape, status }
+import ./driver { plan_vestibule_1, status }
 import ./speaker { Recorder }
 
 with test_tabs, Speaker = Recorder {}
@@ -25,7 +25,7 @@ test "only footsteps play until the walk is over, and then its outcome plays onc
   )
 
   tab = open_tab("/")
-  plan_escape(tab, corners)
+  plan_vestibule_1(tab, corners)
   for control in ["2. Ghosts", "Look {gaze}", "3. Escape"] { tab.click(control) }
   expect listen(1s).is_empty()
   tab.click("Set off for the door")
@@ -40,7 +40,7 @@ test "only footsteps play until the walk is over, and then its outcome plays onc
 
 fn start_walk() -> BrowserTab {
   tab = open_tab("/")
-  plan_escape(tab, "G6 G1 D1")
+  plan_vestibule_1(tab, "G6 G1 D1")
   tab.click("Set off for the door")
   expect listen(1s) == step + step + step + step
   tab
@@ -69,6 +69,7 @@ test "a double click sounds one bell, and a muted page sounds nothing" {
   expect listen(1s).size == overtones.size
   tab.click("Mute")
   tab.click("Ring the bell")
-  driver.finish(tab, "A1")
+  driver.mark(tab, "A1", "south")
+  driver.leave_by(tab, "D1")
   expect listen(1s).is_empty()
 }

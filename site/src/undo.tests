@@ -61,8 +61,7 @@ test "U brings up the tool for what it put back, which is saved, though the hist
   tap(tab, "A1")
   tab.click("2. Ghosts")
   tap(tab, "F4")
-  tab.click("3. Escape")
-  tap(tab, "G6")
+  driver.draw_path(tab, "G6")
   tab.click(each("1. Statues", "2. Ghosts", "3. Escape"))
   tab.press("u")
   expect (tool_in_use(tab), drawn(tab, ".trail-end"), drawn(tab, ".mark"))
@@ -122,7 +121,7 @@ test "a hint isn't taken back, and shows until Undo changes the marks" {
 
 test "there's no Undo once the statue has set off" {
   tab = open_muted_link("vestibule")
-  driver.plan_escape(tab, "E4 D4 D1")
+  driver.plan_vestibule_1(tab, "E4 D4 D1")
   tab.click("Set off for the door")
   spent = saved_game(tab)
   for _ in 0..2 {

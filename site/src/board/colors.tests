@@ -136,7 +136,7 @@ test "a statue is only blue if it was watched at the bell, and hasn't been moved
 test "the gilded statue is gold until it's caught, and then it's blue" {
   set_time_limit(120s)
   tab = open_on(:still, "/")
-  driver.plan_escape(tab, "E4 D4 D1")
+  driver.plan_vestibule_1(tab, "E4 D4 D1")
   tab.click("Set off for the door")
   expect look(tab, "about-to-freeze", after: 450ms).tiles_with(statue(:gold)) == "E5"
   expect look(tab, "caught").shows(statue(:blue), at("E5"))
@@ -147,7 +147,7 @@ test "the clues can be seen with every tool, during the walk and at the ending" 
   tab = open_on(:desktop, "/")
   tab.click("Ring the bell")
   tab.click("Gather")
-  driver.plan_escape(tab, "G6 G1 D1")
+  driver.plan_vestibule_1(tab, "G6 G1 D1")
   for i, control in ["1. Statues", "2. Ghosts", "3. Escape", "Set off for the door"] {
     tab.click(control)
     picture = look(tab, "clues-{i}")
@@ -223,8 +223,7 @@ test "marks, warnings, the path and the truth can all be seen, each in its own c
   expect wrong.shows(ring_of(:gold, 36.0), at("E6"))
 
   tap(tab, "F4")
-  tab.click("3. Escape")
-  tap(tab, "E4 D4 D1")
+  driver.draw_path(tab, "E4 D4 D1")
   risky = look(tab, "risky-path-{screen.name}")
   expect risky.is_lit(:violet, "C4", "C2")
   expect risky.tiles_with(ring_of(:red, 30.0)) == "D3 D4 E4 E5"

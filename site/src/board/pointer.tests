@@ -147,7 +147,7 @@ test "Undo restores a path that a tap cut back, and takes back a whole drag at o
   set_time_limit(120s)
   tab = driver.open_muted_rung_vestibule()
   driver.test_tiles(tab, "B1")
-  driver.plan_escape(tab, "G6 G1 D1")
+  driver.plan_vestibule_1(tab, "G6 G1 D1")
   report =
     "If your marks are right, nobody will see a thing. If not, 1 tile of this path may be watched."
   expect driver.status(tab) == report

@@ -1,5 +1,5 @@
 import test_tabs { css, open_tab, wait }
-import ../driver { drawn, listed_ghosts, status, tap }
+import ../driver { door, drawn, leave_by, listed_ghosts, mark, status, tap }
 import ../rules/game { Game }
 import ../rules/helpers
 
@@ -20,8 +20,7 @@ test "two ghosts are found, but one bell over par costs the third star" {
   tab.click("2. Ghosts")
   tap(tab, "E5 F3 F3 E5 E5")
   expect status(tab) == "2 of 2 marked. Your marks fit, but so would others."
-  tab.click("3. Escape")
-  tap(tab, "I7 I1 E1")
+  driver.draw_path(tab, "I7 I1 E1")
   tab.click("Set off for the door")
   wait(6s)
   expect status(tab) == "Out, and never seen" and drawn(tab, ".true-ghost") == "F3 E5"
@@ -55,8 +54,7 @@ test "the ending says where each ghost was, what the player made of it, and whic
   tab = open_tab("/?room=orangery&gallery=1")
   tab.click("2. Ghosts")
   tap(tab, "E5 E5 F3")
-  tab.click("3. Escape")
-  tap(tab, "D6 C6 C4 D4 D1 E1")
+  driver.draw_path(tab, "D6 C6 C4 D4 D1 E1")
   expect drawn(tab, ".risky:has(.risk-ring)") == "C4 D4 C6 D6 D7"
   expect tab.texts(css(".legend li:has(.risk-ring)"))
     == ["Risky: a clue or mark says this step is watched."]
@@ -78,7 +76,8 @@ test "every ghost that saw the statue is named" {
   )
 
   tab = open_tab("/?room=hall_of_eyes&gallery={seed}")
-  driver.finish(tab, "A1 B1 C1 D1 E1")
+  for name in "A1 B1 C1 D1 E1".words() { mark(tab, name, "south") }
+  leave_by(tab, door(tab))
   expect tab.is_visible(sentence)
 }
 
@@ -86,13 +85,9 @@ test "five ghosts are listed row by row and left to right, and fit a narrow phon
   set_time_limit(120s)
   tab = open_tab("/?room=hall_of_eyes&gallery=1")
   tab.resize(320, 640)
-  tab.click("2. Ghosts")
-  for name in ["H8", "C5", "G4", "E6"] {
-    tap(tab, name)
-    tab.click("Look northeast")
-  }
-
-  driver.finish(tab, "A1")
+  for name in ["H8", "C5", "G4", "E6"] { mark(tab, name, "northeast") }
+  mark(tab, "A1", "south")
+  leave_by(tab, door(tab))
   expect listed_ghosts(tab) == [
     "C4, looking southwest: not marked",
     "G4, looking northeast: found",
@@ -108,7 +103,7 @@ test "five ghosts are listed row by row and left to right, and fit a narrow phon
 
 test "a safe way out with a misjudged ghost earns one star, under a headline that says why" {
   tab = driver.open_muted_link("vestibule")
-  driver.mark(tab, "F4", "south")
-  driver.leave_by(tab, "G6 G1 D1")
+  mark(tab, "F4", "south")
+  leave_by(tab, "G6 G1 D1")
   expect driver.status(tab) == "Out, but not every ghost was found" and tab.count(css(".won")) == 1
 }

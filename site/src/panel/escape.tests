@@ -1,6 +1,6 @@
 import test_tabs { BrowserTab, css, wait }
 import ../driver {
-  drawn, drawn_path, free_figure, frozen_figure, open_bare_vestibule, plan_escape, status, tap,
+  drawn, drawn_path, free_figure, frozen_figure, open_bare_vestibule, plan_vestibule_1, status, tap,
 }
 
 with test_tabs
@@ -12,7 +12,7 @@ fn led_position(tab: BrowserTab) -> Text {
 test "an unwatched path leads out, shows the ghost and opens the next room" {
   set_time_limit(120s)
   tab = open_bare_vestibule()
-  plan_escape(tab, "G6 G1 D1")
+  plan_vestibule_1(tab, "G6 G1 D1")
   expect status(tab)
     == "If your marks are right, nobody will see a thing. If not, 9 tiles of this path may be watched."
   tab.click("Set off for the door")
@@ -33,7 +33,7 @@ test "an unwatched path leads out, shows the ghost and opens the next room" {
 test "the statue freezes on the first watched tile, and the board then takes no moves" {
   set_time_limit(120s)
   tab = open_bare_vestibule()
-  plan_escape(tab, "E4 D4 D1")
+  plan_vestibule_1(tab, "E4 D4 D1")
   expect status(tab) == "By your own clues and marks, 4 tiles of this path are watched."
   expect drawn(tab, ".risky") == "D3 D4 E4 E5"
   tab.click("Set off for the door")
@@ -57,8 +57,7 @@ test "an escape with a wrong mark earns one star, and shows where the ghost was"
   tab = open_bare_vestibule()
   tap(tab, "A1")
   tab.click("Ring the bell")
-  tab.click("3. Escape")
-  tap(tab, "G6 G1 D1")
+  driver.draw_path(tab, "G6 G1 D1")
   expect status(tab) == "Mark 1 more ghost before you set off."
   expect tab.is_disabled("Set off for the door")
   tab.click("2. Ghosts")
@@ -75,7 +74,7 @@ test "an escape with a wrong mark earns one star, and shows where the ghost was"
 test "a path is drawn, cut back and cleared" {
   set_time_limit(120s)
   tab = open_bare_vestibule()
-  plan_escape(tab, "G6 G3 G5")
+  plan_vestibule_1(tab, "G6 G3 G5")
   expect drawn_path(tab) == "E6 F6 G6 G5"
   expect status(tab) == "Draw a path from the gilded statue to the door at D1."
   expect tab.is_disabled("Set off for the door")
@@ -85,7 +84,7 @@ test "a path is drawn, cut back and cleared" {
 
 test "a path is only sure to be safe once no answer sees any of it" {
   tab = driver.open_muted_rung_vestibule()
-  plan_escape(tab, "G6 G1 D1")
+  plan_vestibule_1(tab, "G6 G1 D1")
   expect status(tab)
     == "If your marks are right, nobody will see a thing. If not, 2 tiles of this path may be watched."
   driver.test_tiles(tab, "F4")
@@ -101,8 +100,7 @@ test "a path can be sure to be safe while the ghost is still a guess" {
   driver.test_tiles(tab, "F1 A3 G4 D5 F7, A1 C3 E3 B4 A5")
   driver.mark(tab, "A6", "northwest")
   expect status(tab) == "1 of 1 marked. Your marks fit, but so would others."
-  tab.click("3. Escape")
-  tap(tab, "D7 D1 C1")
+  driver.draw_path(tab, "D7 D1 C1")
   expect status(tab) == "This path is sure to be safe."
   tab.click("Set off for the door")
   wait(6s)

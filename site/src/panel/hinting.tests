@@ -100,7 +100,7 @@ test "once the bells have lost the third star a hint asks nothing, and is still 
 test "the button and the key work under every tool, and change nothing else" {
   (tool, is_by_key) = (each("1. Statues", "2. Ghosts", "3. Escape"), each(false, true))
   tab = open_muted_rung_vestibule()
-  driver.plan_escape(tab, "G6")
+  driver.plan_vestibule_1(tab, "G6")
   tab.click(tool)
   var expected = driver.saved_game(tab) else panic("moves were made")
   expected.take_hint()
@@ -112,7 +112,7 @@ test "the button and the key work under every tool, and change nothing else" {
 
 test "there are no hints once the statue has set off" {
   tab = open_muted_rung_vestibule()
-  driver.plan_escape(tab, "G6 G1 D1")
+  driver.plan_vestibule_1(tab, "G6 G1 D1")
   tab.click("Set off for the door")
   for _ in 0..2 {
     tab.press("h")
@@ -131,8 +131,7 @@ test "a hint is about the first wrong mark, and stays while that's chosen or a p
   for name in [first, second] { mark(tab, name, "south") }
   take_hint(tab)
   tap(tab, first)
-  tab.click("3. Escape")
-  tap(tab, "I7")
+  driver.draw_path(tab, "I7")
   expect hint_words(tab) == "Your mark on A1, looking south, is wrong."
 
   // It doesn't come back with the marks that it was about.

@@ -42,7 +42,7 @@ test "Undo stays where it is, whichever tool it brings up" {
   set_time_limit(120s)
   tab = driver.open_muted_rung_vestibule()
   driver.test_tiles(tab, "A4")
-  driver.plan_escape(tab, "G6 G1 D1")
+  driver.plan_vestibule_1(tab, "G6 G1 D1")
   driver.take_hint(tab)
   (width, height) = each((390, 800), (1280, 800))
   tab.resize(width, height)
