@@ -1,4 +1,4 @@
-import test_tabs { css, open_tab, wait }
+import test_tabs { open_tab, wait }
 import ./driver { drawn, status }
 
 with test_tabs

@@ -1,8 +1,7 @@
 // The ghosts stay secret until the walk is over, apart from what the clues tell. These tests make
 // the same moves in two worlds that differ only in their ghosts, and compare what the two pages
 // show, say and play.
-import json
-import test_tabs { BrowserTab, css, open_blank_tab, wait }
+import test_tabs { BrowserTab, css, wait }
 import ./driver { status, tile_selector }
 import ./rules/game { Game }
 import ./rules/helpers { ghost_at }

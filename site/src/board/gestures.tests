@@ -1,59 +1,13 @@
 // The pieces change only as the player's own taps and drags say.
 import random
-import test_tabs { BrowserTab, css, open_blank_tab, open_tab, wait }
-import ../driver { drawn, safe_way, status, tile_selector }
+import test_tabs { BrowserTab, css, open_tab, wait }
+import ../driver { drawn, safe_way, status }
 import ../rules/game { Game }
 import ../rules/helpers { tiles }
 import ../rules/room { Room }
-import ../rules/tile { Tile }
+import ./hand { Pointer, mouse_on, open_with, square }
 
 with test_tabs
-
-// A finger is on a phone.
-type Pointer = mouse | finger
-data Hand { tab: BrowserTab, pointer: Pointer }
-
-fn open_with(pointer: Pointer, address: Str, tool: Str) -> Hand {
-  tab = if pointer == :finger { driver.open_on_phone(address) } else { open_tab(address) }
-  tab.click("Mute")
-  tab.click(tool)
-  Hand { tab, pointer }
-}
-
-fn square(name: Str) -> Text { css(tile_selector(name)) }
-
-fn Hand.press(self, name: Str) {
-  if @pointer == :finger { return @tab.finger_down(square(name), 20.0, 20.0) }
-  @tab.point_at(square(name), 20.0, 20.0)
-  @tab.pointer_down()
-}
-
-fn Hand.move(self, names: Str) {
-  for name in names.words() {
-    match @pointer {
-      :mouse => @tab.point_at(square(name), 20.0, 20.0)
-      :finger => @tab.finger_move(square(name), 20.0, 20.0)
-    }
-  }
-}
-
-fn Hand.lift(self) {
-  if @pointer == :finger { @tab.finger_up() } else { @tab.pointer_up() }
-}
-
-fn Hand.tap(self, names: Str) {
-  for name in names.words() {
-    if @pointer == :finger { @tab.tap(square(name)) } else { @tab.click(square(name)) }
-  }
-}
-
-fn Hand.drag(self, from: Str, through: Str) {
-  @press(from)
-  @move(through)
-  @lift()
-}
-
-fn Hand.path(self) -> Text { driver.drawn_path(@tab) }
 
 test "a drag over the path's end and round a corner keeps to its tiles, and is one change" {
   set_time_limit(120s)
@@ -188,7 +142,7 @@ test "a drag doesn't join up a gap that a key has left behind it" {
 test "a drag ends when another tab changes the game under it" {
   set_time_limit(120s)
   hand = open_with(:mouse, "/", "3. Escape")
-  other = Hand { tab: open_tab("/"), pointer: :mouse }
+  other = mouse_on(open_tab("/"))
   other.tab.click("3. Escape")
   hand.tap("G6")
   hand.press("G6")

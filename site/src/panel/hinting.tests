@@ -1,4 +1,4 @@
-import test_tabs { BrowserTab, css, open_blank_tab, open_tab, wait }
+import test_tabs { BrowserTab, css, open_tab, wait }
 import ../driver {
   beside_par, drawn, hint_words, leave_by, mark, open_muted_link, open_muted_rung_vestibule, status,
   take_hint, tap, test_tiles,

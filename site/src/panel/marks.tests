@@ -1,6 +1,6 @@
 import test_tabs { css }
 import ../driver {
-  drawn, mark, open_muted_rung_vestibule, open_bare_vestibule, status, tap, test_tiles,
+  drawn, mark, open_bare_vestibule, open_muted_rung_vestibule, status, tap, test_tiles,
 }
 
 with test_tabs
