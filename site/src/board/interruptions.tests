@@ -1,127 +1,34 @@
-// The pieces change only as the player's own taps and drags say.
-import random
-import test_tabs { BrowserTab, css, open_tab, wait }
-import ../driver { drawn, safe_way, status }
-import ../rules/game { Game }
-import ../rules/helpers { tiles }
-import ../rules/room { Room }
+// What becomes of a drag when something else happens before it's let go: a key, Undo, another tab,
+// a second finger or a release that the page missed. Tests of a press by itself go in
+// pointer.tests.
+import test_tabs { BrowserTab, css, open_tab }
+import ../driver { drawn, safe_way }
 import ./hand { Pointer, mouse_on, open_with, square }
 
 with test_tabs
 
-test "a drag over the path's end and round a corner keeps to its tiles, and is one change" {
+test "a key parts a drag only if it changes the pieces, and U takes back the drag so far" {
   set_time_limit(120s)
-  hand = open_with(each(Pointer.all), "/?room=orangery&gallery=1", "2. Ghosts")
-  for name in ["E5", "F3"] { driver.mark(hand.tab, name, "west") }
-  hand.tab.click("3. Escape")
-  hand.tap("E7")
-  crossed = "E7 E6 F6 G6 G5 G4 H4 H3 H2 H1 G1 F1 E1"
-  hand.drag("D7", crossed)
-  expect hand.path() == "D7 {crossed}"
-  if each(false, true) {
+  (key, undone) =
+    each(("2", ["A1 south"]), ("r", ["C1 west", "C1 south", "A1 south"]), ("u", List<Text>()))
+
+  hand = mouse_on(driver.open_muted_link("orangery"))
+  hand.tab.click("2. Ghosts")
+  hand.tap("A1")
+  hand.press("A1")
+  hand.move("B1 C1")
+  hand.tab.press(key)
+  hand.move("D1 E1")
+  hand.lift()
+  for expected in undone {
     hand.tab.click("Undo")
-    expect hand.path() == "D7 E7"
-  } else {
-    hand.tab.click("Set off for the door")
-    wait(5s)
-    expect status(hand.tab) == "A flawless escape"
+    marks = driver.saved_game(hand.tab)?.marks else []
+    expect marks.map(mark => "{mark.tile.name()} {mark.gaze.name}") == [expected]
   }
-}
 
-test "a drag from the entrance over a tapped tile keeps that tile" {
-  set_time_limit(120s)
-  hand = open_with(each(Pointer.all), "/", "3. Escape")
-  hand.tap("D6")
-  hand.drag("E6", "D6 D5")
-  expect hand.path() == "E6 D6 D5"
-}
-
-// A1 can't be reached without crossing the path, and F5 has a pillar.
-test "taps are joined up, and one that the path can't reach is no change" {
-  hand = open_with(:mouse, "/", "3. Escape")
-  hand.tap("E5 E4 G4 G6")
-  expect hand.path() == "E6 E5 E4 F4 G4 G5 G6"
-  expect hand.tab.name_of(square("E5")) == "E5, on the path"
-  hand.tap("A1 F5")
-  expect hand.path() == "E6 E5 E4 F4 G4 G5 G6"
+  expect drawn(hand.tab, ".mark") == "A1"
   hand.tab.click("Undo")
-  expect hand.path() == "E6 E5 E4 F4 G4"
-}
-
-test "a right click is no tap, and begins no drag" {
-  set_time_limit(120s)
-  hand = open_with(:mouse, "/", "1. Statues")
-  hand.tab.right_click(square("A1"))
-  hand.tab.click("3. Escape")
-  hand.tab.right_click(square("G6"))
-  hand.move("G5")
-  expect drawn(hand.tab, ".statue") == "F2 D3 B4" and hand.path() == "E6"
-  expect hand.tab.is_disabled("Undo")
-}
-
-// The model has no search, so it can only add the tile that's under the pointer.
-test "any drag from the path that goes a tile at a time adds only the tiles that it crosses" {
-  set_time_limit(300s)
-  (pointer, place) = each((Pointer.mouse, Room.orangery), (:mouse, :crypt), (:finger, :vestibule))
-  hand = open_with(pointer, "/?room={place.name}&gallery=1", "3. Escape")
-  floor = Game(place, 1).gallery.floor
-  var rng = random.new(Int(place))
-  for _ in 0..12 {
-    open_tiles = floor.open_tiles()
-    hand.tap(open_tiles[rng.below(open_tiles.size)].name())
-    var expected = tiles(hand.path())
-    expected.truncate(expected.size - rng.below(min(3, expected.size)))
-    var here = expected[expected.size - 1]
-    hand.press(here.name())
-    for _ in 0..8 {
-      neighbors = here.neighbors().filter(tile => floor.contains(tile))
-      here = neighbors[rng.below(neighbors.size)]
-      if expected.find(here) is some(index) {
-        expected.truncate(index + 1)
-      } else if floor.is_open(here) and here.steps_to(expected[expected.size - 1]) == 1 {
-        expected.push(here)
-      }
-
-      hand.move(here.name())
-      expect hand.path() == expected.map(tile => tile.name()).join(" ")
-    }
-
-    hand.lift()
-  }
-}
-
-// F5 has a pillar.
-test "the path waits for a drag that has crossed a pillar to come back" {
-  set_time_limit(120s)
-  hand = open_with(each(Pointer.all), "/", "3. Escape")
-  hand.press("E6")
-  hand.move("F6 F5 F4 G4 G5")
-  expect hand.path() == "E6 F6"
-  hand.move("G6 G5")
-  expect hand.path() == "E6 F6 G6 G5"
-}
-
-test "a drag that skips tiles, or begins off the path, is joined up by a shortest way" {
-  set_time_limit(120s)
-  (from, through, expected) = each(
-    ("E6", "G6 G3", "E6 F6 G6 G5 G4 G3"),
-    ("G6", "G5", "E6 F6 G6 G5"),
-    ("F5", "G5", "E6 F6 G6 G5"),
-  )
-
-  hand = open_with(:mouse, "/", "3. Escape")
-  hand.drag(from, through)
-  expect hand.path() == expected
-}
-
-test "a tile that a drag crosses in its first few pixels counts" {
-  set_time_limit(120s)
-  hand = open_with(:mouse, "/", "3. Escape")
-  hand.tab.point_at(square("E6"), 1.0, 1.0)
-  hand.tab.pointer_down()
-  hand.tab.point_at(square("E6"), -2.0, 1.0)
-  hand.move("D5")
-  expect hand.path() == "E6 D6 D5"
+  expect drawn(hand.tab, ".mark") == "" and hand.tab.is_disabled("Undo")
 }
 
 // Enter taps the tile where the drag began, since that has the focus.
