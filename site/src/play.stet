@@ -96,7 +96,7 @@ pub fn enter(room: Room) {
 
     // A newcomer's game isn't saved until its first move.
     if saved_game(@game.room) is none { @saved.write([:offered(@game)]) }
-    @saved.write(@progress.visit(room, first_seed))
+    @saved.write(@progress.entries_for_visit(room, first_seed))
     show(saved_game(room) else panic("a room that's been visited has a game"))
   }
 }
@@ -126,7 +126,7 @@ pub fn open(next: Game, seen: Game?) -> Bool {
 // If another tab has saved something else in place of `seen`, this shows that and returns false.
 fn save(next: Game, seen: Game?) -> Bool {
   @saved.read_again()
-  if @progress.record(next, seen) is some(entries) {
+  if @progress.entries_for_game(next, seen) is some(entries) {
     @saved.write(entries)
     return true
   }

@@ -2,6 +2,7 @@
 import storage
 import widgets/toasts
 import ./rules/entry { Entry, key_prefix }
+import ./rules/old_save
 import ./rules/progress { Progress }
 
 // Earlier versions of the page saved everything under this key. It's still read, and never written.
@@ -11,10 +12,10 @@ const old_key = "progress"
 data Stored { text: Text, entry: Entry? }
 
 pub helper shared_progress(on.outside_change) {
-  live old_save = storage.slot(
+  live old_progress = storage.slot(
     old_key,
     Progress(),
-    from_text: Progress.read,
+    from_text: old_save.read,
     on.outside_change: on.outside_change(),
   )
 
@@ -29,7 +30,7 @@ pub helper shared_progress(on.outside_change) {
   // What the browser has refused to store, which the next save tries again.
   var unsaved = List<Entry>()
 
-  pub live value = @old_save.value.plus(@stored.values().filter_map(it => it.entry) + @unsaved)
+  pub live value = @old_progress.value.plus(@stored.values().filter_map(it => it.entry) + @unsaved)
 
   pub fn read_again() {
     now = read_stored(@stored)
@@ -37,7 +38,7 @@ pub helper shared_progress(on.outside_change) {
     // Another tab's save takes the place of one that this tab couldn't make.
     @unsaved.retain(it => now.get(it.key())?.text == @stored.get(it.key())?.text)
     @stored = now
-    @old_save.read_again()
+    @old_progress.read_again()
   }
 
   pub fn write(entries: [Entry]) {
@@ -85,7 +86,7 @@ pub helper shared_progress(on.outside_change) {
 
 fn old_text_if_damaged() -> Text? {
   text = try Storage.get(:local, old_key)
-  if Progress.reads_whole(text) { none } else { text }
+  if old_save.reads_whole(text) { none } else { text }
 }
 
 fn copy_key(key: Str) -> Text { "unread/{key}" }

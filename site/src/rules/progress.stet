@@ -1,5 +1,5 @@
 // All that's kept between visits: the latest game in each room, and the best result there.
-import json { Json, RawJson }
+import json { Json }
 import ./entry { Entry }
 import ./game { Game }
 import ./room { Room }
@@ -13,41 +13,10 @@ pub type Progress {
   // A room never opens on another room's game.
   claim every room, game in @games { game.room == room }
 
+// Only old_save.stet reads this form. The page now saves a Progress as entries.
 pub Progress is Json
 
 pub fn Progress.new() -> Progress { Progress {} }
-
-// Earlier versions of the page saved a Progress in one piece. This is one, with its parts unread.
-data Parts is Json { games: List<RawJson> = [], best: List<RawJson> = [], latest_room: Text = "" }
-
-// Reading a save whole comes first, since that's what `stet check` compares with earlier releases.
-pub fn Progress.read(text: Str) -> Progress? {
-  json.decode_saved<Progress>(text) catch _ { return salvage(text) }
-}
-
-// Whether `read` takes all of this save, and sets none of it aside.
-pub fn Progress.reads_whole(text: Str) -> Bool {
-  _ = json.decode_saved<Progress>(text) catch _ { return false }
-  true
-}
-
-// Leaves out any part that can't be read, such as a game that was saved under other rules, so that
-// it doesn't take the stars and the other games with it.
-fn salvage(text: Str) -> Progress? {
-  parts = try json.try_decode<Parts>(text)
-  games = parts.games.filter_map(entry => json.try_decode<(Room, Game)>(entry.text()))
-  best = parts.best.filter_map(entry => json.try_decode<(Room, Stars)>(entry.text()))
-  var progress = Progress {
-    games: Map.of(games, ((_, game)) => (game.room, game)),
-    best: Map.of(best, entry => entry),
-  }
-
-  if Room.from_name(parts.latest_room) is some(room) and progress.games.has(room) {
-    progress.latest_room = room
-  }
-
-  progress
-}
 
 pub fn Progress.game_in(self, room: Room) -> Game? { @games.get(room) }
 
@@ -104,7 +73,7 @@ spec fn adds_only(sum: Progress, start: Progress, entries: [Entry]) -> Bool {
 }
 
 // What to save on going to a room. Its game is only begun from `seed` if it has none.
-pub fn Progress.visit(self, room: Room, seed: Int) -> List<Entry> {
+pub fn Progress.entries_for_visit(self, room: Room, seed: Int) -> List<Entry> {
   claim @plus(result).game_in(room) is not none and @plus(result).latest_room == room
 
   // No game is replaced, finished or not, and no star is won or lost.
@@ -123,7 +92,7 @@ pub fn Progress.visit(self, room: Room, seed: Int) -> List<Entry> {
 
 // What to save for a game. Another tab may have saved since this one last looked, so the caller has
 // to say which game it has `seen` in that room. Returns none if a different one is there now.
-pub fn Progress.record(self, game: Game, seen: Game?) -> List<Entry>? {
+pub fn Progress.entries_for_game(self, game: Game, seen: Game?) -> List<Entry>? {
   // A saved game is never replaced by someone who hasn't seen it.
   claim (result is not none) == (@game_in(game.room) is none or @game_in(game.room) == seen)
 
