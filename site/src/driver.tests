@@ -53,6 +53,14 @@ pub fn tap(tab: BrowserTab, names: Str) {
   for name in names.words() { tab.click(css(tile_selector(name))) }
 }
 
+// Clicks each control, as in "Mute, then Set off for the door", and waits out any walk after each.
+pub fn click_through(tab: BrowserTab, controls: Str) {
+  for control in controls.split_text(", then ") {
+    tab.click(control)
+    wait(4s)
+  }
+}
+
 pub fn choose(tab: BrowserTab, title: Str) {
   tab.click("Rooms")
   tab.click(css(".door", showing: title))
@@ -150,6 +158,22 @@ pub fn plan_vestibule_1(tab: BrowserTab, corners: Str) {
   draw_path(tab, corners)
 }
 
+// Three rooms with a win in the first, and a bell rung in each of the others.
+pub fn play_three_rooms() -> BrowserTab {
+  tab = open_bare_vestibule()
+  plan_vestibule_1(tab, "G6 G1 D1")
+  click_through(tab, "Mute, then Set off for the door")
+  for place in ["orangery", "cloister"] {
+    tab.visit("/?room={place}&gallery=1")
+    tap(tab, "A1")
+    tab.click("Ring the bell")
+  }
+
+  tab
+}
+
+pub const damage_report = "Some saved progress couldn't be read."
+
 pub fn stored(tab: BrowserTab) -> Map<Text, Text?> {
   Map.of(tab.stored_keys(:local), key => (key, tab.stored(:local, key)))
 }
@@ -157,6 +181,17 @@ pub fn stored(tab: BrowserTab) -> Map<Text, Text?> {
 // Gives a tab all that's stored in another browser.
 pub fn pass_on(from: BrowserTab, to: BrowserTab, is_heard: Bool = true) {
   for key, text in stored(from) { to.store(:local, key, text, is_heard: is_heard) }
+}
+
+// Another tab rings a bell in this gallery of the Vestibule. The sleeper doesn't hear of it, as a
+// tab doesn't while it's frozen or waiting behind the Back button.
+pub fn ring_elsewhere(sleeper: BrowserTab, seed: Int) -> Game? {
+  other = open_tab("/?room=vestibule&gallery={seed}", browser: "other")
+  other.click("Mute")
+  tap(other, "A2 G2")
+  other.click("Ring the bell")
+  pass_on(other, sleeper, is_heard: false)
+  saved_game(other)
 }
 
 // Replaces some text wherever it's stored, as another tab might.
