@@ -9,7 +9,8 @@ limits site
   only site/src/play, site/src/rules/lemmas/moves may use site/src/rules/game.Game.ring
   only site/src/rules/lemmas/ may use site/src/rules/lemmas/moves.stet
   // Nor by scoring a copy, or by reading a game as it's saved.
-  only site/src/play may use site/src/rules/progress.Progress.entries_for_game
+  only site/src/saving may use site/src/rules/progress.Progress.entries_for_game
+  only site/src/play may use site/src/saving.stet
   only site/src/rules/ may use json.encode
   only site/src/saving may use site/src/rules/entry.Entry.text
   only site/src/saving, site/src/sound may use Storage

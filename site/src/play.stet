@@ -92,11 +92,7 @@ pub fn enter(room: Room) {
     // There's nothing to do, unless this tab has missed another's save.
     catch_up()
   } else {
-    @saved.read_again()
-
-    // A newcomer's game isn't saved until its first move.
-    if saved_game(@game.room) is none { @saved.write([:offered(@game)]) }
-    @saved.write(@progress.entries_for_visit(room, first_seed))
+    @saved.save_visit(@game, room, first_seed)
     show(saved_game(room) else panic("a room that's been visited has a game"))
   }
 }
@@ -125,12 +121,7 @@ pub fn open(next: Game, seen: Game?) -> Bool {
 
 // If another tab has saved something else in place of `seen`, this shows that and returns false.
 fn save(next: Game, seen: Game?) -> Bool {
-  @saved.read_again()
-  if @progress.entries_for_game(next, seen) is some(entries) {
-    @saved.write(entries)
-    return true
-  }
-
+  if @saved.save_game(next, seen) { return true }
   show(@progress.game_in(next.room) else panic("only a saved game can be in the way"))
   false
 }

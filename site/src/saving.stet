@@ -2,8 +2,10 @@
 import storage
 import widgets/toasts
 import ./rules/entry { Entry, key_prefix }
+import ./rules/game { Game }
 import ./rules/old_save
 import ./rules/progress { Progress }
+import ./rules/room { Room }
 
 // Earlier versions of the page saved everything under this key. It's still read, and never written.
 const old_key = "progress"
@@ -41,7 +43,24 @@ pub helper shared_progress(on.outside_change) {
     @old_progress.read_again()
   }
 
-  pub fn write(entries: [Entry]) {
+  // Saves nothing, and returns false, if another tab has saved something else in place of `seen`.
+  pub fn save_game(game: Game, seen: Game?) -> Bool {
+    read_again()
+    entries = @value.entries_for_game(game, seen) else return false
+    write(entries)
+    true
+  }
+
+  // Saves that the player has left a game for `room`, whose own is begun from `seed` if need be.
+  pub fn save_visit(left: Game, room: Room, seed: Int) {
+    read_again()
+
+    // A newcomer's game isn't saved until its first move.
+    if @value.game_in(left.room) is none { write([:offered(left)]) }
+    write(@value.entries_for_visit(room, seed))
+  }
+
+  fn write(entries: [Entry]) {
     for (key, text) in new_damage() { _ = Storage.set(:local, copy_key(key), text) }
     @unsaved.retain(earlier => entries.all(it => it.key() != earlier.key()))
     @unsaved.extend(entries)
