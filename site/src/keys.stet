@@ -1,6 +1,7 @@
 // The page's keyboard shortcuts. The keys that move around the floor are in board/tiles.stet.
 import widgets/shortcuts { Command }
-import ./play { Tool }
+import ./play/bell
+import ./play/play { Tool }
 
 pub type Shortcut = use(Tool) | ring | gather | turn | erase | undo | hint
 
@@ -23,11 +24,11 @@ pub fn press(event: KeyEvent) {
 
   // A key that's held down would spend one bell after another.
   if event.repeat { return }
-  if shortcut == :ring and play.ring.running { return }
+  if shortcut == :ring and bell.ring.running { return }
   play.choose_tool(tool_for(shortcut))
   match shortcut {
     :use(_) => return
-    :ring => play.ring()
+    :ring => bell.ring()
     :gather => play.make_move(it => it.gather_statues())
     :turn => play.make_move(it => it.turn_mark())
     :erase => play.make_move(it => it.erase_mark())

@@ -3,14 +3,15 @@ import icons { Icon }
 import widgets/dialog
 import ./board/figures { Miniature }
 import ./board/ghosts { Specter }
-import ./play
+import ./play/play
+import ./play/walk
 import ./rules/room { Room }
 
 pub view RoomsDialog(on.close) {
   <dialog.Dialog class="rooms" aria-label="Rooms" on.close={on.close()}>
     <h2>"The museum after dark"</h2>
     <p class="muted">
-      "You have {play.shown_progress.total_stars()} of {3 * Room.all.size} stars. Every room is open, and each keeps your game until you come back."
+      "You have {walk.shown_progress.total_stars()} of {3 * Room.all.size} stars. Every room is open, and each keeps your game until you come back."
     </p>
     <div class="doors">
       for room in Room.all {
@@ -28,7 +29,7 @@ pub view RoomsDialog(on.close) {
 }
 
 view RoomButton(room: Room, on.choose) {
-  live stars = play.shown_progress.stars_in(room)
+  live stars = walk.shown_progress.stars_in(room)
   live gazes = room.gazes()
 
   <button

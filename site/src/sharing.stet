@@ -3,7 +3,7 @@ import browser
 import router
 import widgets/dialog
 import widgets/toasts
-import ./play
+import ./play/play
 import ./rules/game { Game }
 import ./rules/room { Room }
 

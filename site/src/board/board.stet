@@ -1,5 +1,6 @@
 // The picture of the gallery, in layers from the floor up.
-import ../play
+import ../play/play
+import ../play/walk
 import ../rules/sight { Gaze, Ghost }
 import ../rules/statues { Statue }
 import ../rules/theory
@@ -10,13 +11,13 @@ import ./layout { place }
 import ./pointer
 import ./scenery { Hall, Pillar }
 import ./tiles { TileButtons }
-import ./walk { LedStatue, RiskySteps, Stares, Trail }
+import ./trail { LedStatue, RiskySteps, Stares, Trail }
 
 pub view Board() {
   live floor = play.game.gallery.floor
 
   <div
-    class="board room-{play.game.room.name} using-{play.tool.name} stage-{play.stage.name}"
+    class="board room-{play.game.room.name} using-{play.tool.name} stage-{walk.stage.name}"
     style.--aspect={F64(layout.width(@floor)) / F64(layout.height(@floor))}
   >
     <svg
@@ -38,17 +39,17 @@ view Layers() {
   live floor = play.game.gallery.floor
 
   <Hall floor={@floor}/>
-  if play.truth is some(truth) { <TrueSight ghosts={truth.ghosts}/> } else { <SuspectedSight/> }
+  if walk.truth is some(truth) { <TrueSight ghosts={truth.ghosts}/> } else { <SuspectedSight/> }
   <Clues/>
   <Trail/>
-  if play.stage == :planning { <Statues/> }
+  if walk.stage == :planning { <Statues/> }
   for pillar in @floor.pillars key pillar.name() { <Pillar tile={pillar}/> }
   <Marks/>
   <HintSigns/>
-  if play.truth is some(truth) { <TrueGhosts ghosts={truth.ghosts}/> }
+  if walk.truth is some(truth) { <TrueGhosts ghosts={truth.ghosts}/> }
   <CoveredClues/>
-  if play.tool == :escape or play.stage != :planning { <LedStatue/> }
-  if play.stage == :planning {
+  if play.tool == :escape or walk.stage != :planning { <LedStatue/> }
+  if walk.stage == :planning {
     <RiskySteps/>
     if not play.game.marks.is_empty() { <Misfits/> }
   }
@@ -63,7 +64,7 @@ view Clues() {
 }
 
 view CoveredClues() {
-  live ghosts = play.game.marks + match (play.truth, play.shown_hint) {
+  live ghosts = play.game.marks + match (walk.truth, play.shown_hint) {
     (some(truth), _) => truth.ghosts
     (_, some(:sure_ghost(ghost, _))) => [ghost]
     else => []

@@ -1,5 +1,5 @@
 // The signs that put a hint on the floor.
-import ../play
+import ../play/play
 import ../rules/sight { Gaze }
 import ./figures { Tick, beside_arrows }
 import ./ghosts { Specter }

@@ -1,6 +1,6 @@
 // Tells a tap on the board from a drag across it.
 import browser
-import ../play
+import ../play/play
 import ../rules/tile { Tile }
 import ./layout
 

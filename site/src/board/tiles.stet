@@ -1,5 +1,5 @@
 // An invisible button over each tile, which takes the player's input and describes what's there.
-import ../play
+import ../play/play
 import ../rules/game { Game }
 import ../rules/hint { Hint }
 import ../rules/theory

@@ -1,7 +1,8 @@
 // The controls for setting out statues and ringing the bell.
 import icons { Icon }
 import ../board/figures { Angel, Miniature }
-import ../play
+import ../play/bell
+import ../play/play
 import ../rules/game { Game }
 
 pub view BellControls() {
@@ -35,11 +36,11 @@ view BellButton() {
   <button
     class="primary large"
     disabled={not play.game.can_ring()}
-    on.pointerdown={@was_pressed_too_soon = play.ring.running}
-    on.keydown.space={if event.repeat or play.ring.running { event.prevent_default() }}
+    on.pointerdown={@was_pressed_too_soon = bell.ring.running}
+    on.keydown.space={if event.repeat or bell.ring.running { event.prevent_default() }}
     on.click={
       has_pointer = event.click_count > 0
-      if not (has_pointer and @was_pressed_too_soon) { play.ring() }
+      if not (has_pointer and @was_pressed_too_soon) { bell.ring() }
     }
   >
     <Icon name={icons.bell_ring}/>"Ring the bell"

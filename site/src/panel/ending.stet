@@ -1,6 +1,7 @@
 // How the game went, once the ghosts have shown themselves.
 import icons { Icon }
-import ../play
+import ../play/play
+import ../play/walk
 import ../rules/sight { Ghost }
 import ../rules/verdict { Finding }
 import ../sharing
@@ -14,7 +15,7 @@ pub view Ending() {
     <div role="status">
       <h3 tabindex="-1" autofocus>{headline(@stars)}</h3>
       if @stars == 0 {
-        <p>"Your statue froze on {play.game.path[play.step].name()}."</p>
+        <p>"Your statue froze on {play.game.path[walk.step].name()}."</p>
         <p>"It was seen by {name_ghosts(verdict.witnesses(play.game))}."</p>
         <p>"The dashed gold line was a safe way out."</p>
       }

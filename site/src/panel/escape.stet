@@ -1,12 +1,13 @@
 // The controls for leading the gilded statue to the door.
 import icons { Icon }
-import ../play
+import ../play/play
+import ../play/walk
 import ../rules/game { Game }
 import ../rules/theory
 import ../rules/tile { Tile }
 
 pub view EscapeControls() {
-  <button class="primary large" disabled={not play.game.can_set_off()} on.click={play.set_off()}>
+  <button class="primary large" disabled={not play.game.can_set_off()} on.click={walk.set_off()}>
     <Icon name={icons.footprints}/>"Set off for the door"
   </button>
   <p role="status">{report(play.game, play.tiles_that_may_be_watched)}</p>

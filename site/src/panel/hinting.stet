@@ -1,6 +1,6 @@
 // The Hint button, and the hint in words.
 import icons { Icon }
-import ../play
+import ../play/play
 import ../rules/hint { Hint }
 import ../rules/sight { Ghost }
 

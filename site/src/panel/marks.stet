@@ -1,6 +1,6 @@
 // The controls for marking where each ghost stands and looks.
 import icons { Icon }
-import ../play
+import ../play/play
 import ../rules/evidence { Evidence }
 import ../rules/game { Game }
 import ../rules/theory

@@ -1,7 +1,8 @@
 // Everything beside the board: the room's facts, the controls and a key to the signs.
 import icons { Icon }
 import widgets/tabs
-import ../play
+import ../play/play
+import ../play/walk
 import ../sharing
 import ./bell { BellControls }
 import ./ending { Ending }
@@ -14,7 +15,7 @@ pub view Panel() {
   <aside>
     <Placard/>
     <section class="controls">
-      match play.stage {
+      match walk.stage {
         :planning => <div class="tools"><Tools/></div>
         :walking => <p class="hush" role="status">"Hold your breath…"</p>
         :revealed => <Ending key={play.game.room}/>

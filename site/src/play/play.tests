@@ -1,6 +1,6 @@
 // Two tabs that share a game, and a tab that has fallen behind.
 import test_tabs { css, open_blank_tab, open_tab, wait }
-import ./driver {
+import ../driver {
   beside_par, click_through, drawn, hint_words, open_bare_vestibule, plan_vestibule_1,
   ring_elsewhere,
 }

@@ -1,22 +1,17 @@
 // The game that's on the screen, and what the player's taps and drags do to it.
 import widgets/dialog
-import ./rules/evidence { Evidence, Lineup }
-import ./rules/game { Game }
-import ./rules/hint { Hint }
-import ./rules/history { History }
-import ./rules/progress { Progress }
-import ./rules/room { Room }
-import ./rules/tile { Tile }
-import ./rules/verdict
-import ./saving
-import ./sound
+import ../rules/evidence { Evidence, Lineup }
+import ../rules/game { Game }
+import ../rules/hint { Hint }
+import ../rules/history { History }
+import ../rules/room { Room }
+import ../rules/tile { Tile }
+import ../saving
+import ./bell
+import ./walk
 
 // Everyone gets the same gallery on their first visit to a room.
 const first_seed = 1
-const step_time = 300ms
-const swing_time = 500ms
-
-pub type Stage = planning | walking | revealed
 
 pub table Tool | label: Str {
   statues      | "Statues"
@@ -25,13 +20,13 @@ pub table Tool | label: Str {
 }
 
 live saved = saving.shared_progress(on.outside_change: follow_other_tab())
-live progress = @saved.value
+internal live progress = @saved.value
 
 pub var game = @progress.latest_game() else first_game()
 pub var tool = Tool.statues
 
 var history = History()
-pub live can_undo = @stage == :planning and @history.can_undo(@game)
+pub live can_undo = walk.stage == :planning and @history.can_undo(@game)
 pub var has_just_undone = false
 
 // `held` is where the piece that's dragged stands now, which lags the pointer while that's over a
@@ -41,25 +36,6 @@ type Drag { tool: Tool, held: Tile, last: Tile, has_begun: Bool = false }
 // A press is a drag from the start, though it may turn out to be a tap.
 var drag: Drag? = none
 pub live is_dragging = @drag is not none
-
-// How far the led statue has got, while it's on its way.
-var steps_walked: Int? = none
-
-pub live stage: Stage = match @steps_walked {
-  some(_) => :walking
-  none if @game.has_set_off => :revealed
-  none => :planning
-}
-
-// A game's stars are saved as its statue sets off, and showing them then would give the end away.
-var progress_before_walk = Progress()
-pub live shown_progress = if @stage == :walking { @progress_before_walk } else { @progress }
-
-pub live truth = if @stage == :revealed { verdict.truth(@game) } else { none }
-pub live is_caught = @stage == :revealed and not verdict.has_escaped(@game)
-
-// The led statue's position on its path.
-pub live step = @steps_walked else (if @game.has_set_off { verdict.last_step(@game) } else { 0 })
 
 // Working out the answers takes a search, which only runs again when the evidence changes. So
 // dragging a mark or a path never waits for one.
@@ -128,8 +104,7 @@ fn save(next: Game, seen: Game?) -> Bool {
 
 // `next` is from another room, gallery or tab, so this tab's changes didn't lead to it.
 fn show(next: Game) {
-  set_off.stop()
-  @steps_walked = none
+  walk.stop()
   end_drag()
   @history = History()
   if (next.room, next.seed) != (@game.room, @game.seed) { @tool = :statues }
@@ -177,10 +152,9 @@ fn tool_for_change(before: Game, after: Game) -> Tool {
   if before.path != after.path { :escape } else { :ghosts }
 }
 
-// A player who has set out or moved a statue means their next press of the bell, however soon.
 fn place_statue(move: fn(edit Game), is_dragged: Bool = false) -> ignorable Bool {
   if not make_move(move, is_dragged: is_dragged) { return false }
-  ring.stop()
+  bell.make_ready()
   true
 }
 
@@ -231,15 +205,6 @@ pub fn end_drag() {
   @history.end_drag(@game)
 }
 
-// The bell takes no presses while it swings, so that a double click spends only one.
-pub action ring() {
-  skip if running
-
-  if not make_move(it => it.ring()) { return }
-  sound.bell()
-  await sleep(swing_time)
-}
-
 pub action ask_for_hint() {
   skip if running
 
@@ -262,20 +227,4 @@ pub action ask_for_hint() {
 
   if @next_hint != :certain { make_move(it => it.take_hint()) }
   if @next_hint == :certain or @game.is_hinted { @shown_hint = @next_hint }
-}
-
-// The outcome is settled as the statue sets off, and the walk only acts it out.
-pub action set_off() {
-  skip if running
-
-  @progress_before_walk = @progress
-  if not make_move(it => it.set_off()) { return }
-  for position in 0..=verdict.last_step(@game) {
-    @steps_walked = position
-    sound.footstep()
-    await sleep(step_time)
-  }
-
-  @steps_walked = none
-  sound.outcome(verdict.stars(@game))
 }

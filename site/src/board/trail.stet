@@ -1,5 +1,6 @@
 // The path that the player draws, and the gilded statue that walks it.
-import ../play
+import ../play/play
+import ../play/walk
 import ../rules/sight { Ghost }
 import ../rules/theory
 import ../rules/tile { Tile }
@@ -10,13 +11,13 @@ pub view Trail() {
   live path = play.game.path
 
   <circle class="entrance" transform={place(play.game.gallery.floor.entrance)} r="36"/>
-  if play.is_caught and play.truth is some(truth) {
+  if walk.is_caught and walk.truth is some(truth) {
     <polyline class="safe-route" points={points(truth.safe_route)}/>
-    <polyline class="trail fatal" points={points(@path[..=play.step])}/>
+    <polyline class="trail fatal" points={points(@path[..=walk.step])}/>
   } else {
     <polyline class="trail" points={points(@path)}/>
   }
-  if play.stage == :planning and @path.last() is some(end) {
+  if walk.stage == :planning and @path.last() is some(end) {
     <circle class="trail-end" transform={place(end)} r="11"/>
   }
 }
@@ -32,17 +33,17 @@ pub view RiskySteps() {
 }
 
 pub view LedStatue() {
-  live tile = play.game.path[play.step]
+  live tile = play.game.path[walk.step]
 
   <g
     class="led"
-    class.walking={play.stage == :walking}
-    class.escaped={play.stage == :revealed and not play.is_caught}
+    class.walking={walk.stage == :walking}
+    class.escaped={walk.stage == :revealed and not walk.is_caught}
     style.--x="{@tile.x * tile_size}px"
     style.--y="{@tile.y * tile_size}px"
   >
     <g class="motion">
-      <Angel pose={if play.is_caught { :frozen } else { :waiting }} is_gilded={true}/>
+      <Angel pose={if walk.is_caught { :frozen } else { :waiting }} is_gilded={true}/>
     </g>
   </g>
 }
@@ -50,7 +51,7 @@ pub view LedStatue() {
 // A line from each ghost that caught the statue.
 pub view Stares(ghosts: [Ghost]) {
   live pillars = play.game.gallery.floor.pillars
-  live tile = play.game.path[play.step]
+  live tile = play.game.path[walk.step]
 
   for ghost in ghosts.filter(it => it.sees(@tile, @pillars)) key ghost.tile.name() {
     <line
