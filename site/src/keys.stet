@@ -1,6 +1,7 @@
 // The page's keyboard shortcuts. The keys that move around the floor are in board/tiles.stet.
 import widgets/shortcuts { Command }
 import ./play/bell
+import ./play/hints
 import ./play/play { Tool }
 
 pub type Shortcut = use(Tool) | ring | gather | turn | erase | undo | hint
@@ -33,7 +34,7 @@ pub fn press(event: KeyEvent) {
     :turn => play.make_move(it => it.turn_mark())
     :erase => play.make_move(it => it.erase_mark())
     :undo => play.undo()
-    :hint => play.ask_for_hint()
+    :hint => hints.ask()
   }
 }
 

@@ -1,4 +1,5 @@
 // The picture of the gallery, in layers from the floor up.
+import ../play/hints
 import ../play/play
 import ../play/walk
 import ../rules/sight { Gaze, Ghost }
@@ -64,7 +65,7 @@ view Clues() {
 }
 
 view CoveredClues() {
-  live ghosts = play.game.marks + match (walk.truth, play.shown_hint) {
+  live ghosts = play.game.marks + match (walk.truth, hints.shown) {
     (some(truth), _) => truth.ghosts
     (_, some(:sure_ghost(ghost, _))) => [ghost]
     else => []

@@ -1,4 +1,5 @@
 // The signs that put a hint on the floor.
+import ../play/hints
 import ../play/play
 import ../rules/sight { Gaze }
 import ./figures { Tick, beside_arrows }
@@ -6,7 +7,7 @@ import ./ghosts { Specter }
 import ./layout { place }
 
 pub view HintSigns() {
-  match play.shown_hint {
+  match hints.shown {
     none => {}
     some(:wrong_mark(mark)) => <g class="hinted" transform={place(mark.tile)}><WrongSign/></g>
     some(:sure_ghost(ghost, _)) => <g class="hinted" transform={place(ghost.tile)}>

@@ -1,4 +1,5 @@
 // An invisible button over each tile, which takes the player's input and describes what's there.
+import ../play/hints
 import ../play/play
 import ../rules/game { Game }
 import ../rules/hint { Hint }
@@ -24,7 +25,7 @@ pub view TileButtons() {
       id="tile-{tile.x}-{tile.y}"
       role="button"
       tabindex={if tile == @tab_stop { 0 } else { -1 }}
-      aria-label={describe(play.game, play.shown_hint, tile)}
+      aria-label={describe(play.game, hints.shown, tile)}
       class.open={@floor.is_open(tile)}
       transform={place(tile)}
       x="-50"

@@ -1,5 +1,6 @@
 // How the game went, once the ghosts have shown themselves.
 import icons { Icon }
+import ../play/answers
 import ../play/play
 import ../play/walk
 import ../rules/sight { Ghost }
@@ -32,7 +33,7 @@ pub view Ending() {
       />
     </ul>
     <p class="certainty">
-      "The clues had left {if play.has_one_answer { "one answer" } else { "several answers" }}."
+      "The clues had left {if answers.has_one_answer { "one answer" } else { "several answers" }}."
     </p>
     <RollCall/>
     if @stars > 0 and @room.next() is some(next) {

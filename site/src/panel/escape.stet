@@ -1,5 +1,6 @@
 // The controls for leading the gilded statue to the door.
 import icons { Icon }
+import ../play/answers
 import ../play/play
 import ../play/walk
 import ../rules/game { Game }
@@ -10,7 +11,7 @@ pub view EscapeControls() {
   <button class="primary large" disabled={not play.game.can_set_off()} on.click={walk.set_off()}>
     <Icon name={icons.footprints}/>"Set off for the door"
   </button>
-  <p role="status">{report(play.game, play.tiles_that_may_be_watched)}</p>
+  <p role="status">{report(play.game, answers.tiles_that_may_be_watched)}</p>
   <button
     class="small"
     disabled={play.game.path.size == 1}

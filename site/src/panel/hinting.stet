@@ -1,14 +1,14 @@
 // The Hint button, and the hint in words.
 import icons { Icon }
-import ../play/play
+import ../play/hints
 import ../rules/hint { Hint }
 import ../rules/sight { Ghost }
 
 pub view HintControls() {
   <div class="hinting">
-    <button on.click={play.ask_for_hint()}><Icon name={icons.lightbulb}/>"Hint"</button>
+    <button on.click={hints.ask()}><Icon name={icons.lightbulb}/>"Hint"</button>
     <p aria-live="polite">
-      if play.shown_hint is some(shown) { {in_words(shown)} }
+      if hints.shown is some(shown) { {in_words(shown)} }
     </p>
   </div>
 }

@@ -1,5 +1,6 @@
 // The controls for marking where each ghost stands and looks.
 import icons { Icon }
+import ../play/answers
 import ../play/play
 import ../rules/evidence { Evidence }
 import ../rules/game { Game }
@@ -10,7 +11,7 @@ pub view MarkControls() {
     <Compass/>
     <div role="status">
       <strong>"{play.game.marks.size} of {play.game.room.ghosts} marked."</strong>
-      " {report(play.game, play.has_one_answer)}"
+      " {report(play.game, answers.has_one_answer)}"
     </div>
   </div>
   <p class="instructions">

@@ -1,13 +1,11 @@
 // The game that's on the screen, and what the player's taps and drags do to it.
-import widgets/dialog
-import ../rules/evidence { Evidence, Lineup }
 import ../rules/game { Game }
-import ../rules/hint { Hint }
 import ../rules/history { History }
 import ../rules/room { Room }
 import ../rules/tile { Tile }
 import ../saving
 import ./bell
+import ./hints
 import ./walk
 
 // Everyone gets the same gallery on their first visit to a room.
@@ -37,16 +35,6 @@ type Drag { tool: Tool, held: Tile, last: Tile, has_begun: Bool = false }
 var drag: Drag? = none
 pub live is_dragging = @drag is not none
 
-// Working out the answers takes a search, which only runs again when the evidence changes. So
-// dragging a mark or a path never waits for one.
-live evidence = Evidence.of(@game)
-live lineup = Lineup(@evidence)
-pub live has_one_answer = @lineup.has_one_answer()
-pub live tiles_that_may_be_watched = @lineup.tiles_that_may_be(true)
-
-live next_hint = hint.choose(@lineup, @game.marks)
-pub var shown_hint: Hint? = none
-
 // A newcomer finds a few statues set out already, so that one ring shows what the game is about.
 fn first_game() -> Game {
   var first = Game(:vestibule, first_seed)
@@ -58,7 +46,7 @@ fn follow_other_tab() {
   if @progress.game_in(@game.room) is some(theirs) and theirs != @game { show(theirs) }
 }
 
-fn catch_up() {
+internal fn catch_up() {
   @saved.read_again()
   follow_other_tab()
 }
@@ -112,7 +100,7 @@ fn show(next: Game) {
 }
 
 fn set_game(next: Game) {
-  if not hint.outlasts(@game, next) { @shown_hint = none }
+  hints.hide_if_stale(@game, next)
   @game = next
   @has_just_undone = false
 }
@@ -203,28 +191,4 @@ fn draw_path(edit next: Game, so_far: Drag, tile: Tile) {
 pub fn end_drag() {
   @drag = none
   @history.end_drag(@game)
-}
-
-pub action ask_for_hint() {
-  skip if running
-
-  // A hint may have nothing to save, and then wouldn't find out that this tab has fallen behind.
-  catch_up()
-  if @game.has_set_off { return }
-  if @next_hint != :certain and @game.can_earn_third_star() {
-    asked_about = (@game.room, @game.seed)
-    is_accepted = await dialog.confirm(
-      "Take a hint?",
-      detail: "It gives up this game's third star. Stars that you've already won are kept.",
-      accept: "Take the hint",
-      decline: "Not now",
-    )
-
-    // Another tab may have played on while the question was open.
-    catch_up()
-    if not is_accepted or @game.has_set_off or (@game.room, @game.seed) != asked_about { return }
-  }
-
-  if @next_hint != :certain { make_move(it => it.take_hint()) }
-  if @next_hint == :certain or @game.is_hinted { @shown_hint = @next_hint }
 }
