@@ -4,6 +4,7 @@ import widgets/dialog
 import ./board/figures { Miniature }
 import ./board/ghosts { Specter }
 import ./play/play
+import ./play/travel
 import ./play/walk
 import ./rules/room { Room }
 
@@ -18,7 +19,7 @@ pub view RoomsDialog(on.close) {
         <RoomButton
           room={room}
           on.choose={
-            play.enter(room)
+            travel.enter(room)
             on.close()
           }
         />

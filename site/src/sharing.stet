@@ -4,6 +4,7 @@ import router
 import widgets/dialog
 import widgets/toasts
 import ./play/play
+import ./play/travel
 import ./rules/game { Game }
 import ./rules/room { Room }
 
@@ -21,7 +22,7 @@ pub action copy_link() {
 pub action deal_new_gallery() {
   skip if running
 
-  await switch_to(play.game.room, play.fresh_seed())
+  await open_gallery(play.game.room, travel.fresh_seed())
 }
 
 task follow_link {
@@ -35,18 +36,18 @@ task follow_link {
     return
   }
 
-  await switch_to(room, seed)
+  await open_gallery(room, seed)
 }
 
-fn switch_to(room: Room, seed: Int) {
+fn open_gallery(room: Room, seed: Int) {
   // This goes round again if another tab has changed the game that the player was asked about.
   loop {
     earlier = play.saved_game(room)
     if earlier is some(same) and same.seed == seed {
-      if play.open(same, earlier) { return }
+      if play.save_and_switch_to(same, earlier) { return }
     } else {
       if earlier is some(other) and not await may_abandon(other) { return }
-      if play.open(Game(room, seed), earlier) { return }
+      if play.save_and_switch_to(Game(room, seed), earlier) { return }
     }
   }
 }

@@ -2,6 +2,7 @@
 import icons { Icon }
 import ../play/answers
 import ../play/play
+import ../play/travel
 import ../play/walk
 import ../rules/sight { Ghost }
 import ../rules/verdict { Finding }
@@ -37,7 +38,7 @@ pub view Ending() {
     </p>
     <RollCall/>
     if @stars > 0 and @room.next() is some(next) {
-      <button class="primary large" on.click={play.go_on_to(next)}>"On to {next.title}"</button>
+      <button class="primary large" on.click={travel.go_on_to(next)}>"On to {next.title}"</button>
     } else if @stars > 0 {
       <p>"That was the last room, and your statue is out under the stars."</p>
     }

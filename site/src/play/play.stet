@@ -6,10 +6,8 @@ import ../rules/tile { Tile }
 import ../saving
 import ./bell
 import ./hints
+import ./travel
 import ./walk
-
-// Everyone gets the same gallery on their first visit to a room.
-const first_seed = 1
 
 pub table Tool | label: Str {
   statues      | "Statues"
@@ -20,7 +18,7 @@ pub table Tool | label: Str {
 live saved = saving.shared_progress(on.outside_change: follow_other_tab())
 internal live progress = @saved.value
 
-pub var game = @progress.latest_game() else first_game()
+pub var game = @progress.latest_game() else travel.first_game()
 pub var tool = Tool.statues
 
 var history = History()
@@ -35,15 +33,8 @@ type Drag { tool: Tool, held: Tile, last: Tile, has_begun: Bool = false }
 var drag: Drag? = none
 pub live is_dragging = @drag is not none
 
-// A newcomer finds a few statues set out already, so that one ring shows what the game is about.
-fn first_game() -> Game {
-  var first = Game(:vestibule, first_seed)
-  for (x, y) in [(1, 3), (3, 2), (5, 1)] { first.set_out(Tile { x, y }) }
-  first
-}
-
 fn follow_other_tab() {
-  if @progress.game_in(@game.room) is some(theirs) and theirs != @game { show(theirs) }
+  if @progress.game_in(@game.room) is some(theirs) and theirs != @game { switch_to(theirs) }
 }
 
 internal fn catch_up() {
@@ -51,55 +42,39 @@ internal fn catch_up() {
   follow_other_tab()
 }
 
-pub fn enter(room: Room) {
-  if room == @game.room {
-    // There's nothing to do, unless this tab has missed another's save.
-    catch_up()
-  } else {
-    @saved.save_visit(@game, room, first_seed)
-    show(saved_game(room) else panic("a room that's been visited has a game"))
-  }
-}
-
-// A player who goes on from an ending wants a game to play, so one that's over is replaced.
-pub fn go_on_to(room: Room) {
-  earlier = @progress.game_in(room)
-  next = match earlier {
-    none => Game(room, first_seed)
-    some(finished) if finished.has_set_off => Game(room, fresh_seed())
-    some(unfinished) => unfinished
-  }
-
-  _ = open(next, earlier)
-}
-
 pub fn saved_game(room: Room) -> Game? { @progress.game_in(room) }
 
-pub fn fresh_seed() -> Int { first_seed + 1 + Random.below(1_000_000) }
-
-pub fn open(next: Game, seen: Game?) -> Bool {
+// Switches to a game that's saved in place of `seen`. Returns false if another tab's was there.
+pub fn save_and_switch_to(next: Game, seen: Game?) -> Bool {
   if not save(next, seen) { return false }
-  show(next)
+  switch_to(next)
   true
 }
 
-// If another tab has saved something else in place of `seen`, this shows that and returns false.
+// Switches to the room's own game, which is begun from `seed` if it has none.
+internal fn switch_to_room(room: Room, seed: Int) {
+  @saved.save_visit(@game, room, seed)
+  switch_to(saved_game(room) else panic("a room that's been visited has a game"))
+}
+
+// If another tab has saved something else in place of `seen`, this switches to that instead.
 fn save(next: Game, seen: Game?) -> Bool {
   if @saved.save_game(next, seen) { return true }
-  show(@progress.game_in(next.room) else panic("only a saved game can be in the way"))
+  switch_to(saved_game(next.room) else panic("only a saved game can be in the way"))
   false
 }
 
-// `next` is from another room, gallery or tab, so this tab's changes didn't lead to it.
-fn show(next: Game) {
+// `next` is from another room, gallery or tab, so all that belonged to the last game ends.
+fn switch_to(next: Game) {
   walk.stop()
   end_drag()
   @history = History()
   if (next.room, next.seed) != (@game.room, @game.seed) { @tool = :statues }
-  set_game(next)
+  put_on_screen(next)
 }
 
-fn set_game(next: Game) {
+// The last step of every move and every switch.
+fn put_on_screen(next: Game) {
   hints.hide_if_stale(@game, next)
   @game = next
   @has_just_undone = false
@@ -112,7 +87,7 @@ fn apply(move: fn(edit Game)) -> Bool {
   var next = copy @game
   move(edit next)
   if next == @game or not save(next, @game) { return false }
-  set_game(next)
+  put_on_screen(next)
   true
 }
 
