@@ -2,7 +2,8 @@
 import widgets/shortcuts { Command }
 import ./play/bell
 import ./play/hints
-import ./play/play { Tool }
+import ./play/play
+import ./rules/tool { Tool }
 
 pub type Shortcut = use(Tool) | ring | gather | turn | erase | undo | hint
 

@@ -3,6 +3,7 @@ import icons { Icon }
 import widgets/tabs
 import ../play/play
 import ../play/walk
+import ../rules/tool { Tool }
 import ../sharing
 import ./bell { BellControls }
 import ./ending { Ending }
@@ -57,7 +58,7 @@ view Tools() {
   <tabs.Tabs
     id="tools"
     aria-label="Tools"
-    items={play.Tool.all}
+    items={Tool.all}
     selected={play.tool}
     on.select={play.choose_tool(value)}
   >

@@ -1,19 +1,15 @@
 // The game that's on the screen, and what the player's taps and drags do to it.
+import ../rules/drag { Drag }
 import ../rules/game { Game }
 import ../rules/history { History }
 import ../rules/room { Room }
 import ../rules/tile { Tile }
+import ../rules/tool { Tool }
 import ../saving
 import ./bell
 import ./hints
 import ./travel
 import ./walk
-
-pub table Tool | label: Str {
-  statues      | "Statues"
-  ghosts       | "Ghosts"
-  escape       | "Escape"
-}
 
 live saved = saving.shared_progress(on.outside_change: follow_other_tab())
 internal live progress = @saved.value
@@ -22,12 +18,11 @@ pub var game = @progress.latest_game() else travel.first_game()
 pub var tool = Tool.statues
 
 var history = History()
-pub live can_undo = walk.stage == :planning and @history.can_undo(@game)
-pub var has_just_undone = false
 
-// `held` is where the piece that's dragged stands now, which lags the pointer while that's over a
-// pillar. `last` is the last tile that the pointer was over.
-type Drag { tool: Tool, held: Tile, last: Tile, has_begun: Bool = false }
+pub live can_undo =
+  walk.stage == :planning and (@history.can_undo() or (@drag?.has_changed_pieces(@game) else false))
+
+pub var has_just_undone = false
 
 // A press is a drag from the start, though it may turn out to be a tap.
 var drag: Drag? = none
@@ -82,20 +77,24 @@ fn put_on_screen(next: Game) {
 
 pub fn choose_tool(choice: Tool) { @tool = choice }
 
-// Every move goes through here. Returns whether it was made.
-fn apply(move: fn(edit Game)) -> Bool {
-  var next = copy @game
-  move(edit next)
+// Saves and shows the game that this tab's own move leads to. Returns whether it was made.
+fn advance(next: Game) -> Bool {
   if next == @game or not save(next, @game) { return false }
   put_on_screen(next)
   true
 }
 
-// Applies a move, and remembers it for Undo if it changed the pieces.
-pub fn make_move(move: fn(edit Game), is_dragged: Bool = false) -> ignorable Bool {
+// Makes a move, and remembers it for Undo if it changed the pieces.
+pub fn make_move(move: fn(edit Game)) -> ignorable Bool {
   before = copy @game
-  if not apply(move) { return false }
-  @history.record(before, @game, is_dragged: is_dragged)
+  var next = copy @game
+  move(edit next)
+  if not advance(next) { return false }
+  if edit @drag is some(going_on) and going_on.part_at(before, next) is some(so_far) {
+    @history.record_drag(so_far, before)
+  }
+
+  @history.record(before, next)
   true
 }
 
@@ -104,7 +103,9 @@ pub fn undo() {
   end_drag()
   now = copy @game
   earlier = @history.take_last(now) else panic("there's a change to undo")
-  if not apply(it => it.put_back(earlier)) { return }
+  var next = copy now
+  next.put_back(earlier)
+  if not advance(next) { return }
   @tool = tool_for_change(earlier, now)
   @has_just_undone = true
 }
@@ -115,15 +116,11 @@ fn tool_for_change(before: Game, after: Game) -> Tool {
   if before.path != after.path { :escape } else { :ghosts }
 }
 
-fn place_statue(move: fn(edit Game), is_dragged: Bool = false) -> ignorable Bool {
-  if not make_move(move, is_dragged: is_dragged) { return false }
-  bell.make_ready()
-  true
-}
-
 pub fn tap(tile: Tile) {
   match @tool {
-    :statues if @game.statue_at(tile) is none => place_statue(it => it.set_out(tile))
+    :statues if @game.statue_at(tile) is none => if make_move(it => it.set_out(tile)) {
+      bell.make_ready()
+    }
     :statues => make_move(it => it.pick_up(tile))
     :ghosts if @game.mark_at(tile) is none => make_move(it => it.mark(tile))
     :ghosts if @game.marks.last()?.tile == tile => make_move(it => it.turn_mark())
@@ -134,36 +131,17 @@ pub fn tap(tile: Tile) {
 
 pub fn begin_drag(tile: Tile) {
   end_drag()
-  @drag = Drag { tool: @tool, held: tile, last: tile }
+  @drag = Drag(@tool, tile)
 }
 
 pub fn drag_to(tile: Tile) {
-  so_far = copy @drag else return
-  if tile == so_far.last { return }
-  @drag = Drag { ..so_far, last: tile, has_begun: true }
-  if so_far.tool != @tool { return }
-  has_followed = match @tool {
-    :statues => place_statue(it => it.carry_statue(so_far.held, tile), is_dragged: true)
-    :ghosts => make_move(it => it.carry_mark(so_far.held, tile), is_dragged: true)
-    :escape => make_move(it => draw_path(edit it, so_far, tile), is_dragged: true)
-  }
-
-  if has_followed and edit @drag is some(going_on) { going_on.held = tile }
-}
-
-// A drag begins as a tap on its first tile would. Once it's on the path, only the tiles that it
-// skips are joined up, since any other way might be a watched one that the player didn't choose.
-fn draw_path(edit next: Game, so_far: Drag, tile: Tile) {
-  if not so_far.has_begun { next.lead_to(so_far.last) }
-  has_met_path = so_far.has_begun or next.path.has(so_far.last)
-  if has_met_path and so_far.last.steps_to(tile) == 1 {
-    next.step_to(tile)
-  } else {
-    next.lead_to(tile)
-  }
+  edit going_on = @drag else return
+  if tile == going_on.pointer_at { return }
+  var next = copy @game
+  going_on.move_to(tile, @tool, edit next)
+  if advance(next) and @tool == :statues { bell.make_ready() }
 }
 
 pub fn end_drag() {
-  @drag = none
-  @history.end_drag(@game)
+  if @drag.take() is some(ended) { @history.record_drag(ended, @game) }
 }

@@ -2,6 +2,7 @@ import ./helpers { at, vestibule }
 import ./sight { Ghost }
 import ./statues { Statue }
 import ./tile { Tile }
+import ./tool { Tool }
 
 test "choosing a mark, taking a hint and a move that's refused aren't changes" {
   var before = Game(:orangery, 1), history = History()
@@ -11,7 +12,7 @@ test "choosing a mark, taking a hint and a move that's refused aren't changes" {
   after.take_hint()
   after.set_out(at("C3"))
   history.record(before, after)
-  expect after != before and not history.can_undo(after) and history.take_last(after) is none
+  expect after != before and not history.can_undo() and history.take_last(after) is none
 }
 
 test "a thousand changes are taken back one at a time, from the last" {
@@ -24,12 +25,12 @@ test "a thousand changes are taken back one at a time, from the last" {
   }
 
   for earlier in reverse passed {
-    expect history.can_undo(visit)
+    expect history.can_undo()
     visit.put_back(history.take_last(visit) else panic("there's a change left"))
     expect visit == earlier
   }
 
-  expect not history.can_undo(visit)
+  expect not history.can_undo()
 }
 
 // With so few tiles, steps often meet. C3 is a pillar, and D7 is the entrance.
@@ -41,8 +42,7 @@ table Spot | tile: Str {
   entrance | "D7"
 }
 
-type Kind = statue | mark | path
-type Step = tap(Kind, Spot) | drag(Kind, Spot, List<Spot>) | ring | turn | erase | hint | undo
+type Step = tap(Tool, Spot) | drag(Tool, Spot, List<Spot>) | ring | turn | erase | hint | undo
 
 data Pieces { statues: List<Statue>, marks: List<Ghost>, path: List<Tile> }
 
@@ -56,33 +56,16 @@ fn Pieces.as_seen(self) -> Pieces {
 
 fn make(edit visit: Game, step: Step) {
   match step {
-    :tap(:statue, spot) if visit.statue_at(at(spot.tile)) is none => visit.set_out(at(spot.tile))
-    :tap(:statue, spot) => visit.pick_up(at(spot.tile))
-    :tap(:mark, spot) if visit.mark_at(at(spot.tile)) is none => visit.mark(at(spot.tile))
-    :tap(:mark, spot) => visit.choose_mark(at(spot.tile))
-    :tap(:path, spot) => visit.lead_to(at(spot.tile))
+    :tap(:statues, spot) if visit.statue_at(at(spot.tile)) is none => visit.set_out(at(spot.tile))
+    :tap(:statues, spot) => visit.pick_up(at(spot.tile))
+    :tap(:ghosts, spot) if visit.mark_at(at(spot.tile)) is none => visit.mark(at(spot.tile))
+    :tap(:ghosts, spot) => visit.choose_mark(at(spot.tile))
+    :tap(:escape, spot) => visit.lead_to(at(spot.tile))
     :ring => visit.ring()
     :turn => visit.turn_mark()
     :erase => visit.erase_mark()
     :hint => visit.take_hint()
     :drag(_, _, _) | :undo => panic("that isn't a single move")
-  }
-}
-
-fn drag(edit visit: Game, edit history: History, kind: Kind, from: Spot, through: [Spot]) {
-  history.end_drag(visit)
-  var held = at(from.tile)
-  for spot in through {
-    before = copy visit
-    match kind {
-      :statue => visit.carry_statue(held, at(spot.tile))
-      :mark => visit.carry_mark(held, at(spot.tile))
-      :path => visit.lead_to(at(spot.tile))
-    }
-
-    if visit == before { continue }
-    history.record(before, visit, is_dragged: true)
-    held = at(spot.tile)
   }
 }
 
@@ -92,8 +75,15 @@ test "Undo agrees with a plain list of how the pieces stood before each change" 
   steps: List<Step>,
 ) {
   var visit = copy orangery, history = History(), model = List<Pieces>()
+
+  // A drag is held until the next one, or an Undo.
+  var held: Drag? = none
   for step in steps + List.filled(steps.size, Step.undo) {
     before = copy visit
+    if step is :undo | :drag(_, _, _) and held.take() is some(ended) {
+      history.record_drag(ended, visit)
+    }
+
     match step {
       :undo => {
         if history.take_last(visit) is some(earlier) { visit.put_back(earlier) }
@@ -101,9 +91,17 @@ test "Undo agrees with a plain list of how the pieces stood before each change" 
         expect (visit.clues, visit.bells, visit.is_hinted)
           == (before.clues, before.bells, before.is_hinted)
       }
-      :drag(kind, from, through) => drag(edit visit, edit history, kind, from, through)
+      :drag(kind, from, through) => {
+        var begun = Drag(kind, at(from.tile))
+        for spot in through { begun.move_to(at(spot.tile), kind, edit visit) }
+        held = begun
+      }
       else => {
         make(edit visit, step)
+        if edit held is some(going_on) and going_on.part_at(before, visit) is some(so_far) {
+          history.record_drag(so_far, before)
+        }
+
         history.record(before, visit)
       }
     }
@@ -112,6 +110,7 @@ test "Undo agrees with a plain list of how the pieces stood before each change" 
       model.push(pieces_of(before))
     }
 
-    expect history.can_undo(visit) == not model.is_empty()
+    can_undo = history.can_undo() or (held?.has_changed_pieces(visit) else false)
+    expect can_undo == not model.is_empty()
   }
 }

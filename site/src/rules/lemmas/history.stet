@@ -1,7 +1,10 @@
 // What Undo takes back, whatever is in the history already. Nothing calls these functions, which
 // are here to be proved.
+import ../drag { Drag }
 import ../game { Game }
 import ../history { History }
+import ../tile { Tile }
+import ../tool { Tool }
 
 // One Undo takes back just the last change, and the next takes back the one before.
 pub fn changes_are_taken_back_in_turn(
@@ -19,13 +22,24 @@ pub fn changes_are_taken_back_in_turn(
   (last, history.take_last(second))
 }
 
-// A drag is one change however many tiles it crosses.
-pub fn a_drag_is_taken_back_whole(edit history: History, start: Game, stops: [Game]) -> Game? {
-  proved require stops.size > 0
-  claim if not stops[stops.size - 1].has_same_pieces(start) { result == start }
+// A drag is one change however many tiles it crosses, and whichever tool is in use at each.
+pub fn a_drag_is_taken_back_whole(
+  edit history: History,
+  edit game: Game,
+  tool: Tool,
+  from: Tile,
+  stops: [(Tile, Tool)],
+) -> Game? {
+  claim if not game.has_same_pieces(old game) { result == old game }
 
-  history.end_drag(start)
-  history.record(start, stops[0], is_dragged: true)
-  for i in 1..stops.size { history.record(stops[i - 1], stops[i], is_dragged: true) }
-  history.take_last(stops[stops.size - 1])
+  spec start = game
+  var drag = Drag(tool, from)
+  for (tile, tool_in_use) in stops {
+    invariant (drag.start else game) == start
+
+    drag.move_to(tile, tool_in_use, edit game)
+  }
+
+  history.record_drag(drag, game)
+  history.take_last(game)
 }
