@@ -7,6 +7,7 @@ import ../rules/tile { Tile }
 import ../rules/tool { Tool }
 import ../saving
 import ./bell
+import ./gesture
 import ./hints
 import ./travel
 import ./walk
@@ -20,13 +21,9 @@ pub var tool = Tool.statues
 var history = History()
 
 pub live can_undo =
-  walk.stage == :planning and (@history.can_undo() or (@drag?.has_changed_pieces(@game) else false))
+  walk.stage == :planning and (@history.can_undo() or gesture.drag_has_changed_pieces)
 
 pub var has_just_undone = false
-
-// A press is a drag from the start, though it may turn out to be a tap.
-var drag: Drag? = none
-pub live is_dragging = @drag is not none
 
 fn follow_other_tab() {
   if @progress.game_in(@game.room) is some(theirs) and theirs != @game { switch_to(theirs) }
@@ -62,7 +59,7 @@ fn save(next: Game, seen: Game?) -> Bool {
 // `next` is from another room, gallery or tab, so all that belonged to the last game ends.
 fn switch_to(next: Game) {
   walk.stop()
-  end_drag()
+  gesture.end_drag()
   @history = History()
   if (next.room, next.seed) != (@game.room, @game.seed) { @tool = :statues }
   put_on_screen(next)
@@ -78,7 +75,7 @@ fn put_on_screen(next: Game) {
 pub fn choose_tool(choice: Tool) { @tool = choice }
 
 // Saves and shows the game that this tab's own move leads to. Returns whether it was made.
-fn advance(next: Game) -> Bool {
+internal fn advance(next: Game) -> Bool {
   if next == @game or not save(next, @game) { return false }
   put_on_screen(next)
   true
@@ -90,17 +87,17 @@ pub fn make_move(move: fn(edit Game)) -> ignorable Bool {
   var next = copy @game
   move(edit next)
   if not advance(next) { return false }
-  if edit @drag is some(going_on) and going_on.part_at(before, next) is some(so_far) {
-    @history.record_drag(so_far, before)
-  }
+  if gesture.part_drag(before, next) is some(so_far) { @history.record_drag(so_far, before) }
 
   @history.record(before, next)
   true
 }
 
+internal fn record_drag(ended: Drag) { @history.record_drag(ended, @game) }
+
 pub fn undo() {
   if not @can_undo { return }
-  end_drag()
+  gesture.end_drag()
   now = copy @game
   earlier = @history.take_last(now) else panic("there's a change to undo")
   var next = copy now
@@ -127,21 +124,4 @@ pub fn tap(tile: Tile) {
     :ghosts => make_move(it => it.choose_mark(tile))
     :escape => make_move(it => it.lead_to(tile))
   }
-}
-
-pub fn begin_drag(tile: Tile) {
-  end_drag()
-  @drag = Drag(@tool, tile)
-}
-
-pub fn drag_to(tile: Tile) {
-  edit going_on = @drag else return
-  if tile == going_on.pointer_at { return }
-  var next = copy @game
-  going_on.move_to(tile, @tool, edit next)
-  if advance(next) and @tool == :statues { bell.make_ready() }
-}
-
-pub fn end_drag() {
-  if @drag.take() is some(ended) { @history.record_drag(ended, @game) }
 }
