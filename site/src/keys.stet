@@ -2,7 +2,9 @@
 import widgets/shortcuts { Command }
 import ./play/bell
 import ./play/hints
+import ./play/moves
 import ./play/play
+import ./play/undo
 import ./rules/tool { Tool }
 
 pub type Shortcut = use(Tool) | ring | gather | turn | erase | undo | hint
@@ -31,10 +33,10 @@ pub fn press(event: KeyEvent) {
   match shortcut {
     :use(_) => return
     :ring => bell.ring()
-    :gather => play.make_move(it => it.gather_statues())
-    :turn => play.make_move(it => it.turn_mark())
-    :erase => play.make_move(it => it.erase_mark())
-    :undo => play.undo()
+    :gather => moves.make(it => it.gather_statues())
+    :turn => moves.make(it => it.turn_mark())
+    :erase => moves.make(it => it.erase_mark())
+    :undo => undo.take_back()
     :hint => hints.ask()
   }
 }

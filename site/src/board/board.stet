@@ -1,6 +1,7 @@
 // The picture of the gallery, in layers from the floor up.
 import ../play/hints
 import ../play/play
+import ../play/undo
 import ../play/walk
 import ../rules/sight { Gaze, Ghost }
 import ../rules/statues { Statue }
@@ -86,7 +87,7 @@ view Statues() {
 
 // One that Undo brought back doesn't act out its bell again.
 view StandingStatue(statue: Statue) {
-  var is_put_back = play.has_just_undone
+  var is_put_back = undo.has_just_happened
 
   <g
     class="statue pose-{statue.pose.name}"

@@ -1,5 +1,6 @@
 // An invisible button over each tile, which takes the player's input and describes what's there.
 import ../play/hints
+import ../play/moves
 import ../play/play
 import ../rules/game { Game }
 import ../rules/hint { Hint }
@@ -48,7 +49,7 @@ fn press_key(event: KeyEvent, tile: Tile) {
     "ArrowDown" => focus(tile.x, tile.y + 1)
     "ArrowLeft" => focus(tile.x - 1, tile.y)
     "ArrowRight" => focus(tile.x + 1, tile.y)
-    "Enter" | " " => if not event.repeat { play.tap(tile) }
+    "Enter" | " " => if not event.repeat { moves.tap(tile) }
     else => return
   }
 

@@ -2,6 +2,7 @@
 import icons { Icon }
 import ../board/figures { Angel, Miniature }
 import ../play/bell
+import ../play/moves
 import ../play/play
 import ../rules/game { Game }
 
@@ -19,7 +20,7 @@ pub view BellControls() {
     <button
       class="ghost small"
       disabled={play.game.statues.is_empty()}
-      on.click={play.make_move(it => it.gather_statues())}
+      on.click={moves.make(it => it.gather_statues())}
     >
       "Gather"
     </button>

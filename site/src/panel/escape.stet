@@ -1,6 +1,7 @@
 // The controls for leading the gilded statue to the door.
 import icons { Icon }
 import ../play/answers
+import ../play/moves
 import ../play/play
 import ../play/walk
 import ../rules/game { Game }
@@ -15,7 +16,7 @@ pub view EscapeControls() {
   <button
     class="small"
     disabled={play.game.path.size == 1}
-    on.click={play.make_move(it => it.lead_to(it.gallery.floor.entrance))}
+    on.click={moves.make(it => it.lead_to(it.gallery.floor.entrance))}
   >
     "Clear the path"
   </button>

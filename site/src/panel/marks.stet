@@ -1,6 +1,7 @@
 // The controls for marking where each ghost stands and looks.
 import icons { Icon }
 import ../play/answers
+import ../play/moves
 import ../play/play
 import ../rules/evidence { Evidence }
 import ../rules/game { Game }
@@ -32,7 +33,7 @@ view Compass() {
         style.grid-column={gaze.dx + 2}
         style.grid-row={gaze.dy + 2}
         style.--turn="{Int(gaze) * 45}deg"
-        on.click={play.make_move(it => it.aim_mark(gaze))}
+        on.click={moves.make(it => it.aim_mark(gaze))}
       >
         <Icon name={icons.arrow_up}/>
       </button>
@@ -41,7 +42,7 @@ view Compass() {
       class="icon ghost erase"
       aria-label="Erase the mark"
       disabled={@current is none}
-      on.click={play.make_move(it => it.erase_mark())}
+      on.click={moves.make(it => it.erase_mark())}
     >
       <Icon name={icons.eraser}/>
     </button>

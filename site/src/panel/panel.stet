@@ -2,6 +2,7 @@
 import icons { Icon }
 import widgets/tabs
 import ../play/play
+import ../play/undo
 import ../play/walk
 import ../rules/tool { Tool }
 import ../sharing
@@ -72,7 +73,7 @@ view Tools() {
     }
   </tabs.Panel>
   <div class="aids">
-    <button disabled={not play.can_undo} on.click={play.undo()}>
+    <button disabled={not undo.is_possible} on.click={undo.take_back()}>
       <Icon name={icons.undo_2}/>"Undo"
     </button>
     <HintControls/>

@@ -1,13 +1,13 @@
 // Ringing the bell, which takes no presses while it swings, so that a double click spends only one.
 import ../sound
-import ./play
+import ./moves
 
 const swing_time = 500ms
 
 pub action ring() {
   skip if running
 
-  if not play.make_move(it => it.ring()) { return }
+  if not moves.make(it => it.ring()) { return }
   sound.bell()
   await sleep(swing_time)
 }

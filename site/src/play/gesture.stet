@@ -3,7 +3,9 @@ import ../rules/drag { Drag }
 import ../rules/game { Game }
 import ../rules/tile { Tile }
 import ./bell
+import ./moves
 import ./play
+import ./undo
 
 // A tap can slip by this many pixels, even over its tile's edge.
 const slack = 5.0
@@ -92,7 +94,7 @@ pub fn click(tile: Tile, time: F64) {
     :ignoring_click(released_at) => time - released_at > click_delay
   }
 
-  if is_tap { play.tap(tile) }
+  if is_tap { moves.tap(tile) }
 
   // Only one click is ignored.
   if edit @state is :pressed(held) { held.has_strayed = false } else { @state = :idle }
@@ -102,7 +104,7 @@ pub fn click(tile: Tile, time: F64) {
 // switches to another game. What it has moved stays, as one change. Only the press is left, so that
 // letting go isn't taken for a tap.
 pub fn end_drag() {
-  if edit @state is :pressed(held) and held.drag.take() is some(ended) { play.record_drag(ended) }
+  if edit @state is :pressed(held) and held.drag.take() is some(ended) { undo.record_drag(ended) }
 }
 
 // Returns the drag so far, if this other move parts it.

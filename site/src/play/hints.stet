@@ -3,6 +3,7 @@ import widgets/dialog
 import ../rules/game { Game }
 import ../rules/hint { Hint }
 import ./answers
+import ./moves
 import ./play
 
 live next_hint = hint.choose(answers.lineup, play.game.marks)
@@ -29,7 +30,7 @@ pub action ask() {
     if not is_accepted or play.game.has_set_off or not is_same_gallery { return }
   }
 
-  if @next_hint != :certain { play.make_move(it => it.take_hint()) }
+  if @next_hint != :certain { moves.make(it => it.take_hint()) }
   if @next_hint == :certain or play.game.is_hinted { @shown = @next_hint }
 }
 

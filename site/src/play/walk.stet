@@ -2,6 +2,7 @@
 import ../rules/progress { Progress }
 import ../rules/verdict
 import ../sound
+import ./moves
 import ./play
 
 const step_time = 300ms
@@ -33,7 +34,7 @@ pub action set_off() {
   skip if running
 
   @progress_before_walk = play.progress
-  if not play.make_move(it => it.set_off()) { return }
+  if not moves.make(it => it.set_off()) { return }
   for position in 0..=verdict.last_step(play.game) {
     @steps_walked = position
     sound.footstep()

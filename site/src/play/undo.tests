@@ -1,5 +1,5 @@
 import test_tabs { css, open_tab, role, wait }
-import ./driver {
+import ../driver {
   beside_par, drawn, hint_words, mark, open_muted_link, open_muted_rung_vestibule, saved_game,
   status, tap, test_tiles, tool_in_use,
 }
