@@ -1,5 +1,5 @@
-import test_tabs { css, open_tab }
-import ./driver { drawn }
+import test_tabs { css, open_tab, wait }
+import ./driver { drawn, status, tap }
 
 with test_tabs
 
@@ -13,6 +13,23 @@ test "a newcomer can ring the bell at once" {
   tab = open_tab("/")
   tab.click("Ring the bell")
   expect drawn(tab, ".pose-frozen") == "D3 B4" and drawn(tab, ".pose-crept") == "F1"
+}
+
+test "the example in README.md plays as it's told" {
+  tab = open_tab("/")
+  tab.click("Ring the bell")
+  expect drawn(tab, ".pose-frozen") == "D3 B4" and drawn(tab, ".clue") == "F2 D3 B4"
+  tap(tab, "F4")
+  tab.click("Ring the bell")
+  expect drawn(tab, ".pose-frozen") == "D3 B4 F4"
+  tab.click("2. Ghosts")
+  tap(tab, "F4 F4")
+  expect status(tab) == "1 of 1 marked. Your marks are certain."
+  driver.draw_path(tab, "G6 G1 D1")
+  expect status(tab) == "This path is sure to be safe."
+  tab.click("Set off for the door")
+  wait(4s)
+  expect status(tab) == "A flawless escape" and tab.count(css(".won")) == 3
 }
 
 test "muting is remembered" {
